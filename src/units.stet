@@ -1,0 +1,55 @@
+// Converts between the caller's units and steps.
+//
+// Positions, pressures and times are all stored as whole numbers of steps, and a step is a fixed
+// fraction of its quantity's tolerance. So the rest of the package needs only one tolerance.
+
+import vectors { Vec2, vec2 }
+
+pub const steps_per_tolerance = 2.0
+
+// How many steps a decoded value may be from its sample. It's a little under the tolerance, to
+// leave room for the rounding of floats, which at max_level is 1/256 of a step for each operation.
+pub const allowed_error = steps_per_tolerance - 1.0 / 32.0
+
+// How many steps from zero a position can be. Products of two distances have to fit in an Int.
+pub const max_coordinate = 1 << 29
+
+// How many steps from zero a pressure or a time can be.
+pub const max_level = 1 << 44
+
+pub type Point = Vec2<F64>
+
+// One reading of the pen, in any units. The default tolerances suit positions in pixels, pressures
+// from 0 to 1, and times in milliseconds.
+pub data Sample { x: F64, y: F64, pressure: F64, time: F64 }
+
+// The limits keep every multiple of a step finite and precise.
+pub type Tolerance = F64 where 1e-100 <= it <= 1e100
+
+// How far a decoded stroke may be from a sample, in the sample's units.
+pub data Tolerances {
+  position: Tolerance = 0.5,
+  pressure: Tolerance = 0.03,
+  time: Tolerance = 16.0,
+}
+
+// A sample in steps, before any rounding.
+pub data Reading { point: Point, pressure: F64, time: F64 }
+
+pub fn Tolerances.to_steps(self, sample: Sample) -> Reading {
+  Reading {
+    point: vec2(sample.x, sample.y) / step(@position),
+    pressure: sample.pressure / step(@pressure),
+    time: sample.time / step(@time),
+  }
+}
+
+pub fn step(tolerance: Tolerance) -> F64 { tolerance / steps_per_tolerance }
+
+// Whether the format can hold this reading. It's false if any part is NaN.
+pub fn Reading.is_in_range(self) -> Bool {
+  @point.x.abs() <= F64(max_coordinate)
+    and @point.y.abs() <= F64(max_coordinate)
+    and @pressure.abs() <= F64(max_level)
+    and @time.abs() <= F64(max_level)
+}
