@@ -1,0 +1,193 @@
+// Finds a rounded curve for as long a run of samples as it can.
+//
+// The solver proposes curves, and `accepts` decides. It measures a curve after rounding, just as
+// it will be decoded, so the tolerance depends on that function alone.
+
+import vectors { vec2 }
+
+import ./geometry { Cubic, Handles, Offset, Position, Shape }
+import ./solver { Directions, Solver, max_samples }
+import ./units { Point, allowed_error }
+
+const max_rounds = 6
+
+// Between two samples, a curve may bulge by the tolerance, or by this share of their distance.
+const max_bulge = 0.25
+
+// A shorter heading says more about the grid than about where the pen was going.
+const min_heading = 3
+
+// The tangent of the largest angle at which a straight line may join a smooth stretch.
+const max_line_kink = 0.05
+
+// How far to look on each side of a sample to tell the pen's direction there.
+const direction_reach = 6.0
+
+const no_direction = vec2(0.0, 0.0)
+
+// A curve, and the index of the sample at which it ends.
+pub data Fit { shape: Shape, end: Int }
+
+pub type Fitter {
+  solver: Solver = Solver.new(),
+  trial_ticks: List<Int> = [],
+
+  // The tick of the last curve found that stands for each of its samples, after the first.
+  pub readonly ticks: List<Int> = [],
+}
+
+// A run of samples to cover with one curve. The heading is zero unless the curve has to keep it.
+type Span { points: [Point], origin: Point, chord: Offset, heading: Offset, directions: Directions }
+
+pub fn Fitter.new() -> Fitter { Fitter {} }
+
+// Returns a curve from the first point to a later one, with both rounded to the grid. It carries on
+// in the direction of the heading if it can. A heading of zero leaves it free.
+pub fn Fitter.next_curve(edit self, points: [Point], heading: Offset) -> Fit {
+  require 2 <= points.size <= max_samples
+
+  if heading.longer_side() >= min_heading and @longest(points, heading) is some(fit) { return fit }
+  @longest(points, Offset {}) else panic("a straight line joins any two neighbors")
+}
+
+// Tries all the points, and then searches by halves. It stops when little is left to gain.
+fn Fitter.longest(edit self, points: [Point], heading: Offset) -> Fit? {
+  start = Position.nearest(points[0])
+  var best: Fit? = none, reached = 0, missed = points.size, end = points.size - 1
+  while missed - reached > 1 + reached / 8 {
+    span = Span {
+      points: points[..end + 1],
+      origin: start.point(),
+      chord: start.offset_to(Position.nearest(points[end])),
+      heading,
+      directions: Directions { start: unit(heading.point()), end: direction_at(points, end) },
+    }
+
+    if (@try_line(span) else @try_cubic(span)) is some(shape) {
+      swap(edit @ticks, edit @trial_ticks)
+      best = Fit { shape, end }
+      reached = end
+    } else {
+      missed = end
+    }
+
+    end = (reached + missed) / 2
+  }
+
+  best
+}
+
+fn Fitter.try_line(edit self, span: Span) -> Shape? {
+  chord = span.chord.point()
+  if not is_along(chord, span.directions.start) { return none }
+  if span.points.size > 2 and not is_along(chord, span.directions.end) { return none }
+
+  line = Shape { chord: span.chord }
+  axis = chord / max(chord.length_squared(), 1.0)
+  fits = accepts(span, line, edit @trial_ticks, i => (span.points[i] - span.origin).dot(axis))
+  if fits { line } else { none }
+}
+
+fn Fitter.try_cubic(edit self, span: Span) -> Shape? {
+  var cubic = first_guess(span, @solver.load(span.points, span.origin))
+  var last_error = F64.infinity()
+  for round in 0..max_rounds {
+    system = @solver.measure(cubic)
+    error = system.worst_error
+    if round > 0 and error <= allowed_error and rounded(cubic, span) is some(shape) {
+      if accepts(span, shape, edit @trial_ticks, i => @solver.parameter(i)) { return shape }
+    }
+
+    // Give up unless two more rounds as good as the last would be enough.
+    progress = error / last_error
+    if round > 1 and error * progress * progress > allowed_error { return none }
+    last_error = error
+    cubic = system.improve(cubic, span.directions)
+  }
+
+  none
+}
+
+// Whether the curve passes each sample in turn, within the tolerance, and doesn't swing wide
+// between them. It lists the tick at which it passes each. `parameter` only suggests where to look.
+inline fn accepts(
+  span: Span,
+  shape: Shape,
+  edit ticks: List<Int>,
+  parameter: fn(Int) -> F64,
+) -> Bool {
+  cubic = shape.cubic()
+  sag = cubic.sag()
+  last_tick = shape.ticks()
+  per_tick = 1.0 / F64(max(last_tick, 1))
+  var previous = 0
+  ticks.clear()
+  for i in 1..span.points.size {
+    tick = if i == span.points.size - 1 {
+      last_tick
+    } else {
+      (parameter(i) * F64(last_tick) + 0.5).to_int_clamped(previous, last_tick)
+    }
+
+    miss = cubic.at(F64(tick) * per_tick) - (span.points[i] - span.origin)
+    if miss.length_squared() > allowed_error * allowed_error { return false }
+
+    advance = F64(tick - previous) * per_tick
+    bulge = sag * advance * advance
+    gap = span.points[i] - span.points[i - 1]
+    if bulge > allowed_error and bulge > max_bulge * gap.length_squared().sqrt() { return false }
+    ticks.push(tick)
+    previous = tick
+  }
+
+  true
+}
+
+fn first_guess(span: Span, path_length: F64) -> Cubic {
+  Span { points, directions, .. } = span
+  last = points.size - 1
+  inset = max(last / 4, 1)
+  leaving = given_or(directions.start, points[inset] - points[0])
+  arriving = given_or(directions.end, points[last] - points[last - inset])
+  end = span.chord.point()
+  handle = path_length / 3.0
+  Cubic { first: leaving * handle, second: end - arriving * handle, end }
+}
+
+// Returns none if a handle is out of range, or points against its direction.
+fn rounded(cubic: Cubic, span: Span) -> Shape? {
+  var start = try Offset.nearest(cubic.first)
+  end = try Offset.nearest(cubic.end - cubic.second)
+  if end.point().dot(span.directions.end) < 0.0 { return none }
+  if not span.heading.is_zero() {
+    if start.point().dot(span.directions.start) <= 0.0 { return none }
+    start = try span.heading.resized(start.longer_side())
+  }
+
+  Shape { chord: span.chord, handles: Handles { start, end } }
+}
+
+// The last point has no direction, since it may be a corner.
+fn direction_at(points: [Point], at: Int) -> Point {
+  if at == points.size - 1 { return no_direction }
+  var before = at - 1, after = at + 1
+  while before > 0 and is_within_reach(points[before] - points[at]) { before -= 1 }
+  while after < points.size - 1 and is_within_reach(points[after] - points[at]) { after += 1 }
+  unit(unit(points[at] - points[before]) + unit(points[after] - points[at]))
+}
+
+fn is_within_reach(way: Point) -> Bool { way.length_squared() < direction_reach * direction_reach }
+
+// Any chord is along no_direction.
+fn is_along(chord: Point, direction: Point) -> Bool {
+  chord.cross(direction).abs() <= max_line_kink * chord.dot(direction)
+}
+
+fn given_or(direction: Point, way: Point) -> Point {
+  if direction == no_direction { unit(way) } else { direction }
+}
+
+fn unit(way: Point) -> Point {
+  length = way.length_squared().sqrt()
+  if length > 0.0 { way * (1.0 / length) } else { no_direction }
+}
