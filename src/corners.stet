@@ -88,8 +88,16 @@ pub fn Detector.next_corner(edit self) -> Int? {
   none
 }
 
-// Returns the number of the first sample that may yet turn out to be a corner.
-pub fn Detector.first_undecided(self) -> Int { @ring[slot(@judged)].sample }
+// Returns the first sample after this one that has been added, and may yet turn out to be a corner.
+pub fn Detector.first_undecided_after(self, sample: Int) -> Int? {
+  for number in @judged..@added {
+    mark = @ring[slot(number)]
+    may_be_sharp = number >= @measured or mark.sharpness > @min_sharpness
+    if mark.sample > sample and mark.along >= arm_length and may_be_sharp { return mark.sample }
+  }
+
+  none
+}
 
 // The newest mark is the end of this one's forward arm.
 fn Detector.measure_next(edit self) {

@@ -6,11 +6,11 @@ fn corners_of(points: [Point], min_degrees: F64 = 50.0) -> List<Int> {
   for number in 0..=points.size {
     if points.get(number) is some(point) { detector.add(point) } else { detector.end_stroke() }
     while detector.next_corner() is some(corner) {
-      expect corner >= undecided
+      expect corner >= undecided  // A sample that was ruled out stays so.
       corners.push(corner)
     }
 
-    undecided = detector.first_undecided()
+    undecided = max(undecided, detector.first_undecided_after(0) else (number + 1))
   }
 
   corners
