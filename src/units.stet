@@ -36,7 +36,7 @@ pub data Tolerances {
 // A sample in steps, before any rounding.
 pub data Reading { point: Point, pressure: F64, time: F64 }
 
-pub fn Tolerances.to_steps(self, sample: Sample) -> Reading {
+internal fn Tolerances.to_steps(self, sample: Sample) -> Reading {
   Reading {
     point: vec2(sample.x, sample.y) / step(@position),
     pressure: sample.pressure / step(@pressure),

@@ -1,0 +1,84 @@
+import vectors { vec2 }
+
+fn sample_at(x: F64, y: F64, time: F64 = 0.0) -> Sample { Sample { x, y, pressure: 0.6, time } }
+
+// A wave whose pressure varies, a tap, and a stroke with a corner.
+fn small_drawing() -> List<List<Sample>> {
+  wave = List.filled_by(90, i => {
+    t = F64(i)
+    Sample { x: t, y: 20.0 * (t / 9.0).sin(), pressure: 0.5 + 0.3 * (t / 15.0).cos(), time: t * t }
+  })
+
+  [wave, [sample_at(5.0, 5.0)], [sample_at(0.0, 0.0), sample_at(9.0, 0.0), sample_at(9.0, 9.0)]]
+}
+
+test "a drawing with no strokes has no bytes" { expect encode([]) == [] and decode([]) == [] }
+
+test "a stroke with no samples is refused" {
+  expect encode([[sample_at(1.0, 1.0)], []]) fails EmptyStroke { index: 1 }
+}
+
+test "each tap is a dot, even if it trembles or is on top of the last one" {
+  tap = List.filled_by(each(1, 2, 30), i => sample_at(3.0 + 0.3 * F64(i).sin(), 4.0, F64(i)))
+  strokes = decode(encode([tap, tap, tap]))
+  spot = vec2(3.0, 4.0)
+  dot = Curve { start: spot, first_control: spot, second_control: spot, end: spot }
+  expect strokes.size == 3
+  expect strokes.all(decoded => decoded.is_dot() and decoded.curves() == [dot])
+}
+
+test "a box comes back as its four sides" {
+  corners = [vec2(0.0, 0.0), vec2(80.0, 0.0), vec2(80.0, 40.0), vec2(0.0, 40.0), vec2(0.0, 0.0)]
+  per_side = each(1, 7, 80)
+  var samples: List<Sample> = [sample_at(0.0, 0.0)]
+  for side in 0..4 {
+    for i in 1..=per_side {
+      point = corners[side].mix(corners[side + 1], F64(i) / F64(per_side))
+      samples.push(sample_at(point.x, point.y))
+    }
+  }
+
+  expect decode(encode([samples]))[0].curves().map(curve => curve.end) == corners[1..]
+}
+
+test "it doesn't matter how the bytes are split up" {
+  bytes = encode(small_drawing())
+  var receiver = Decoder.new()
+  for chunk in bytes.chunks(each(1, 2, 7, 29)) { receiver.push(chunk) }
+  expect receiver.received == bytes.size
+  expect receiver.finish() == decode(bytes)
+}
+
+test "bytes that stop anywhere give the beginning of the drawing" {
+  bytes = encode(small_drawing())
+  whole = decode(bytes)
+  stroke_ends = List.filled_by(4, count => encode(small_drawing()[..count]).size)
+  for size in 0..=bytes.size {
+    var receiver = Decoder.new()
+    receiver.push(bytes[..size])
+    expect receiver.strokes.count(part => part.is_finished)
+      == stroke_ends[1..].count(end => end <= size)
+    for index, part in receiver.strokes {
+      if part.is_finished { expect part == whole[index] }
+      if not part.is_dot() {
+        expect part.curves() == whole[index].curves()[..part.curves().size]
+      }
+    }
+
+    if not stroke_ends.has(size) { expect decode(bytes[..size]) fails :truncated(_) }
+  }
+}
+
+test "damage is reported where it is, and what came before it is kept" {
+  expect decode("PNG") fails :invalid(0)
+
+  bytes = encode(small_drawing())
+  var receiver = Decoder.new()
+  receiver.push(bytes)
+  for chunk in [List.filled(8, u8(0)), bytes] {
+    expect receiver.push(chunk) fails :invalid(offset) and offset == bytes.size
+  }
+
+  expect receiver.strokes == decode(bytes)
+  expect receiver.finish() fails :invalid(_)
+}

@@ -1,0 +1,94 @@
+// Turns bytes back into strokes, in whatever chunks they arrive.
+
+import ./bits { Reader, Unreadable }
+import ./format { Piece, Start }
+import ./geometry { Offset }
+import ./stroke { Stroke }
+import ./units { Tolerances }
+
+// Each case has the offset of the packet that couldn't be read.
+pub type Damaged = truncated(Size) | invalid(Size)
+
+pub Damaged is Shown {
+  fn text(self) -> Text {
+    match self {
+      :truncated(offset) => "the drawing stops in the middle of a stroke, after byte {offset}"
+      :invalid(offset) => "the data at byte {offset} isn't part of a valid drawing"
+    }
+  }
+}
+
+pub type Decoder {
+  // All that has arrived so far. Only the last stroke can be unfinished.
+  pub readonly strokes: List<Stroke> = [],
+
+  // How many bytes have been pushed, which is where a sender should resume.
+  pub readonly received: Size = 0,
+
+  pending: List<u8> = [],  // The beginning of a packet whose end hasn't arrived.
+  invalid_at: Size? = none,
+  tolerances: Tolerances? = none,
+  last_start: Start = Start {},
+  heading: Offset = Offset {},
+  scratch: Piece = Piece {},
+} where pending.size <= received
+
+pub fn Decoder.new() -> Decoder { Decoder {} }
+
+// Takes the next bytes of a drawing. After a failure, the strokes from before the damage remain,
+// and every later push fails in the same way.
+pub fn Decoder.push(edit self, chunk: [u8]) fails Damaged {
+  if @invalid_at is some(offset) { fail :invalid(offset) }
+  first_offset = @received - @pending.size
+  @received += chunk.size
+  var bytes = replace(edit @pending, [])
+  bytes.extend(chunk)
+
+  var used: Size = 0
+  while used < bytes.size {
+    size = @read_packet(bytes[used..]) catch problem {
+      if problem is :truncated { break }
+      @invalid_at = first_offset + used
+      fail :invalid(first_offset + used)
+    }
+
+    used += size
+  }
+
+  @pending = bytes[used..]
+}
+
+// Returns the strokes, or fails unless the bytes so far end where a stroke does.
+pub fn Decoder.finish(take self) -> List<Stroke> fails Damaged {
+  if @invalid_at is some(offset) { fail :invalid(offset) }
+  is_between_strokes = @strokes.last()?.is_finished else (@received == 0)
+  if not is_between_strokes or not @pending.is_empty() {
+    fail :truncated(@received - @pending.size)
+  }
+
+  @strokes
+}
+
+// Returns the packet's size. Nothing is kept of a packet until all of it has been read.
+fn Decoder.read_packet(edit self, bytes: [u8]) -> Size fails Unreadable {
+  var reader = Reader.new(bytes)
+  tolerances = @tolerances else {
+    @tolerances = format.read_header(edit reader)
+    return reader.align()
+  }
+
+  if edit @strokes.last() is some(last) and not last.is_finished {
+    format.read_piece(edit reader, edit @scratch, @heading)
+    size = reader.align()
+    if not last.add_piece(@scratch) { fail :invalid }
+    @heading = @scratch.shape.heading()
+    return size
+  }
+
+  start = format.read_start(edit reader, @last_start)
+  size = reader.align()
+  @strokes.push(Stroke.new(start, tolerances))
+  @last_start = start
+  @heading = Offset {}
+  size
+}

@@ -1,0 +1,97 @@
+// A decoded stroke: a chain of curves, with a track of pressure and one of time along it.
+
+import ./format { Piece, Start }
+import ./geometry { Position, Shape }
+import ./track { Knot, Level, Ramp }
+import ./units { Point, Tolerances, step }
+
+// A cubic Bézier curve, in the units of the samples.
+pub data Curve { start: Point, first_control: Point, second_control: Point, end: Point }
+
+// A curve as it's stored. It has at least one tick.
+pub data Segment { start: Position, shape: Shape }
+
+pub type Stroke {
+  internal readonly tolerances: Tolerances,
+  internal readonly segments: List<Segment> = [],
+  internal readonly pressure: Track,
+  internal readonly time: Track,
+  internal readonly last_position: Position,
+  ticks: Size = 0,
+
+  // It's false while more of the stroke has yet to arrive.
+  pub readonly is_finished: Bool = false,
+}
+
+pub Stroke is Equal
+
+// The level at the start of the stroke, and the knots after it.
+pub data Track { first: Level, knots: List<Knot> = [] }
+
+// Returns the stroke's curves in order. Each starts where the one before it ended. A dot is one
+// curve whose four points are the same, so that drawing it with round caps shows it.
+pub fn Stroke.curves(self) -> List<Curve> {
+  if @is_dot() {
+    return [@curve(Segment { start: @last_position, shape: Shape {} })]
+  }
+
+  @segments.map(segment => @curve(segment))
+}
+
+pub fn Stroke.is_dot(self) -> Bool { @segments.is_empty() }
+
+fn Stroke.curve(self, segment: Segment) -> Curve {
+  scale = step(@tolerances.position)
+  start = segment.start.point()
+  cubic = segment.shape.cubic()
+  Curve {
+    start: start * scale,
+    first_control: (start + cubic.first) * scale,
+    second_control: (start + cubic.second) * scale,
+    end: (start + cubic.end) * scale,
+  }
+}
+
+internal fn Stroke.new(start: Start, tolerances: Tolerances) -> Stroke {
+  Stroke {
+    tolerances,
+    pressure: Track { first: start.pressure },
+    time: Track { first: start.time },
+    last_position: start.position,
+  }
+}
+
+// Returns false, and changes nothing, if the piece would go out of range or has a knot past its
+// end.
+internal fn Stroke.add_piece(edit self, piece: Piece) -> Bool {
+  end = @last_position.moved(piece.shape.chord) else return false
+  ticks = Size.of(@ticks + piece.shape.ticks()) else return false
+  (pressure_knots, time_knots) = (@pressure.knots.size, @time.knots.size)
+  if not (@pressure.extend(piece.pressure, ticks) and @time.extend(piece.time, ticks)) {
+    @pressure.knots.truncate(pressure_knots)
+    @time.knots.truncate(time_knots)
+    return false
+  }
+
+  if ticks > @ticks {
+    @segments.push(Segment { start: @last_position, shape: piece.shape })
+  }
+
+  @last_position = end
+  @ticks = ticks
+  @is_finished = piece.is_last
+  true
+}
+
+// Stops and returns false at the first knot that's out of range.
+fn Track.extend(edit self, ramps: [Ramp], last_place: Size) -> Bool {
+  var knot = @knots.last() else Knot { place: 0, level: @first }
+  for ramp in ramps {
+    if knot.place > last_place - ramp.run { return false }
+    level = Level.of(knot.level + ramp.rise) else return false
+    knot = Knot { place: knot.place + ramp.run, level }
+    @knots.push(knot)
+  }
+
+  true
+}
