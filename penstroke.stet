@@ -7,6 +7,7 @@ pub module
 
 import ./src/decoder
 import ./src/encoder
+import ./src/replay
 import ./src/stroke
 import ./src/units
 
@@ -24,6 +25,8 @@ pub type Decoder = decoder.Decoder
 pub type Damaged = decoder.Damaged
 pub type Stroke = stroke.Stroke
 pub type Curve = stroke.Curve
+pub type View = replay.View
+pub type Zoom = replay.Zoom
 
 // A stroke with no samples has no position, and leaving it out would renumber those after it.
 pub data EmptyStroke { index: Size }

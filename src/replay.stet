@@ -1,0 +1,155 @@
+// Turns a stroke into short lines on a screen, with as many as the zoom needs.
+
+import vectors { vec2 }
+
+import ./geometry { Cubic, Shape }
+import ./stroke { Segment, Stroke, Track }
+import ./track { Knot }
+import ./units { Point, Sample, step }
+
+// How many pixels a line may be from the curve that it stands for.
+const flatness = 0.1
+
+// A part of a curve that needs more lines than this is halved, to see if some of it is out of
+// sight.
+const max_lines = 16
+
+// Over less of its parameter than this, a curve is as straight as an F64 can tell.
+const min_span = 1e-9
+
+// The limit keeps every position on the screen finite.
+pub type Zoom = F64 where 0.0 < it <= 1e100
+
+// A screen of width by height pixels. Its corner is at (left, top) in the drawing, and it has zoom
+// pixels to each of the drawing's units.
+pub data View { width: F64, height: F64, zoom: Zoom = 1.0, left: F64 = 0.0, top: F64 = 0.0 }
+
+// Visits the points to join with straight lines, in order. Their x and y are in the view's pixels,
+// and pressure and time vary evenly between them. A dot is visited at least twice, so it's a line
+// too.
+//
+// It stops where the pen was at the time `until`, and visits nothing if that's before the stroke.
+// Parts that are more than a screen out of sight get few points, so a deep zoom stays cheap.
+pub fn View.replay(self, stroke: Stroke, visit: fn(Sample), until: F64 = F64.infinity()) {
+  var pressure = Cursor.new(stroke.pressure, step(stroke.tolerances.pressure))
+  var time = Cursor.new(stroke.time, step(stroke.tolerances.time))
+  var from = Stop { t: 0.0, pressure: pressure.last_value(), time: time.last_value() }
+  if from.time > until { return }
+
+  dot = [Segment { start: stroke.last_position, shape: Shape {} }]
+  segments = if stroke.is_dot() { dot[..] } else { stroke.segments[..] }
+  var start = 0
+  for segment in segments {
+    curve = @project(segment, step(stroke.tolerances.position))
+    if start == 0 { visit(curve.sample(from)) }
+    end = start + segment.shape.ticks()
+    from = Stop { ..from, t: 0.0 }
+    loop {
+      place = min(end, min(pressure.next_place(), time.next_place()))
+      t = F64(place - start) / F64(max(end - start, 1))
+      to = Stop { t, pressure: pressure.advance(place), time: time.advance(place) }
+      if to.time > until {
+        return @flatten(
+          curve,
+          from,
+          from.mix(to, (until - from.time) / (to.time - from.time)),
+          visit,
+        )
+      }
+
+      @flatten(curve, from, to, visit)
+      from = to
+      if place == end and min(pressure.next_place(), time.next_place()) > end { break }
+    }
+
+    start = end
+  }
+}
+
+// Visits points along a curve, after one stop and up to the next.
+fn View.flatten(self, curve: Projected, from: Stop, to: Stop, visit: fn(Sample)) {
+  whole_sag = curve.sag * (to.t - from.t) * (to.t - from.t)
+  var done = 0.0, span = 1.0
+  while done < 1.0 {
+    next = min(done + span, 1.0)
+    span = next - done
+    (first, last) = (from.mix(to, done), from.mix(to, next))
+    sag = whole_sag * span * span
+    var lines = (sag / flatness).sqrt().ceil().to_int_clamped(1, max_lines + 1)
+    if lines > max_lines {
+      if span > min_span and @is_near(curve.at(first.t), curve.at(last.t), sag) {
+        span /= 2.0
+        continue
+      }
+
+      lines = 1
+    }
+
+    for line in 1..lines { visit(curve.sample(first.mix(last, F64(line) / F64(lines)))) }
+    visit(curve.sample(last))
+    done = next
+    span *= 2.0
+  }
+}
+
+// Whether a curve that stays within `sag` of this chord might come near the screen. The margin is
+// for wide ink, which can show when its middle doesn't.
+fn View.is_near(self, a: Point, b: Point, sag: F64) -> Bool {
+  margin = max(@width, @height) + sag
+  (low, high) = (a.min(b), a.max(b))
+  high.x >= -margin and high.y >= -margin and low.x <= @width + margin and low.y <= @height + margin
+}
+
+// A point of a curve at which it ends or a track has a knot. Everything varies evenly between two.
+type Stop { t: F64, pressure: F64, time: F64 }
+
+Stop is vector
+
+fn Stop.mix(self, other: Stop, share: F64) -> Stop {
+  if share == 1.0 { other } else { self + (other - self) * share }
+}
+
+// A curve in steps, with what's needed to put it on the screen. Its sag is in pixels.
+type Projected { start: Point, cubic: Cubic, scale: F64, corner: Point, zoom: F64, sag: F64 }
+
+fn View.project(self, segment: Segment, scale: F64) -> Projected {
+  cubic = segment.shape.cubic()
+  Projected {
+    start: segment.start.point(),
+    cubic,
+    scale,
+    corner: vec2(@left, @top),
+    zoom: @zoom,
+    sag: cubic.sag() * scale * @zoom,
+  }
+}
+
+fn Projected.at(self, t: F64) -> Point { ((@start + @cubic.at(t)) * @scale - @corner) * @zoom }
+
+fn Projected.sample(self, stop: Stop) -> Sample {
+  point = @at(stop.t)
+  Sample { x: point.x, y: point.y, pressure: stop.pressure, time: stop.time }
+}
+
+// Reads a track from start to end.
+type Cursor { last: Knot, ahead: [Knot], scale: F64 }
+
+fn Cursor.new(track: Track, scale: F64) -> Cursor {
+  Cursor { last: Knot { place: 0, level: track.first }, ahead: track.knots, scale }
+}
+
+fn Cursor.last_value(self) -> F64 { F64(@last.level) * @scale }
+fn Cursor.next_place(self) -> Int { @ahead.first()?.place else Int.max_value() }
+
+// Returns the value at a place that's no further than the next knot. It passes at most one knot.
+fn Cursor.advance(edit self, place: Int) -> F64 {
+  next = @ahead.first() else return @last_value()
+  if place < next.place {
+    share = F64(place - @last.place) / F64(next.place - @last.place)
+    return (F64(@last.level) + F64(next.level - @last.level) * share) * @scale
+  }
+
+  @last = next
+  @ahead = @ahead[1..]
+  @last_value()
+}

@@ -1,0 +1,27 @@
+import vectors { Vec2, vec2 }
+
+import penstroke { Curve, Sample, Stroke, View }
+
+pub type Point = Vec2<F64>
+
+pub fn point_of(sample: Sample) -> Point { vec2(sample.x, sample.y) }
+
+pub fn replayed(stroke: Stroke, view: View, until: F64 = F64.infinity()) -> List<Sample> {
+  var samples = List<Sample>()
+  view.replay(stroke, sample => samples.push(sample), until)
+  samples
+}
+
+// De Casteljau's construction, which the package doesn't use.
+pub fn point_on(curve: Curve, t: F64) -> Point {
+  a = curve.start.mix(curve.first_control, t)
+  b = curve.first_control.mix(curve.second_control, t)
+  c = curve.second_control.mix(curve.end, t)
+  a.mix(b, t).mix(b.mix(c, t), t)
+}
+
+pub fn distance_to_line(point: Point, from: Sample, to: Sample) -> F64 {
+  (way, line) = (point - point_of(from), point_of(to) - point_of(from))
+  if line.length_squared() == 0.0 { return way.length() }
+  (way - line * (way.dot(line) / line.length_squared()).clamp(0.0, 1.0)).length()
+}

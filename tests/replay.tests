@@ -1,0 +1,63 @@
+import vectors { vec2 }
+
+import penstroke { Sample, Stroke, View }
+
+import ./helpers { distance_to_line, point_of, point_on, replayed }
+
+const screen = View { width: 800.0, height: 600.0 }
+
+fn round_trip(samples: List<Sample>) -> Stroke { penstroke.decode(penstroke.encode([samples]))[0] }
+
+// It takes 100 ms for each radian.
+fn circle() -> Stroke {
+  round_trip(List.filled_by(126, i => {
+    angle = F64(i) / 20.0
+    Sample { x: 50.0 * angle.cos(), y: 50.0 * angle.sin(), pressure: 0.6, time: 100.0 * angle }
+  }))
+}
+
+test "a dot is a line of no length, wherever the view is" {
+  dot = round_trip([Sample { x: 3.0, y: 4.0, pressure: 0.6, time: 80.0 }])
+  spot = Sample { x: 20.0, y: 50.0, pressure: 0.6, time: 80.0 }
+  expect replayed(dot, View { ..screen, zoom: 10.0, left: 1.0, top: -1.0 }) == [spot, spot]
+}
+
+test "at any zoom, a few lines follow the curve to a tenth of a pixel" {
+  stroke = circle()
+  zoom = each(1e-6, 0.1, 1.0, 5.0, 100.0, 1e4, 1e7, 1e11)
+  for curve in stroke.curves() {
+    for i in 0..=17 {
+      corner = point_on(curve, F64(i) / 17.0) - vec2(400.0, 300.0) / zoom
+      points = replayed(stroke, View { ..screen, zoom, left: corner.x, top: corner.y })
+      expect points.size < 400
+      expect (points.size - 1).any_below(at => {
+        distance_to_line(vec2(400.0, 300.0), points[at], points[at + 1]) <= 0.1
+      })
+    }
+  }
+}
+
+test "a zoom past what floats can show still ends quickly" {
+  expect replayed(circle(), View { ..screen, zoom: 1e100, left: 50.0 }).size < 400
+}
+
+test "a replay stops where the pen was at that time" {
+  stroke = circle()
+  expect replayed(stroke, screen, until: -1.0) == []
+
+  until = each(0.0, 100.0, 333.0, 600.0)
+  last = replayed(stroke, screen, until).last() else panic("the stroke has begun")
+  expect last.time.is_near(until, 1e-9)
+
+  // The pen moves 8 pixels in the 16 ms that the time may be out by.
+  pen = vec2((until / 100.0).cos(), (until / 100.0).sin()) * 50.0
+  expect (point_of(last) - pen).length() <= 8.5
+}
+
+test "a replay waits where the pen did" {
+  stroke = round_trip(List.filled_by(400, i => {
+    Sample { x: F64(min(i, 50) + max(i - 350, 0)), y: 0.0, pressure: 0.6, time: 4.0 * F64(i) }
+  }))
+
+  expect replayed(stroke, screen, until: each(250.0, 800.0, 1350.0)).last()?.x == 50.0
+}
