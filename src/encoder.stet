@@ -113,7 +113,7 @@ fn Encoder.start_stroke(edit self, reading: Reading) {
 
 fn Encoder.write_up_to_corners(edit self) {
   while @detector.next_corner() is some(corner) {
-    if corner < @first_number { panic("no curve may pass a sample that could be a corner") }
+    if corner < @first_number { continue }  // make_room ended a curve there while it was undecided.
     while @first_number < corner { @write_piece(@take_curve(corner - @first_number)) }
     @is_at_corner = true
   }

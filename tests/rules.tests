@@ -1,0 +1,187 @@
+// Checks the rules in NOTES.md from outside, by comparing what's replayed with what was drawn.
+import random
+import vectors { vec2 }
+
+import penstroke { Options, Sample, Stroke, Tolerances, View }
+
+import ../src/corners { Detector }
+import ./helpers { distance_to_line, point_of, replayed }
+
+// The part of a line between two shares of its length. It's empty if low is above high.
+data Interval { low: F64, high: F64 }
+
+// Returns the part of a line that's within the radius of (0, 0).
+fn part_within(radius: F64, from: helpers.Point, to: helpers.Point) -> Interval {
+  nothing = Interval { low: 2.0, high: -1.0 }
+  line = to - from
+  length = line.length()
+  if length == 0.0 {
+    return if from.length() <= radius { Interval { low: 0.0, high: 1.0 } } else { nothing }
+  }
+
+  across = from.cross(line / length)
+  if across.abs() > radius { return nothing }
+  (middle, half) = (-from.dot(line / length), (radius * radius - across * across).sqrt())
+  Interval { low: max((middle - half) / length, 0.0), high: min((middle + half) / length, 1.0) }
+}
+
+// Whether someone who follows the ink, and never turns back, comes near each sample in turn, at a
+// spot where the value is near the sample's too.
+fn passes_all(
+  ink: [Sample],
+  samples: [Sample],
+  radius: F64,
+  slack: F64,
+  value: fn(Sample) -> F64,
+) -> Bool {
+  var line = 0, share = 0.0
+  for sample in samples {
+    loop {
+      [from, to, ..] = ink[line..] else return false
+      near = part_within(radius, point_of(from) - point_of(sample), point_of(to) - point_of(sample))
+      (before, after) = (value(from) - value(sample), value(to) - value(sample))
+      alike = part_within(slack, vec2(before, 0.0), vec2(after, 0.0))
+      share = max(share, max(near.low, alike.low))
+      if share <= min(near.high, alike.high) { break }
+      (line, share) = (line + 1, 0.0)
+    }
+  }
+
+  true
+}
+
+// Whether all of the ink is near the lines that join the samples, in their order.
+fn stays_close(ink: [Sample], samples: [Sample], tolerance: F64) -> Bool {
+  var line = 0
+  for spot in ink {
+    loop {
+      to = samples.get(line) else return false
+      from = samples[max(line - 1, 0)]
+      limit = tolerance + max(tolerance, (point_of(to) - point_of(from)).length() / 4.0)
+      if distance_to_line(point_of(spot), from, to) <= limit { break }
+      line += 1
+    }
+  }
+
+  true
+}
+
+// The detector runs by itself here, so it knows nothing of the encoder's window.
+fn keeps_corners(stroke: Stroke, samples: [Sample], options: Options) -> Bool {
+  step = options.tolerances.position / 2.0
+  curves = stroke.curves()
+  endpoints = [curves[0].start] + curves.map(curve => curve.end)
+  var detector = Detector.new(options.corner_degrees), passed = 0
+  for number in 0..=samples.size {
+    if number < samples.size {
+      detector.add(point_of(samples[number]) / step)
+    } else {
+      detector.end_stroke()
+    }
+
+    while detector.next_corner() is some(corner) {
+      rounded = (point_of(samples[corner]) / step).map(steps => steps.round_half_even()) * step
+      passed += endpoints[passed..].find(rounded) else return false
+    }
+  }
+
+  true
+}
+
+fn check_rules(drawing: [List<Sample>], options: Options = Options {}) {
+  Tolerances { position, pressure, time } = options.tolerances
+  strokes = penstroke.decode(penstroke.encode(drawing, options))
+  expect strokes.size == drawing.size
+
+  // At this zoom, the lines are within a thousandth of the tolerance of the curves.
+  view = View { width: F64.infinity(), height: F64.infinity(), zoom: 100.0 / position }
+  for index, samples in drawing {
+    ink = replayed(strokes[index], view).map(spot => {
+      Sample { ..spot, x: spot.x / view.zoom, y: spot.y / view.zoom }
+    })
+
+    expect passes_all(ink, samples, position, pressure, sample => sample.pressure)
+    expect passes_all(ink, samples, position, time, sample => sample.time)
+    expect stays_close(ink, samples, position)
+    expect keeps_corners(strokes[index], samples, options)
+    expect (ink.size - 1).all_below(i => ink[i].time <= ink[i + 1].time)
+  }
+}
+
+// A pen that curves, turns sharply, doubles back, rests, trembles and jumps. Its times may repeat.
+fn scribble(edit rng: random.Rng, count: Size) -> List<Sample> {
+  var point = vec2(rng.normal(), rng.normal()) * 500.0, pressure = rng.float()
+  var time = 1.8e12 * rng.float(), angle = 0.0, turn = 0.0, speed = 1.0
+  tremble = [0.0, 0.05, 0.6][rng.below(3)]
+  List.filled_by(count, _ => {
+    if rng.chance(0.04) { speed = [0.0, 0.02, 0.3, 1.0, 4.0, 30.0][rng.below(6)] }
+    if rng.chance(0.05) { turn = 0.1 * rng.normal() }
+    angle += if rng.chance(0.02) { F64(45 * rng.below(8)).to_radians() } else { turn }
+    point += vec2(angle.cos(), angle.sin()) * if rng.chance(0.005) { 300.0 } else { speed }
+    pressure = if rng.chance(0.02) { rng.float() } else { (pressure + 0.01 * rng.normal()).abs() }
+    time += if rng.chance(0.01) { 900.0 } else { 4.17 * F64(rng.below(3)) }
+    Sample {
+      x: point.x + tremble * rng.normal(),
+      y: point.y + tremble * rng.normal(),
+      pressure,
+      time,
+    }
+  })
+}
+
+test "the rules hold for scribbles" (seed: Int) {
+  set_time_limit(120s)
+  var rng = random.new(seed)
+  drawing = List.filled_by(3, _ => scribble(edit rng, rng.between(1, [3, 40, 400][rng.below(3)])))
+  tolerances = [
+    Tolerances {},
+    Tolerances { position: 0.03, pressure: 0.001, time: 1.0 },
+    Tolerances { position: 7.0, pressure: 0.4, time: 500.0 },
+  ][rng.below(3)]
+
+  window = [2, 5, 24, 128, 256][rng.below(5)]
+  check_rules(drawing, Options { tolerances, window, corner_degrees: F64(rng.between(10, 180)) })
+}
+
+test "the rules hold when the pen rests in a corner for longer than the window" {
+  (rest, speed) = (each(0, 120, 127, 128, 600), each(0.1, 2.0))
+  samples = List.filled_by(200 + rest, i => {
+    (x, y) = (F64(min(i, 100)) * speed, F64(max(i - 100 - rest, 0)) * speed)
+    Sample { x, y, pressure: 0.5 + 0.4 * (F64(i) / 30.0).sin(), time: 4.0 * F64(i) }
+  })
+
+  check_rules([samples])
+  curves = penstroke.decode(penstroke.encode([samples]))[0].curves()
+  expect curves.any(curve => (curve.end - vec2(100.0 * speed, 0.0)).length() <= 0.5)
+}
+
+test "the rules hold when every sample of the largest window needs its own knots" {
+  speed = each(0.0, 1.0)
+  samples = List.filled_by(each(255, 256, 257, 510, 511), i => {
+    Sample { x: speed * F64(i), y: 0.0, pressure: F64(i % 2), time: 100.0 * F64(i * i) }
+  })
+
+  check_rules([samples], Options { window: 256 })
+}
+
+test "the rules hold at the limits of every range" {
+  (far, hard, late) = (0.5 * F64(1 << 28), 0.03 * F64(1 << 43), 16.0 * F64(1 << 43))
+  low = Sample { x: -far, y: -far, pressure: -hard, time: -late }
+  high = Sample { x: far, y: far, pressure: hard, time: late }
+  var rng = random.new(1)
+  in_the_corner = scribble(edit rng, 300).map(sample => Sample {
+    x: far - sample.x.abs(),
+    y: sample.y.abs() - far,
+    pressure: hard - sample.pressure,
+    time: sample.time - late,
+  })
+
+  huge_arc = List.filled_by(40, i => {
+    Sample { ..low, x: far * (F64(i) / 400.0).cos(), y: far * (F64(i) / 400.0).sin() }
+  })
+
+  check_rules([[low, high], [high], [low], in_the_corner, huge_arc])
+  expect penstroke.encode([
+    [Sample { ..high, x: far + 0.01 }],
+  ]) fails penstroke.BadSample.out_of_range
+}
