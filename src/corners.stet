@@ -16,11 +16,11 @@ import ./units { Point, steps_per_tolerance }
 
 const mark_spacing = 1.0
 
-// It's long enough that noise within the tolerance doesn't look like a turn.
-const arm_length = 6.0 * steps_per_tolerance
+// A shorter arm would take noise for a corner, and a longer one the loop of a small letter.
+const arm_length = 4.0 * steps_per_tolerance
 
-// An arm passes at most 13 marks, and the marks in use cover three arms.
-const ring_size = 64
+// An arm passes at most 9 marks, and the marks in use cover three arms.
+const ring_size = 32
 
 type Mark {
   point: Point = vec2(0.0, 0.0),

@@ -27,8 +27,8 @@ fn plain_corners(points: [Point]) -> List<Int> {
   }
 
   sharpness = List.filled_by(marks.size, i => {
-    a = along.find_last_where(there => along[i] - there >= 12.0) else return 0.0
-    b = along.find_where(there => there - along[i] >= 12.0) else return 0.0
+    a = along.find_last_where(there => along[i] - there >= 8.0) else return 0.0
+    b = along.find_where(there => there - along[i] >= 8.0) else return 0.0
     arriving = (points[marks[i]] - points[marks[a]]) / (along[i] - along[a])
     leaving = (points[marks[b]] - points[marks[i]]) / (along[b] - along[i])
     (leaving - arriving).length_squared()
@@ -37,7 +37,7 @@ fn plain_corners(points: [Point]) -> List<Int> {
   var corners = List<Int>()
   for i, own in sharpness {
     is_sharpest = marks.size.all_below(j => {
-      (along[j] - along[i]).abs() >= 12.0 or sharpness[j] < own or (sharpness[j] == own and j >= i)
+      (along[j] - along[i]).abs() >= 8.0 or sharpness[j] < own or (sharpness[j] == own and j >= i)
     })
 
     if is_sharpest and own.sqrt() > 2.0 * F64(25).to_radians().sin() { corners.push(marks[i]) }

@@ -16,7 +16,7 @@ pub type Degrees = F64 where 0.0 < it <= 180.0
 pub data Options {
   tolerances: Tolerances = Tolerances {},
 
-  // A turn of more than this, within six tolerances of a point, is a corner.
+  // A turn of more than this, within four tolerances of a point, is a corner.
   corner_degrees: Degrees = 50.0,
 
   // The most samples that are held. A smaller window emits its bytes sooner, but needs more of
