@@ -5,7 +5,7 @@ import vectors { vec2 }
 import ./geometry { Cubic, Shape }
 import ./stroke { Segment, Stroke, Track }
 import ./track { Knot }
-import ./units { Point, Sample, step }
+import ./units { Point, Sample, Tolerances, step }
 
 // How many pixels a line may be from the curve that it stands for.
 const flatness = 0.1
@@ -40,7 +40,7 @@ pub fn View.replay(self, stroke: Stroke, visit: fn(Sample), until: F64 = F64.inf
   segments = if stroke.is_dot() { dot[..] } else { stroke.segments[..] }
   var start = 0
   for segment in segments {
-    curve = @project(segment, step(stroke.tolerances.position))
+    curve = @project(segment, stroke.tolerances)
     if start == 0 { visit(curve.sample(from)) }
     end = start + segment.shape.ticks()
     from = Stop { ..from, t: 0.0 }
@@ -85,6 +85,10 @@ fn View.flatten(self, curve: Projected, from: Stop, to: Stop, visit: fn(Sample))
       lines = 1
     }
 
+    // A caller may draw each line at one width, so even a straight part has to taper in stages.
+    stages = (last.pressure - first.pressure).abs() / curve.pressure_per_line
+    lines = stages.ceil().to_int_clamped(lines, max_lines)
+
     for line in 1..lines { visit(curve.sample(first.mix(last, F64(line) / F64(lines)))) }
     visit(curve.sample(last))
     done = next
@@ -110,9 +114,18 @@ fn Stop.mix(self, other: Stop, share: F64) -> Stop {
 }
 
 // A curve in steps, with what's needed to put it on the screen. Its sag is in pixels.
-type Projected { start: Point, cubic: Cubic, scale: F64, corner: Point, zoom: F64, sag: F64 }
+type Projected {
+  start: Point,
+  cubic: Cubic,
+  scale: F64,
+  corner: Point,
+  zoom: F64,
+  sag: F64,
+  pressure_per_line: F64,
+}
 
-fn View.project(self, segment: Segment, scale: F64) -> Projected {
+fn View.project(self, segment: Segment, tolerances: Tolerances) -> Projected {
+  scale = step(tolerances.position)
   cubic = segment.shape.cubic()
   Projected {
     start: segment.start.point(),
@@ -121,6 +134,7 @@ fn View.project(self, segment: Segment, scale: F64) -> Projected {
     corner: vec2(@left, @top),
     zoom: @zoom,
     sag: cubic.sag() * scale * @zoom,
+    pressure_per_line: tolerances.pressure,
   }
 }
 

@@ -61,3 +61,15 @@ test "a replay waits where the pen did" {
 
   expect replayed(stroke, screen, until: each(250.0, 800.0, 1350.0)).last()?.x == 50.0
 }
+
+test "a straight line tapers gradually" {
+  stroke = round_trip([
+    Sample { x: 0.0, y: 0.0, pressure: 0.3, time: 0.0 },
+    Sample { x: 100.0, y: 0.0, pressure: 0.7, time: 0.0 },
+  ])
+
+  points = replayed(stroke, screen)
+  for i in 1..points.size {
+    expect 0.0 < points[i].pressure - points[i - 1].pressure <= 0.03
+  }
+}
