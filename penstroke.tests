@@ -82,3 +82,16 @@ test "damage is reported where it is, and what came before it is kept" {
   expect receiver.strokes == decode(bytes)
   expect receiver.finish() fails :invalid(_)
 }
+
+test "whatever damaged bytes decode to can be drawn" (at: Size, junk: List<u8>, zoom: Zoom) {
+  var bytes = encode(small_drawing()), receiver = Decoder.new()
+  for i, byte in junk { bytes[(at + i) % bytes.size] = byte }
+  receiver.push(bytes) catch _ {}
+  view = View { width: 800.0, height: 600.0, zoom }
+  for decoded in receiver.strokes {
+    expect decoded.curves().all(curve => curve.end.is_finite())
+    view.replay(decoded, spot => {
+      expect [spot.x, spot.y, spot.pressure, spot.time].all(number => number.is_finite())
+    })
+  }
+}

@@ -38,14 +38,22 @@ pub fn Decoder.new() -> Decoder { Decoder {} }
 // Takes the next bytes of a drawing. After a failure, the strokes from before the damage remain,
 // and every later push fails in the same way.
 pub fn Decoder.push(edit self, chunk: [u8]) fails Damaged {
+  claim never panics except [count_received]
+  claim terminates
+
+  // Later bytes never remove, move or alter a stroke that was finished.
+  claim keeps_finished(old @strokes, @strokes)
+
   if @invalid_at is some(offset) { fail :invalid(offset) }
   first_offset = @received - @pending.size
-  @received += chunk.size
+  @received = count_received(@received, chunk)
   var bytes = replace(edit @pending, [])
   bytes.extend(chunk)
 
   var used: Size = 0
   while used < bytes.size {
+    invariant keeps_finished(old @strokes, @strokes)
+
     size = @read_packet(bytes[used..]) catch problem {
       if problem is :truncated { break }
       @invalid_at = first_offset + used
@@ -71,6 +79,9 @@ pub fn Decoder.finish(take self) -> List<Stroke> fails Damaged {
 
 // Returns the packet's size. Nothing is kept of a packet until all of it has been read.
 fn Decoder.read_packet(edit self, bytes: [u8]) -> Size fails Unreadable {
+  claim if succeeds { 0 < result <= bytes.size }
+  claim keeps_finished(old @strokes, @strokes)
+
   var reader = Reader.new(bytes)
   tolerances = @tolerances else {
     @tolerances = format.read_header(edit reader)
@@ -91,4 +102,14 @@ fn Decoder.read_packet(edit self, bytes: [u8]) -> Size fails Unreadable {
   @last_start = start
   @heading = Offset {}
   size
+}
+
+fn count_received(before: Size, chunk: [u8]) -> Size {
+  Size.of(before + chunk.size) else panic("a drawing can't have more than 2^56 bytes")
+}
+
+spec fn keeps_finished(before: [Stroke], after: [Stroke]) -> Bool {
+  after.size >= before.size and every i, stroke in before {
+    if stroke.is_finished { identical(after[i], stroke) }
+  }
 }
