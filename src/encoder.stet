@@ -54,16 +54,28 @@ pub type Encoder {
   time: Thinner = Thinner.new(0),
   piece: Piece = Piece {},  // It has the last shape that was written, and the ramps made since.
 }
+  claim every pub method {
+    @options.window == old @options.window and if (old self).has_room() { @has_room() }
+  }
+
+// Between calls, the window is never full.
+spec fn Encoder.has_room(self) -> Bool { @points.size < @options.window }
 
 type Values { pressure: F64, time: F64 }
 
 pub fn Encoder.new(options: Options = Options {}) -> Encoder {
+  claim result.held_samples() == 0 and result.has_room()
+  claim result.options.window == options.window
+
   Encoder { options, detector: Detector.new(options.corner_degrees) }
 }
 
 // Takes the pen's next sample, which starts a stroke if the pen was up, and appends any bytes that
 // are now settled. If the sample is refused, nothing changes, and the stroke can go on.
 pub fn Encoder.add(edit self, sample: Sample, edit output: List<u8>) fails BadSample {
+  claim output.starts_with(old output)
+  claim if fails { identical(self, old self) and output == old output }
+
   reading = @options.tolerances.to_steps(sample)
   if not reading.is_in_range() { fail :out_of_range }
   if @values.last() is some(last) and reading.time < last.time { fail :time_went_back }
@@ -79,6 +91,9 @@ pub fn Encoder.add(edit self, sample: Sample, edit output: List<u8>) fails BadSa
 
 // Ends the stroke, and appends the rest of its bytes. It does nothing if the pen is already up.
 pub fn Encoder.lift(edit self, edit output: List<u8>) {
+  claim output.starts_with(old output)
+  claim @held_samples() == 0
+
   if @points.is_empty() { return }
   @detector.end_stroke()
   @write_up_to_corners()
@@ -112,6 +127,8 @@ fn Encoder.start_stroke(edit self, reading: Reading) {
 }
 
 fn Encoder.write_up_to_corners(edit self) {
+  claim @points.size <= old @points.size
+
   while @detector.next_corner() is some(corner) {
     if corner < @first_number { continue }  // make_room ended a curve there while it was undecided.
     while @first_number < corner { @write_piece(@take_curve(corner - @first_number)) }
@@ -145,6 +162,8 @@ fn Encoder.is_resting(self) -> Bool {
 
 // Fits a curve that ends no later than the limit, and removes its samples from the window.
 fn Encoder.take_curve(edit self, limit: Int) -> Shape {
+  claim @points.size < old @points.size
+
   heading = if @is_at_corner { Offset {} } else { @piece.shape.heading() }
   found = @fitter.next_curve(@points[..limit + 1], heading)
   for index in 0..found.end { @track(index + 1, @fitter.ticks[index]) }

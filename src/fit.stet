@@ -46,15 +46,24 @@ pub fn Fitter.new() -> Fitter { Fitter {} }
 pub fn Fitter.next_curve(edit self, points: [Point], heading: Offset) -> Fit {
   require 2 <= points.size <= max_samples
 
+  claim 0 < result.end < points.size
+
   if heading.longer_side() >= min_heading and @longest(points, heading) is some(fit) { return fit }
   @longest(points, Offset {}) else panic("a straight line joins any two neighbors")
 }
 
 // Tries all the points, and then searches by halves. It stops when little is left to gain.
 fn Fitter.longest(edit self, points: [Point], heading: Offset) -> Fit? {
+  claim if result is some(fit) { 0 < fit.end < points.size }
+
   start = Position.nearest(points[0])
   var best: Fit? = none, reached = 0, missed = points.size, end = points.size - 1
   while missed - reached > 1 + reached / 8 {
+    invariant 0 <= reached and missed <= points.size
+    invariant if missed - reached > 1 { reached < end < missed }
+    invariant if best is some(fit) { 0 < fit.end < points.size }
+    decreases missed - reached
+
     span = Span {
       points: points[..end + 1],
       origin: start.point(),
