@@ -13,3 +13,14 @@
 5. Bytes that were emitted never change, and whatever part of them has arrived can be drawn.
 6. However long I keep the pen down, only a short window of samples is held back.
 7. No bytes, however damaged, crash the program that decodes them.
+
+## Other rules that a user would notice
+- Positions, pressures and times are stored in steps of half their tolerance. A pressure above zero is never rounded to zero.
+- A stroke is a dot if it's shorter than the window and stays within the tolerance of its rounded start. A longer press that trembles may get tiny curves.
+- A turn within four tolerances of either end of a stroke isn't a corner.
+- Lifting a pen that's already up does nothing, but `encode` refuses a stroke with no samples.
+- Times may repeat within a stroke, and may go back between strokes.
+- Pressure is tied to places on the stroke, and not to times. So if it changes while the pen rests, its peaks are kept, but not when in the rest they came.
+- Until a stroke is finished, the pressure and time along its newest curves are the last that arrived, and later bytes may correct them. The curves themselves never move.
+- After damaged bytes, a decoder keeps what it had and refuses everything more.
+- Each encoder's bytes are a drawing of their own. A new encoder can't continue an old one's bytes.
