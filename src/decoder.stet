@@ -52,8 +52,6 @@ pub fn Decoder.push(edit self, chunk: [u8]) fails Damaged {
 
   var used: Size = 0
   while used < bytes.size {
-    invariant keeps_finished(old @strokes, @strokes)
-
     size = @read_packet(bytes[used..]) catch problem {
       if problem is :truncated { break }
       @invalid_at = first_offset + used

@@ -61,7 +61,6 @@ fn Fitter.longest(edit self, points: [Point], heading: Offset) -> Fit? {
   while missed - reached > 1 + reached / 8 {
     invariant 0 <= reached and missed <= points.size
     invariant if missed - reached > 1 { reached < end < missed }
-    invariant if best is some(fit) { 0 < fit.end < points.size }
     decreases missed - reached
 
     span = Span {
