@@ -16,7 +16,7 @@
 
 ## Other rules that a user would notice
 - Positions, pressures and times are stored in steps of half their tolerance. A pressure above zero is never rounded to zero.
-- A stroke is a dot if it's shorter than the window and stays within the tolerance of its rounded start. A longer press that trembles may get tiny curves.
+- A tap that trembles is still a dot, as long as it stays inside the tolerance of its rounded start. If it fills the window, or shakes enough to make a corner, it may get tiny curves instead.
 - A turn within four tolerances of either end of a stroke isn't a corner.
 - Lifting a pen that's already up does nothing, but `encode` refuses a stroke with no samples.
 - Times may repeat within a stroke, and may go back between strokes.
