@@ -41,8 +41,12 @@ pub fn Decoder.push(edit self, chunk: [u8]) fails Damaged {
   claim never panics except [count_received]
   claim terminates
 
-  // Later bytes never remove, move or alter a stroke that was finished.
-  claim keeps_finished(old @strokes, @strokes)
+  // Later bytes, even damaged ones, only add to what has arrived.
+  claim only_grow(old @strokes, @strokes)
+
+  // The first failure is final.
+  claim if fails problem { problem is :invalid(offset) and @invalid_at == offset }
+  claim if old @invalid_at is not none { fails and identical(self, old self) }
 
   if @invalid_at is some(offset) { fail :invalid(offset) }
   first_offset = @received - @pending.size
@@ -52,6 +56,8 @@ pub fn Decoder.push(edit self, chunk: [u8]) fails Damaged {
 
   var used: Size = 0
   while used < bytes.size {
+    invariant only_grow(old @strokes, @strokes)
+
     size = @read_packet(bytes[used..]) catch problem {
       if problem is :truncated { break }
       @invalid_at = first_offset + used
@@ -66,6 +72,10 @@ pub fn Decoder.push(edit self, chunk: [u8]) fails Damaged {
 
 // Returns the strokes, or fails unless the bytes so far end where a stroke does.
 pub fn Decoder.finish(take self) -> List<Stroke> fails Damaged {
+  claim never panics
+  claim if succeeds { identical(result, @strokes) }
+  claim if @invalid_at is some(offset) { fails :invalid(at) and at == offset }
+
   if @invalid_at is some(offset) { fail :invalid(offset) }
   is_between_strokes = @strokes.last()?.is_finished else (@received == 0)
   if not is_between_strokes or not @pending.is_empty() {
@@ -78,7 +88,8 @@ pub fn Decoder.finish(take self) -> List<Stroke> fails Damaged {
 // Returns the packet's size. Nothing is kept of a packet until all of it has been read.
 fn Decoder.read_packet(edit self, bytes: [u8]) -> Size fails Unreadable {
   claim if succeeds { 0 < result <= bytes.size }
-  claim keeps_finished(old @strokes, @strokes)
+  claim only_grow(old @strokes, @strokes)
+  claim if fails { identical(@strokes, old @strokes) }
 
   var reader = Reader.new(bytes)
   tolerances = @tolerances else {
@@ -106,8 +117,6 @@ fn count_received(before: Size, chunk: [u8]) -> Size {
   Size.of(before + chunk.size) else panic("a drawing can't have more than 2^56 bytes")
 }
 
-spec fn keeps_finished(before: [Stroke], after: [Stroke]) -> Bool {
-  after.size >= before.size and every i, stroke in before {
-    if stroke.is_finished { identical(after[i], stroke) }
-  }
+spec fn only_grow(before: [Stroke], after: [Stroke]) -> Bool {
+  after.size >= before.size and every i, stroke in before { stroke.is_start_of(after[i]) }
 }

@@ -28,6 +28,35 @@ pub Stroke is Equal
 // The level at the start of the stroke, and the knots after it.
 pub data Track { first: Level, knots: List<Knot> = [] }
 
+// Whether `later` is this stroke, with only more curves and knots after those that it has.
+pub spec fn Stroke.is_start_of(self, later: Stroke) -> Bool {
+  if @is_finished { return identical(later, self) }
+  identical(later.tolerances, @tolerances)
+    and later.joint(0) == @joint(0)
+    and @segments.is_prefix_of(later.segments)
+    and @pressure.is_start_of(later.pressure)
+    and @time.is_start_of(later.time)
+}
+
+spec fn Track.is_start_of(self, later: Track) -> Bool {
+  later.first == @first and @knots.is_prefix_of(later.knots)
+}
+
+// Where the stroke is after this many of its curves.
+spec fn Stroke.joint(self, count: Int) -> Position {
+  @segments.get(count)?.start else @last_position
+}
+
+// What an app has drawn of a stroke stays where it is. A dot may turn out to start a curve.
+pub proof fn curves_never_move(stroke: Stroke, later: Stroke) {
+  require stroke.is_start_of(later)
+
+  claim identical(later.curves()[0].start, stroke.curves()[0].start)
+  claim if not stroke.is_dot() {
+    identical(later.curves()[..stroke.curves().size], stroke.curves()[..])
+  }
+}
+
 // Returns the stroke's curves in order. Each starts where the one before it ended. A dot is one
 // curve whose four points are the same, so that drawing it with round caps shows it.
 pub fn Stroke.curves(self) -> List<Curve> {
@@ -64,6 +93,9 @@ internal fn Stroke.new(start: Start, tolerances: Tolerances) -> Stroke {
 // Returns false, and changes nothing, if the piece would go out of range or has a knot past its
 // end.
 internal fn Stroke.add_piece(edit self, piece: Piece) -> Bool {
+  claim if not result { identical(self, old self) }
+  claim if not old @is_finished { (old self).is_start_of(self) }
+
   end = @last_position.moved(piece.shape.chord) else return false
   ticks = Size.of(@ticks + piece.shape.ticks()) else return false
   (pressure_knots, time_knots) = (@pressure.knots.size, @time.knots.size)
@@ -85,6 +117,8 @@ internal fn Stroke.add_piece(edit self, piece: Piece) -> Bool {
 
 // Stops and returns false at the first knot that's out of range.
 fn Track.extend(edit self, ramps: [Ramp], last_place: Size) -> Bool {
+  claim (old self).is_start_of(self)
+
   var knot = @knots.last() else Knot { place: 0, level: @first }
   for ramp in ramps {
     if knot.place > last_place - ramp.run { return false }
