@@ -14,8 +14,11 @@ const flatness = 0.1
 // sight.
 const max_lines = 16
 
-// Over less of its parameter than this, a curve is as straight as an F64 can tell.
-const min_span = 1e-9
+// The way between two stops is halved in whole units, of which it has this many.
+const whole_way = 1 << 50
+
+// Over fewer units than this, a curve is as straight as an F64 can tell.
+const min_span = whole_way >> 30
 
 // The limit keeps every position on the screen finite.
 pub type Zoom = F64 where 0.0 < it <= 1e100
@@ -39,12 +42,19 @@ pub fn View.replay(self, stroke: Stroke, visit: fn(Sample), until: F64 = F64.inf
   dot = [Segment { start: stroke.last_position, shape: Shape {} }]
   segments = if stroke.is_dot() { dot[..] } else { stroke.segments[..] }
   var start = 0
-  for segment in segments {
+  for index, segment in segments {
+    invariant start == segments[..index].sum(done => done.shape.ticks())
+
+    prove segments[..index + 1].sum(done => done.shape.ticks())
+      <= segments.sum(done => done.shape.ticks())
+
     curve = @project(segment, stroke.tolerances)
     if start == 0 { visit(curve.sample(from)) }
-    end = start + segment.shape.ticks()
+    end: Size = start + segment.shape.ticks()
     from = Stop { ..from, t: 0.0 }
     loop {
+      decreases pressure.ahead.size + time.ahead.size
+
       place = min(end, min(pressure.next_place(), time.next_place()))
       t = F64(place - start) / F64(max(end - start, 1))
       to = Stop { t, pressure: pressure.advance(place), time: time.advance(place) }
@@ -69,16 +79,19 @@ pub fn View.replay(self, stroke: Stroke, visit: fn(Sample), until: F64 = F64.inf
 // Visits points along a curve, after one stop and up to the next.
 fn View.flatten(self, curve: Projected, from: Stop, to: Stop, visit: fn(Sample)) {
   whole_sag = curve.sag * (to.t - from.t) * (to.t - from.t)
-  var done = 0.0, span = 1.0
-  while done < 1.0 {
-    next = min(done + span, 1.0)
+  var done = 0, span = whole_way
+  while done < whole_way {
+    invariant 0 <= done and 0 < span <= 2 * whole_way
+    decreases (whole_way - done, span)
+
+    next = min(done + span, whole_way)
     span = next - done
-    (first, last) = (from.mix(to, done), from.mix(to, next))
-    sag = whole_sag * span * span
+    (first, last) = (from.mix(to, share_of_way(done)), from.mix(to, share_of_way(next)))
+    sag = whole_sag * share_of_way(span) * share_of_way(span)
     var lines = (sag / flatness).sqrt().ceil().to_int_clamped(1, max_lines + 1)
     if lines > max_lines {
       if span > min_span and @is_near(curve.at(first.t), curve.at(last.t), sag) {
-        span /= 2.0
+        span /= 2
         continue
       }
 
@@ -92,9 +105,11 @@ fn View.flatten(self, curve: Projected, from: Stop, to: Stop, visit: fn(Sample))
     for line in 1..lines { visit(curve.sample(first.mix(last, F64(line) / F64(lines)))) }
     visit(curve.sample(last))
     done = next
-    span *= 2.0
+    span *= 2
   }
 }
+
+fn share_of_way(units: Int) -> F64 { F64(units) / F64(whole_way) }
 
 // Whether a curve that stays within `sag` of this chord might come near the screen. The margin is
 // for wide ink, which can show when its middle doesn't.
@@ -156,7 +171,7 @@ fn Cursor.last_value(self) -> F64 { F64(@last.level) * @scale }
 fn Cursor.next_place(self) -> Int { @ahead.first()?.place else Int.max_value() }
 
 // Returns the value at a place that's no further than the next knot. It passes at most one knot.
-fn Cursor.advance(edit self, place: Int) -> F64 {
+fn Cursor.advance(edit self, place: Size) -> F64 {
   next = @ahead.first() else return @last_value()
   if place < next.place {
     share = F64(place - @last.place) / F64(next.place - @last.place)

@@ -17,11 +17,12 @@ pub type Stroke {
   internal readonly pressure: Track,
   internal readonly time: Track,
   internal readonly last_position: Position,
-  ticks: Size = 0,
+  internal readonly ticks: Size = 0,
 
   // It's false while more of the stroke has yet to arrive.
   pub readonly is_finished: Bool = false,
 }
+  claim @ticks == @segments.sum(segment => segment.shape.ticks())
 
 pub Stroke is Equal
 
@@ -60,6 +61,9 @@ pub proof fn curves_never_move(stroke: Stroke, later: Stroke) {
 // Returns the stroke's curves in order. Each starts where the one before it ended. A dot is one
 // curve whose four points are the same, so that drawing it with round caps shows it.
 pub fn Stroke.curves(self) -> List<Curve> {
+  claim never panics
+  claim terminates
+
   if @is_dot() {
     return [@curve(Segment { start: @last_position, shape: Shape {} })]
   }

@@ -13,7 +13,7 @@ pub const max_gap = 1 << 40
 pub type Level = Int where -max_level <= it <= max_level
 
 // The place is in ticks from the start of the stroke, and the level is in steps.
-pub data Knot { place: Int, level: Level }
+pub data Knot { place: Size, level: Level }
 
 // The way from one knot to the next, which is what's stored.
 pub data Ramp { run: Run, rise: Rise }
