@@ -163,6 +163,10 @@ pub spec fn Reader.has_passed(self, code: [Bool], before: Reader) -> Bool {
   @bytes == before.bytes and @position() == before.position() + code.size
 }
 
+pub spec fn Reader.is_beyond(self, before: Reader) -> Bool {
+  @bytes == before.bytes and @position() > before.position()
+}
+
 pub spec fn is_at(bytes: [u8], position: Int, code: [Bool]) -> Bool {
   opaque
 
@@ -196,7 +200,10 @@ fn Reader.skip(edit self, width: Width) fails Unreadable {
 }
 
 pub fn Reader.get(edit self, width: Width) -> Unsigned fails Unreadable {
-  claim if succeeds { result >> width == 0 }
+  claim if succeeds {
+    result >> width == 0 and @position() == (old self).position() + width
+  }
+
   claim every number: Unsigned {
     code = field(number, width)
     if number >> width == 0 and (old self).sees(code) {
@@ -229,6 +236,7 @@ pub fn Reader.get_flag(edit self) -> Bool fails Unreadable {
 }
 
 pub fn Reader.get_golomb(edit self, order: Order) -> Unsigned fails Unreadable {
+  claim if succeeds { @is_beyond(old self) }
   claim every number: Unsigned {
     code = golomb_code(number, order)
     if number < 1 << max_golomb_width and (old self).sees(code) {

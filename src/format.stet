@@ -24,8 +24,11 @@
 // A tap is a start, and a line of no length. A ramp may end in an earlier piece than the one that
 // carries it, but not in a later one.
 
+part codes
+
 import ./bits { Order, Reader, Signed, Unreadable, Width, Writer, unzigzag, zigzag }
-import ./geometry { HandleLength, Handles, Offset, Position, Shape }
+import ./bits { field, flag_code, golomb_code }
+import ./geometry { Distance, HandleLength, Handles, Offset, Position, Shape }
 import ./track { Level, Ramp, Rise, Run }
 import ./units { Tolerance, Tolerances }
 
@@ -49,14 +52,31 @@ pub data Piece {
 }
 
 pub fn write_header(edit writer: Writer, tolerances: Tolerances) {
+  claim writer.bits() == (old writer).bits() + header_code(tolerances)
+
   for byte in magic { writer.put(byte, 8) }
-  for tolerance in [tolerances.position, tolerances.pressure, tolerances.time] {
-    for byte in tolerance.bits().le_bytes() { writer.put(byte, 8) }
-  }
+  write_tolerance(edit writer, tolerances.position)
+  write_tolerance(edit writer, tolerances.pressure)
+  write_tolerance(edit writer, tolerances.time)
 }
 
 pub fn read_header(edit reader: Reader) -> Tolerances fails Unreadable {
-  for byte in magic {
+  claim if succeeds { reader.is_beyond(old reader) }
+  claim every tolerances: Tolerances {
+    code = header_code(tolerances)
+    if (old reader).sees(code) {
+      if succeeds {
+        identical(result, tolerances) and reader.has_passed(code, old reader)
+      } else {
+        fails :truncated and (old reader).lacks(code)
+      }
+    }
+  }
+
+  for i, byte in magic {
+    invariant reader.bytes == (old reader).bytes
+    invariant reader.position() == (old reader).position() + 8 * i
+
     if reader.get(8) != byte { fail :invalid }
   }
 
@@ -65,13 +85,40 @@ pub fn read_header(edit reader: Reader) -> Tolerances fails Unreadable {
   Tolerances { position, pressure, time: read_tolerance(edit reader) }
 }
 
+fn write_tolerance(edit writer: Writer, tolerance: Tolerance) {
+  claim writer.bits() == (old writer).bits() + tolerance_code(tolerance)
+
+  writer.put(u32.wrap(tolerance.bits()), 32)
+  writer.put(Int(tolerance.bits() >> 32), 32)
+}
+
 fn read_tolerance(edit reader: Reader) -> Tolerance fails Unreadable {
+  claim if succeeds { reader.is_beyond(old reader) }
+  claim every tolerance: Tolerance {
+    code = tolerance_code(tolerance)
+    if (old reader).sees(code) {
+      if succeeds {
+        identical(result, tolerance) and reader.has_passed(code, old reader)
+      } else {
+        fails :truncated and (old reader).lacks(code)
+      }
+    }
+  }
+
   low = u64(reader.get(32))
   high = u64(reader.get(32))
+  prove every tolerance: Tolerance {
+    if low == u32.wrap(tolerance.bits()) and high == tolerance.bits() >> 32 {
+      identical(F64.from_bits(low | (high << 32)), tolerance)
+    }
+  }
+
   Tolerance.of(F64.from_bits(low | (high << 32))) else fail :invalid
 }
 
 pub fn write_start(edit writer: Writer, start: Start, previous: Start) {
+  claim writer.bits() == (old writer).bits() + start_code(start, previous)
+
   jump = previous.position.offset_to(start.position)
   writer.put_golomb(zigzag(jump.x), jump_order)
   writer.put_golomb(zigzag(jump.y), jump_order)
@@ -80,6 +127,18 @@ pub fn write_start(edit writer: Writer, start: Start, previous: Start) {
 }
 
 pub fn read_start(edit reader: Reader, previous: Start) -> Start fails Unreadable {
+  claim if succeeds { reader.is_beyond(old reader) }
+  claim every start: Start {
+    code = start_code(start, previous)
+    if (old reader).sees(code) {
+      if succeeds {
+        result == start and reader.has_passed(code, old reader)
+      } else {
+        fails :truncated and (old reader).lacks(code)
+      }
+    }
+  }
+
   x = read_signed(edit reader, jump_order)
   y = read_signed(edit reader, jump_order)
   jump = Offset.of(x, y) else fail :invalid
@@ -93,6 +152,8 @@ pub fn read_start(edit reader: Reader, previous: Start) -> Start fails Unreadabl
 pub fn write_piece(edit writer: Writer, piece: Piece, heading: Offset) {
   require piece.pressure.size <= max_ramps, piece.time.size <= max_ramps
 
+  claim writer.bits() == (old writer).bits() + piece_code(piece, heading)
+
   writer.put_flag(piece.is_last)
   write_shape(edit writer, piece.shape, heading)
   write_ramps(edit writer, piece.pressure, can_fall: true)
@@ -101,6 +162,18 @@ pub fn write_piece(edit writer: Writer, piece: Piece, heading: Offset) {
 
 // Reads into a piece that the caller can reuse, to save allocating its lists.
 pub fn read_piece(edit reader: Reader, edit piece: Piece, heading: Offset) fails Unreadable {
+  claim if succeeds { reader.is_beyond(old reader) }
+  claim every written: Piece {
+    code = piece_code(written, heading)
+    if written.can_be_written() and (old reader).sees(code) {
+      if succeeds {
+        piece == written and reader.has_passed(code, old reader)
+      } else {
+        fails :truncated and (old reader).lacks(code)
+      }
+    }
+  }
+
   piece.is_last = reader.get_flag()
   piece.shape = read_shape(edit reader, heading)
   read_ramps(edit reader, edit piece.pressure, can_fall: true)
@@ -108,6 +181,8 @@ pub fn read_piece(edit reader: Reader, edit piece: Piece, heading: Offset) fails
 }
 
 fn write_shape(edit writer: Writer, shape: Shape, heading: Offset) {
+  claim writer.bits() == (old writer).bits() + shape_code(shape, heading)
+
   chord = shape.chord
   writer.put_flag(shape.handles is not none)
   Handles { start, end } = shape.handles else return write_numbers(edit writer, [chord.x, chord.y])
@@ -121,6 +196,18 @@ fn write_shape(edit writer: Writer, shape: Shape, heading: Offset) {
 }
 
 fn read_shape(edit reader: Reader, heading: Offset) -> Shape fails Unreadable {
+  claim if succeeds { reader.is_beyond(old reader) }
+  claim every shape: Shape {
+    code = shape_code(shape, heading)
+    if (old reader).sees(code) {
+      if succeeds {
+        result == shape and reader.has_passed(code, old reader)
+      } else {
+        fails :truncated and (old reader).lacks(code)
+      }
+    }
+  }
+
   is_cubic = reader.get_flag()
   is_smooth = is_cubic and reader.get_flag()
   width = reader.get(5) + 1
@@ -138,37 +225,112 @@ fn read_shape(edit reader: Reader, heading: Offset) -> Shape fails Unreadable {
   Shape { chord, handles: Handles { start, end } }
 }
 
-fn write_numbers(edit writer: Writer, numbers: [Signed]) {
+fn write_numbers(edit writer: Writer, numbers: [Distance]) {
+  claim writer.bits() == (old writer).bits() + numbers_code(numbers)
+
+  width = width_of(numbers)
+  writer.put(width - 1, 5)
+  for i, number in numbers {
+    invariant writer.bits()
+      == (old writer).bits()
+        + field(width - 1, 5)
+        + numbers[..i].flat_map(done => field(zigzag(done), width))
+
+    writer.put(zigzag(number), width)
+  }
+}
+
+fn width_of(numbers: [Distance]) -> Width {
+  claim never panics
+  claim 1 <= result <= 32 and every number in numbers { zigzag(number) >> result == 0 }
+
   var width = 1
   for number in numbers { width = max(width, zigzag(number).bit_width()) }
-  writer.put(width - 1, 5)
-  for number in numbers { writer.put(zigzag(number), width) }
+  width
 }
 
 fn read_offset(edit reader: Reader, width: Width) -> Offset fails Unreadable {
+  claim every offset: Offset {
+    code = offset_code(offset, width)
+    if zigzag(offset.x) >> width == 0
+        and zigzag(offset.y) >> width == 0
+        and (old reader).sees(code) {
+      if succeeds {
+        result == offset and reader.has_passed(code, old reader)
+      } else {
+        fails :truncated and (old reader).lacks(code)
+      }
+    }
+  }
+
   x = unzigzag(reader.get(width))
   y = unzigzag(reader.get(width))
   Offset.of(x, y) else fail :invalid
 }
 
 fn write_ramps(edit writer: Writer, ramps: [Ramp], can_fall: Bool) {
+  claim writer.bits() == (old writer).bits() + ramps_code(ramps, can_fall)
+
   writer.put_golomb(ramps.size, count_order)
-  for ramp in ramps {
+  for i, ramp in ramps {
+    invariant writer.bits()
+      == (old writer).bits()
+        + golomb_code(ramps.size, count_order)
+        + ramps[..i].flat_map(done => ramp_code(done, can_fall))
+
     writer.put_golomb(ramp.run, run_order)
     writer.put_golomb(if can_fall { zigzag(ramp.rise) } else { ramp.rise }, level_order)
   }
 }
 
 fn read_ramps(edit reader: Reader, edit ramps: List<Ramp>, can_fall: Bool) fails Unreadable {
+  claim if succeeds { reader.is_beyond(old reader) }
+  claim every written: List<Ramp> {
+    code = ramps_code(written, can_fall)
+    if can_write(written, can_fall) and (old reader).sees(code) {
+      if succeeds {
+        ramps == written and reader.has_passed(code, old reader)
+      } else {
+        fails :truncated and (old reader).lacks(code)
+      }
+    }
+  }
+
   count = reader.get_golomb(count_order)
   if count > max_ramps { fail :invalid }
   ramps.clear()
-  for _ in 0..count {
-    run = Run.of(reader.get_golomb(run_order)) else fail :invalid
-    code = reader.get_golomb(level_order)
-    rise = Rise.of(if can_fall { unzigzag(code) } else { code }) else fail :invalid
-    ramps.push(Ramp { run, rise })
+  for i in 0..count {
+    invariant every written: List<Ramp> {
+      if can_write(written, can_fall) and (old reader).sees(ramps_code(written, can_fall)) {
+        count == written.size
+          and ramps == written[..i]
+          and reader.has_passed(
+            golomb_code(count, count_order) + ramps.flat_map(ramp => ramp_code(ramp, can_fall)),
+            old reader,
+          )
+      }
+    }
+
+    ramps.push(read_ramp(edit reader, can_fall))
   }
+}
+
+fn read_ramp(edit reader: Reader, can_fall: Bool) -> Ramp fails Unreadable {
+  claim if succeeds { reader.is_beyond(old reader) }
+  claim every ramp: Ramp {
+    code = ramp_code(ramp, can_fall)
+    if (can_fall or ramp.rise >= 0) and (old reader).sees(code) {
+      if succeeds {
+        result == ramp and reader.has_passed(code, old reader)
+      } else {
+        fails :truncated and (old reader).lacks(code)
+      }
+    }
+  }
+
+  run = Run.of(reader.get_golomb(run_order)) else fail :invalid
+  number = reader.get_golomb(level_order)
+  Ramp { run, rise: Rise.of(if can_fall { unzigzag(number) } else { number }) else fail :invalid }
 }
 
 fn read_signed(edit reader: Reader, order: Order) -> Signed fails Unreadable {
