@@ -1,9 +1,13 @@
 // Turns bytes back into strokes, in whatever chunks they arrive.
 
+part proofs/decoder
+
+import ./bits { bits_of, is_at, padding }
 import ./bits { Reader, Unreadable }
 import ./format { Piece, Start }
 import ./geometry { Offset }
 import ./stroke { Stroke }
+import ./transcript { Drawing, Entry, Transcript, spells }
 import ./units { Tolerances }
 
 // Each case has the offset of the packet that couldn't be read.
@@ -31,9 +35,43 @@ pub type Decoder {
   last_start: Start = Start {},
   heading: Offset = Offset {},
   scratch: Piece = Piece {},
-} where pending.size <= received
 
-pub fn Decoder.new() -> Decoder { Decoder {} }
+  internal readonly pushed: ProofOnly<List<u8>> = proof_only([]),
+  packets: ProofOnly<Count> = proof_only(Count { value: 0 }),
+} where pending.size <= received
+  claim every pub method {
+    if (old self).is_faithful() { @is_faithful() }
+  }
+
+spec data Count { value: Int }
+
+internal spec fn Decoder.drawing(self) -> Drawing {
+  strokes = @strokes.map(stroke => stroke.ink())
+  Drawing { tolerances: @tolerances, strokes, last_start: @last_start, heading: @heading }
+}
+
+// If the bytes so far begin a valid transcript, the decoder has read each of its packets that has
+// arrived, however the bytes were cut into chunks.
+internal spec fn Decoder.is_faithful(self) -> Bool {
+  @received == @pushed.size and every sent: Transcript {
+    if sent.is_valid() and @pushed.is_prefix_of(sent.bytes()) { @is_following(sent) }
+  }
+}
+
+internal spec fn Decoder.is_following(self, sent: Transcript) -> Bool {
+  count = @packets.value
+  @invalid_at is none
+    and 0 <= count <= sent.entries.size
+    and identical(@drawing(), sent.drawing_after(count))
+    and @pushed == sent.bytes_of_first(count) + @pending
+    and (count == sent.entries.size or @pending.size < sent.entries[count].bytes.size)
+}
+
+pub fn Decoder.new() -> Decoder {
+  claim result.is_faithful() and result.pushed == []
+
+  Decoder {}
+}
 
 // Takes the next bytes of a drawing. After a failure, the strokes from before the damage remain,
 // and every later push fails in the same way.
@@ -48,7 +86,10 @@ pub fn Decoder.push(edit self, chunk: [u8]) fails Damaged {
   claim if fails problem { problem is :invalid(offset) and @invalid_at == offset }
   claim if old @invalid_at is not none { fails and identical(self, old self) }
 
+  claim if old @invalid_at is none { @pushed == old @pushed + chunk }
+
   if @invalid_at is some(offset) { fail :invalid(offset) }
+  @pushed = proof_only(@pushed + chunk)
   first_offset = @received - @pending.size
   @received = count_received(@received, chunk)
   var bytes = replace(edit @pending, [])
@@ -57,6 +98,24 @@ pub fn Decoder.push(edit self, chunk: [u8]) fails Damaged {
   var used: Size = 0
   while used < bytes.size {
     invariant only_grow(old @strokes, @strokes)
+    invariant used <= bytes.size
+    invariant every sent: Transcript {
+      if (old self).is_faithful() and sent.is_valid() and @pushed.is_prefix_of(sent.bytes()) {
+        0 <= @packets.value <= sent.entries.size
+          and identical(@drawing(), sent.drawing_after(@packets.value))
+          and @pushed == sent.bytes_of_first(@packets.value) + bytes[used..]
+      }
+    }
+
+    prove every sent: Transcript {
+      if (old self).is_faithful() and sent.is_valid() and @pushed.is_prefix_of(sent.bytes()) {
+        @packets.value < sent.entries.size
+          and sent.entries[@packets.value].can_follow(@drawing())
+          and agree(bytes[used..], sent.entries[@packets.value].bytes)
+      }
+    } by {
+      entry_comes_next(sent, @packets.value, bytes[used..])
+    }
 
     size = @read_packet(bytes[used..]) catch problem {
       if problem is :truncated { break }
@@ -65,6 +124,7 @@ pub fn Decoder.push(edit self, chunk: [u8]) fails Damaged {
     }
 
     used += size
+    @packets = proof_only(Count { value: @packets.value + 1 })
   }
 
   @pending = bytes[used..]
@@ -90,6 +150,15 @@ fn Decoder.read_packet(edit self, bytes: [u8]) -> Size fails Unreadable {
   claim if succeeds { 0 < result <= bytes.size }
   claim only_grow(old @strokes, @strokes)
   claim if fails { identical(@strokes, old @strokes) }
+  claim every entry: Entry {
+    if entry.can_follow((old self).drawing()) and agree(bytes, entry.bytes) {
+      if bytes.size >= entry.bytes.size {
+        succeeds and result == entry.bytes.size and identical(@drawing(), entry.drawing)
+      } else {
+        fails :truncated and identical(@drawing(), (old self).drawing())
+      }
+    }
+  }
 
   var reader = Reader.new(bytes)
   tolerances = @tolerances else {
@@ -119,4 +188,9 @@ fn count_received(before: Size, chunk: [u8]) -> Size {
 
 spec fn only_grow(before: [Stroke], after: [Stroke]) -> Bool {
   after.size >= before.size and every i, stroke in before { stroke.is_start_of(after[i]) }
+}
+
+// Whether they're the same as far as both go.
+spec fn agree(a: [u8], b: [u8]) -> Bool {
+  every i in 0..min(a.size, b.size) { a[i] == b[i] }
 }

@@ -2,6 +2,7 @@
 
 import ./format { Piece, Start }
 import ./geometry { Position, Shape }
+import ./ink { Ink, Path, Profile }
 import ./track { Knot, Level, Ramp }
 import ./units { Point, Tolerances, step }
 
@@ -29,8 +30,20 @@ pub Stroke is Equal
 // The level at the start of the stroke, and the knots after it.
 pub data Track { first: Level, knots: List<Knot> = [] }
 
+internal spec fn Stroke.ink(self) -> Ink {
+  Ink {
+    tolerances: @tolerances,
+    path: Path { segments: @segments, end: @last_position },
+    pressure: @pressure.profile(),
+    time: @time.profile(),
+    is_finished: @is_finished,
+  }
+}
+
+spec fn Track.profile(self) -> Profile { Profile { knots: Profile.new(@first).knots + @knots } }
+
 // Whether `later` is this stroke, with only more curves and knots after those that it has.
-pub spec fn Stroke.is_start_of(self, later: Stroke) -> Bool {
+internal spec fn Stroke.is_start_of(self, later: Stroke) -> Bool {
   if @is_finished { return identical(later, self) }
   identical(later.tolerances, @tolerances)
     and later.joint(0) == @joint(0)
@@ -86,6 +99,8 @@ fn Stroke.curve(self, segment: Segment) -> Curve {
 }
 
 internal fn Stroke.new(start: Start, tolerances: Tolerances) -> Stroke {
+  claim identical(result.ink(), Ink.new(start, tolerances))
+
   Stroke {
     tolerances,
     pressure: Track { first: start.pressure },
@@ -99,6 +114,9 @@ internal fn Stroke.new(start: Start, tolerances: Tolerances) -> Stroke {
 internal fn Stroke.add_piece(edit self, piece: Piece) -> Bool {
   claim if not result { identical(self, old self) }
   claim if not old @is_finished { (old self).is_start_of(self) }
+  claim every next: Ink {
+    if (old self).ink().grows_by(piece, next) { result and identical(@ink(), next) }
+  }
 
   end = @last_position.moved(piece.shape.chord) else return false
   ticks = Size.of(@ticks + piece.shape.ticks()) else return false
@@ -122,9 +140,20 @@ internal fn Stroke.add_piece(edit self, piece: Piece) -> Bool {
 // Stops and returns false at the first knot that's out of range.
 fn Track.extend(edit self, ramps: [Ramp], last_place: Size) -> Bool {
   claim (old self).is_start_of(self)
+  claim every later: Profile {
+    if (old self).profile().climbs(ramps, later) and later.ends_by(last_place) {
+      result and @profile() == later
+    }
+  }
 
   var knot = @knots.last() else Knot { place: 0, level: @first }
-  for ramp in ramps {
+  for i, ramp in ramps {
+    invariant knot == @profile().knots[@knots.size]
+    invariant (old self).is_start_of(self) and @knots.size == (old @knots).size + i
+    invariant every later: Profile {
+      if (old self).profile().climbs(ramps, later) { @profile().knots.is_prefix_of(later.knots) }
+    }
+
     if knot.place > last_place - ramp.run { return false }
     level = Level.of(knot.level + ramp.rise) else return false
     knot = Knot { place: knot.place + ramp.run, level }

@@ -1,0 +1,74 @@
+// A stroke as proofs describe it, in steps. Only proofs use this file.
+
+import ./format { Piece, Start }
+import ./geometry { Position, Shape }
+import ./stroke { Segment }
+import ./track { Knot, Level, Ramp }
+import ./units { Tolerances }
+
+pub spec data Ink {
+  tolerances: Tolerances,
+  path: Path,
+  pressure: Profile,
+  time: Profile,
+  is_finished: Bool = false,
+}
+
+pub spec data Path { segments: List<Segment> = [], end: Position }
+
+// How a pressure or a time varies along a stroke. The first knot is at the stroke's start.
+pub spec data Profile { knots: List<Knot> }
+
+pub spec fn Profile.new(level: Level) -> Profile { Profile { knots: [Knot { place: 0, level }] } }
+
+pub spec fn Path.ticks(self) -> Int { @segments.sum(segment => segment.shape.ticks()) }
+
+pub spec fn Path.extended(self, shape: Shape, end: Position) -> Path {
+  segments = if shape.ticks() > 0 {
+    @segments + [Segment { start: @end, shape }]
+  } else {
+    @segments
+  }
+
+  Path { segments, end }
+}
+
+pub spec fn Ink.new(start: Start, tolerances: Tolerances) -> Ink {
+  Ink {
+    tolerances,
+    path: Path { end: start.position },
+    pressure: Profile.new(start.pressure),
+    time: Profile.new(start.time),
+  }
+}
+
+// Whether `next` is this ink with the piece added, and the format allows that.
+pub spec fn Ink.grows_by(self, piece: Piece, next: Ink) -> Bool {
+  opaque
+
+  ticks = next.path.ticks()
+  identical(next.tolerances, @tolerances)
+    and @path.end.offset_to(next.path.end) == piece.shape.chord
+    and next.path == @path.extended(piece.shape, next.path.end)
+    and ticks <= 1 << 56
+    and @pressure.climbs(piece.pressure, next.pressure)
+    and @time.climbs(piece.time, next.time)
+    and next.pressure.ends_by(ticks)
+    and next.time.ends_by(ticks)
+    and next.is_finished == piece.is_last
+}
+
+// Whether `later` has these knots, and then one at the end of each ramp.
+pub spec fn Profile.climbs(self, ramps: [Ramp], later: Profile) -> Bool {
+  @knots.size > 0
+    and later.knots.size == @knots.size + ramps.size
+    and @knots.is_prefix_of(later.knots)
+    and every i, ramp in ramps {
+      (from, to) = (later.knots[@knots.size + i - 1], later.knots[@knots.size + i])
+      to.place == from.place + ramp.run and to.level == from.level + ramp.rise
+    }
+}
+
+pub spec fn Profile.ends_by(self, place: Int) -> Bool {
+  every knot in @knots { knot.place <= place }
+}

@@ -1,0 +1,30 @@
+// Lemmas for the claim that a decoder follows a transcript.
+
+part of decoder
+
+proof fn entry_comes_next(sent: Transcript, count: Int, rest: [u8]) {
+  require sent.is_valid(), 0 <= count <= sent.entries.size, rest.size > 0
+  require (sent.bytes_of_first(count) + rest).is_prefix_of(sent.bytes())
+
+  claim count < sent.entries.size
+  claim sent.entries[count].can_follow(sent.drawing_after(count))
+  claim agree(rest, sent.entries[count].bytes)
+
+  prove count < sent.entries.size
+
+  spec before = sent.bytes_of_first(count)
+  prove sent.bytes()
+    == before + sent.entries[count].bytes + sent.entries[count + 1..].flat_map(entry => entry.bytes)
+
+  prove every i in 0..rest.size { rest[i] == sent.bytes()[before.size + i] }
+}
+
+proof fn packet_is_seen(bytes: [u8], packet: [u8], code: [Bool]) {
+  about agree(bytes, packet), spells(packet, code)
+
+  claim if agree(bytes, packet) and spells(packet, code) {
+    is_at(bytes, 0, code)
+      and is_at(bytes, code.size, padding(code.size))
+      and 8 * packet.size == code.size + padding(code.size).size
+  }
+}

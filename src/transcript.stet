@@ -1,0 +1,79 @@
+// What a drawing's bytes mean. Only proofs use this file, and it's where the two halves meet: the
+// encoder is proved to emit a transcript, and the decoder to follow any transcript that it's given.
+
+import ./bits { bits_of, padding }
+import ./format { Piece, Start, header_code, piece_code, start_code }
+import ./geometry { Offset }
+import ./ink { Ink }
+import ./units { Tolerances }
+
+// All that's known after some packets.
+pub spec data Drawing {
+  tolerances: Tolerances? = none,
+  strokes: List<Ink> = [],
+  last_start: Start = Start {},
+  heading: Offset = Offset {},
+}
+
+pub spec fn Drawing.is_pen_down(self) -> Bool {
+  @strokes.size > 0 and not @strokes[@strokes.size - 1].is_finished
+}
+
+pub spec type Packet = header(Tolerances) | start(Start) | piece(Piece)
+
+// A packet, its bytes, and the drawing after it.
+pub spec data Entry { packet: Packet, bytes: List<u8>, drawing: Drawing }
+
+pub spec fn Entry.can_follow(self, before: Drawing) -> Bool {
+  opaque
+
+  match @packet {
+    :header(tolerances) => before.tolerances is none
+      and spells(@bytes, header_code(tolerances))
+      and identical(@drawing, Drawing { ..before, tolerances })
+    :start(start) => before.tolerances is some(tolerances)
+      and not before.is_pen_down()
+      and spells(@bytes, start_code(start, before.last_start))
+      and identical(@drawing, before.with_stroke(start, tolerances))
+    :piece(piece) => before.tolerances is not none
+      and before.is_pen_down()
+      and piece.can_be_written()
+      and spells(@bytes, piece_code(piece, before.heading))
+      and @drawing.strokes.last() is some(ink)
+      and before.strokes[before.strokes.size - 1].grows_by(piece, ink)
+      and identical(@drawing, before.with_last_stroke(ink, piece.shape.heading()))
+  }
+}
+
+pub spec fn Drawing.with_stroke(self, start: Start, tolerances: Tolerances) -> Drawing {
+  strokes = @strokes + [Ink.new(start, tolerances)]
+  Drawing { ..self, strokes, last_start: start, heading: Offset {} }
+}
+
+pub spec fn Drawing.with_last_stroke(self, ink: Ink, heading: Offset) -> Drawing {
+  Drawing { ..self, strokes: @strokes[..max(@strokes.size - 1, 0)] + [ink], heading }
+}
+
+// Whether the bytes have this code, and then only its padding.
+pub spec fn spells(bytes: [u8], code: [Bool]) -> Bool {
+  bytes.size > 0 and bits_of(bytes) == code + padding(code.size)
+}
+
+pub spec data Transcript { entries: List<Entry> = [] }
+
+pub spec fn Transcript.is_valid(self) -> Bool {
+  opaque
+
+  every i, entry in @entries { entry.can_follow(@drawing_after(i)) }
+}
+
+pub spec fn Transcript.drawing_after(self, count: Int) -> Drawing {
+  if 0 < count <= @entries.size { @entries[count - 1].drawing } else { Drawing {} }
+}
+
+pub spec fn Transcript.bytes_of_first(self, count: Int) -> [u8] {
+  @entries[..count.clamp(0, @entries.size)].flat_map(entry => entry.bytes)
+}
+
+pub spec fn Transcript.drawing(self) -> Drawing { @drawing_after(@entries.size) }
+pub spec fn Transcript.bytes(self) -> [u8] { @bytes_of_first(@entries.size) }
