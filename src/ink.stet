@@ -4,7 +4,7 @@ import ./format { Piece, Start }
 import ./geometry { Position, Shape }
 import ./stroke { Segment }
 import ./track { Knot, Level, Ramp }
-import ./units { Tolerances }
+import ./units { Tolerances, steps_per_tolerance }
 
 pub spec data Ink {
   tolerances: Tolerances,
@@ -72,3 +72,34 @@ pub spec fn Profile.climbs(self, ramps: [Ramp], later: Profile) -> Bool {
 pub spec fn Profile.ends_by(self, place: Int) -> Bool {
   every knot in @knots { knot.place <= place }
 }
+
+// Whether the level at this place is within the tolerance of the value. It stays the same after the
+// last knot.
+pub spec fn Profile.passes(self, place: Size, value: F64) -> Bool {
+  opaque
+
+  @passes_between_knots(place, value)
+    or (@knots.last() is some(last) and place >= last.place and is_near(F64(last.level), value))
+}
+
+pub spec fn Profile.passes_between_knots(self, place: Size, value: F64) -> Bool {
+  opaque
+
+  any i in 0..@knots.size { line_passes(@knots[max(i - 1, 0)], @knots[i], place, value) }
+}
+
+// Between two knots at one place, the level goes through all those between theirs.
+pub spec fn line_passes(from: Knot, to: Knot, place: Size, value: F64) -> Bool {
+  opaque
+
+  if not (from.place <= place <= to.place) { return false }
+  if from.place == to.place {
+    return value - F64(min(from.level, to.level)) >= -steps_per_tolerance
+      and value - F64(max(from.level, to.level)) <= steps_per_tolerance
+  }
+
+  share = F64(place - from.place) / F64(to.place - from.place)
+  is_near(F64(to.level - from.level) * share, value - F64(from.level))
+}
+
+pub spec fn is_near(level: F64, value: F64) -> Bool { (value - level).abs() <= steps_per_tolerance }

@@ -5,7 +5,10 @@
 // No samples are kept. Each one narrows the slopes that a line from the last knot may have, and a
 // knot is made when the line to the newest sample falls outside them.
 
-import ./units { allowed_error, max_level }
+part proofs/track
+
+import ./ink { Profile, is_near, line_passes }
+import ./units { allowed_error, max_level, nearest_step, rounding_keeps_order }
 
 // The most ticks between two knots, so that the format can hold the gap. Any one curve has fewer.
 pub const max_gap = 1 << 40
@@ -22,31 +25,106 @@ pub type Rise = Int where -2 * max_level <= it <= 2 * max_level
 
 pub type Thinner {
   anchor: Knot,  // The last knot that was made.
-  newest: Knot,  // The newest sample, rounded. A line to it passes all those since the anchor.
+
+  // The newest sample, rounded. A line to it passes all those since the anchor.
+  pub readonly newest: Knot,
+
   min_slope: F64 = -F64.infinity(),
   max_slope: F64 = F64.infinity(),
 
   // The extremes of the samples at the anchor's own place, measured from its level.
   lowest: F64 = 0.0,
   highest: F64 = 0.0,
+
+  pub readonly made: ProofOnly<Profile>,
 }
+  claim @made.knots.last() == @anchor and @made.ends_by(@anchor.place)
+  claim 0 <= @newest.place - @anchor.place <= max_gap
+  claim not (@min_slope.is_nan() or @max_slope.is_nan() or @lowest.is_nan() or @highest.is_nan())
+
+// Whether the track will pass this sample, whichever samples come after it.
+pub spec fn Thinner.covers(self, place: Size, value: F64) -> Bool {
+  opaque
+
+  @made.passes_between_knots(place, value)
+    or (@is_bound_by(place, value) and line_passes(@anchor, @newest, place, value))
+}
+
+// Whether this sample has narrowed the lines that may leave the anchor.
+spec fn Thinner.is_bound_by(self, place: Size, value: F64) -> Bool {
+  if not (fits_level(value) and @anchor.place <= place <= @newest.place) { return false }
+  rise = value - F64(@anchor.level)
+  if place == @anchor.place { return @lowest <= rise <= @highest }
+  per_tick = 1.0 / F64(place - @anchor.place)
+  @min_slope >= (rise - allowed_error) * per_tick
+    and @max_slope <= (rise + allowed_error) * per_tick
+}
+
+// Whether neither these ramps nor the next one fall.
+pub spec fn Thinner.is_rising(self, ramps: [Ramp]) -> Bool {
+  @anchor.level <= @newest.level and every ramp in ramps { ramp.rise >= 0 }
+}
+
+// Whether it has gone on from `before`, and has appended a ramp for each knot that it made.
+pub spec fn Thinner.continues(self, ramps: [Ramp], before: Thinner, ramps_before: [Ramp]) -> Bool {
+  ramps_before.size <= ramps.size <= ramps_before.size + 1 and every sent: Profile {
+    if sent.climbs(ramps_before, before.made) { sent.climbs(ramps, @made) }
+  }
+}
+
+pub spec fn fits_level(value: F64) -> Bool { value.abs() <= F64(max_level) }
 
 // A value above zero never becomes zero, or a very light tap would leave no ink.
 pub fn level_of(value: F64) -> Level {
-  if 0.0 < value < 1.0 { return 1 }
-  value.round_half_even().to_int() else panic("a sample's range is checked as it comes in")
+  proved require fits_level(value)
+
+  claim never panics
+  claim (F64(result) - value).abs() <= 1.0
+  claim if value > 0.0 { result > 0 }
+
+  if 0.0 < value < 1.0 { 1 } else { nearest_step(value) }
 }
 
-pub fn Thinner.new(first: Level) -> Thinner { Thinner.after(Knot { place: 0, level: first }) }
+pub fn Thinner.new(first: Level) -> Thinner {
+  claim result.made == Profile.new(first) and result.newest == Knot { place: 0, level: first }
+  claim result.is_rising([])
+  claim every value: F64 {
+    if (F64(first) - value).abs() <= 1.0 { result.covers(0, value) }
+  }
 
-fn Thinner.after(anchor: Knot) -> Thinner { Thinner { anchor, newest: anchor } }
+  anchor = Knot { place: 0, level: first }
+  Thinner { anchor, newest: anchor, made: proof_only(Profile.new(first)) }
+}
 
 // Takes the next sample, and appends a ramp if that settles one.
-pub fn Thinner.add(edit self, place: Int, value: F64, edit ramps: List<Ramp>) {
-  require place >= @newest.place
+pub fn Thinner.add(edit self, place: Size, value: F64, edit ramps: List<Ramp>) {
+  proved require fits_level(value), 0 <= place - @newest.place <= max_gap
+
+  claim never panics
+  claim @covers(place, value)
+  claim every at: Size {
+    every earlier: F64 {
+      if (old self).covers(at, earlier) { @covers(at, earlier) }
+    }
+  }
+
+  claim @newest == Knot { place, level: level_of(value) }
+  claim @continues(ramps, old self, old ramps)
+  claim if (old self).is_rising(old ramps) and old @newest.level <= @newest.level {
+    @is_rising(ramps)
+  }
 
   knot = Knot { place, level: level_of(value) }
+  prove every at: Size {
+    every earlier: F64 {
+      if @can_reach(knot) and @is_bound_by(at, earlier) { line_passes(@anchor, knot, at, earlier) }
+    }
+  } by {
+    reachable_line_passes(self, knot, at, earlier)
+  }
+
   if not @can_reach(knot) { @make_knot(edit ramps) }
+  proof line_passes_its_end(@anchor, knot, value)
   @newest = knot
 
   rise = value - F64(@anchor.level)
@@ -62,7 +140,24 @@ pub fn Thinner.add(edit self, place: Int, value: F64, edit ramps: List<Ramp>) {
 
 // A track stays level after its last knot, so a level ramp at the end is left out.
 pub fn Thinner.finish(edit self, edit ramps: List<Ramp>) {
-  if @newest.level != @anchor.level { @make_knot(edit ramps) }
+  claim never panics
+  claim every at: Size {
+    every value: F64 {
+      if (old self).covers(at, value) { @made.passes(at, value) }
+    }
+  }
+
+  claim @newest == old @newest and @continues(ramps, old self, old ramps)
+  claim if (old self).is_rising(old ramps) { @is_rising(ramps) }
+
+  if @newest.level != @anchor.level { return @make_knot(edit ramps) }
+  prove every at: Size {
+    every value: F64 {
+      if line_passes(@anchor, @newest, at, value) { is_near(F64(@anchor.level), value) }
+    }
+  } by {
+    level_line_stays_near(@anchor, @newest, at, value)
+  }
 }
 
 // Whether a line from the anchor to this knot would pass every sample between them.
@@ -78,6 +173,16 @@ fn Thinner.rest_is_within(self, low: F64, high: F64) -> Bool {
 }
 
 fn Thinner.make_knot(edit self, edit ramps: List<Ramp>) {
+  claim identical(self, Thinner { anchor: old @newest, newest: old @newest, made: @made })
+  claim @continues(ramps, old self, old ramps)
+  claim if (old self).is_rising(old ramps) { @is_rising(ramps) }
+  claim every at: Size {
+    every value: F64 {
+      if (old self).covers(at, value) { @made.passes_between_knots(at, value) }
+    }
+  }
+
   ramps.push(Ramp { run: @newest.place - @anchor.place, rise: @newest.level - @anchor.level })
-  self = Thinner.after(@newest)
+  made: ProofOnly<Profile> = proof_only(Profile { knots: @made.knots + [@newest] })
+  self = Thinner { anchor: @newest, newest: @newest, made }
 }

@@ -46,6 +46,31 @@ internal fn Tolerances.to_steps(self, sample: Sample) -> Reading {
 
 pub fn step(tolerance: Tolerance) -> F64 { tolerance / steps_per_tolerance }
 
+// Rounds as `round_half_even` does. The prover knows too little about that one.
+pub fn nearest_step(steps: F64) -> Int {
+  proved require steps.abs() <= F64(max_level)
+
+  claim never panics
+  claim (F64(result) - steps).abs() <= 0.6 and result.abs() <= max_level
+  claim if steps.abs() <= F64(max_coordinate) { result.abs() <= max_coordinate }
+
+  below = steps.floor().to_int_clamped()
+  fraction = steps - F64(below)
+  prove 0.0 <= fraction <= 1.01
+  if fraction > 0.5 or (fraction == 0.5 and below % 2 != 0) { below + 1 } else { below }
+}
+
+pub proof fn rounding_keeps_order(a: F64, b: F64) {
+  require -F64(max_level) <= a <= b <= F64(max_level)
+
+  claim nearest_step(a) <= nearest_step(b)
+
+  spec (below_a, below_b) = (a.floor().to_int_clamped(), b.floor().to_int_clamped())
+  prove below_a <= below_b
+  prove nearest_step(a) <= below_a + 1 and below_b <= nearest_step(b)
+  if below_a == below_b { prove a - F64(below_a) <= b - F64(below_b) }
+}
+
 // Whether the format can hold this reading. It's false if any part is NaN.
 pub fn Reading.is_in_range(self) -> Bool {
   @point.x.abs() <= F64(max_coordinate)

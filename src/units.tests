@@ -10,3 +10,8 @@ test "a huge or missing number is out of range, whichever it is" {
   reading = Reading { point: vec2(parts[0], parts[1]), pressure: parts[2], time: parts[3] }
   expect not reading.is_in_range()
 }
+
+test "rounding agrees with the standard library's, even on a tie" (eighths: i32) {
+  steps = F64(eighths) / 8.0
+  expect F64(nearest_step(steps)) == steps.round_half_even()
+}
