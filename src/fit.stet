@@ -5,7 +5,7 @@
 
 import vectors { vec2 }
 
-import ./geometry { Cubic, Handles, Offset, Position, Shape }
+import ./geometry { Cubic, Handles, Offset, Position, Shape, fits_grid }
 import ./solver { Directions, Solver, max_samples }
 import ./units { Point, allowed_error }
 
@@ -28,6 +28,25 @@ const no_direction = vec2(0.0, 0.0)
 // A curve, and the index of the sample at which it ends.
 pub data Fit { shape: Shape, end: Int }
 
+// Whether the curve joins the points at its ends, once they're rounded, and passes each of the
+// others at its tick. There's a tick for each point after the first.
+pub spec fn Fit.covers(self, points: [Point], ticks: [Int]) -> Bool {
+  if not (0 < @end < points.size and fits_grid(points[0]) and fits_grid(points[@end])) {
+    return false
+  }
+
+  start = Position.nearest(points[0])
+  @shape.chord == start.offset_to(Position.nearest(points[@end]))
+    and ticks.size == @end
+    and ticks[@end - 1] == @shape.ticks()
+    and are_in_order(ticks, @shape.ticks())
+    and every i in 1..@end { @shape.passes(ticks[i - 1], points[i] - start.point()) }
+}
+
+pub spec fn are_in_order(ticks: [Int], last: Int) -> Bool {
+  every i, tick in ticks { 0 <= tick <= last and (i == 0 or ticks[i - 1] <= tick) }
+}
+
 pub type Fitter {
   solver: Solver = Solver.new(),
   trial_ticks: List<Int> = [],
@@ -38,6 +57,15 @@ pub type Fitter {
 
 // A run of samples to cover with one curve. The heading is zero unless the curve has to keep it.
 type Span { points: [Point], origin: Point, chord: Offset, heading: Offset, directions: Directions }
+  where 2 <= points.size <= max_samples
+
+spec fn Span.is_covered(self, shape: Shape, ticks: [Int]) -> Bool {
+  shape.chord == @chord
+    and ticks.size == @points.size - 1
+    and ticks.last() == shape.ticks()
+    and are_in_order(ticks, shape.ticks())
+    and every i, tick in ticks { shape.passes(tick, @points[i + 1] - @origin) }
+}
 
 pub fn Fitter.new() -> Fitter { Fitter {} }
 
@@ -46,21 +74,42 @@ pub fn Fitter.new() -> Fitter { Fitter {} }
 pub fn Fitter.next_curve(edit self, points: [Point], heading: Offset) -> Fit {
   require 2 <= points.size <= max_samples
 
+  proved require every point in points { fits_grid(point) }
+
+  claim never panics
+  claim terminates
   claim 0 < result.end < points.size
+  claim result.covers(points, @ticks)
 
   if heading.longer_side() >= min_heading and @longest(points, heading) is some(fit) { return fit }
-  @longest(points, Offset {}) else panic("a straight line joins any two neighbors")
+  @longest(points, Offset {}) else @first_line(points)
+}
+
+// A straight line joins any two neighbors, so there's always a curve.
+fn Fitter.first_line(edit self, points: [Point]) -> Fit {
+  require points.size >= 2
+
+  proved require fits_grid(points[0]), fits_grid(points[1])
+
+  shape = Shape { chord: Position.nearest(points[0]).offset_to(Position.nearest(points[1])) }
+  @ticks = [shape.ticks()]
+  Fit { shape, end: 1 }
 }
 
 // Tries all the points, and then searches by halves. It stops when little is left to gain.
 fn Fitter.longest(edit self, points: [Point], heading: Offset) -> Fit? {
-  claim if result is some(fit) { 0 < fit.end < points.size }
+  require 2 <= points.size <= max_samples
+
+  proved require every point in points { fits_grid(point) }
+
+  claim if result is some(fit) { fit.covers(points, @ticks) }
 
   start = Position.nearest(points[0])
   var best: Fit? = none, reached = 0, missed = points.size, end = points.size - 1
   while missed - reached > 1 + reached / 8 {
     invariant 0 <= reached and missed <= points.size
     invariant if missed - reached > 1 { reached < end < missed }
+    invariant if best is some(fit) { fit.covers(points, @ticks) }
     decreases missed - reached
 
     span = Span {
@@ -86,6 +135,8 @@ fn Fitter.longest(edit self, points: [Point], heading: Offset) -> Fit? {
 }
 
 fn Fitter.try_line(edit self, span: Span) -> Shape? {
+  claim if result is some(shape) { span.is_covered(shape, @trial_ticks) }
+
   chord = span.chord.point()
   if not is_along(chord, span.directions.start) { return none }
   if span.points.size > 2 and not is_along(chord, span.directions.end) { return none }
@@ -97,6 +148,8 @@ fn Fitter.try_line(edit self, span: Span) -> Shape? {
 }
 
 fn Fitter.try_cubic(edit self, span: Span) -> Shape? {
+  claim if result is some(shape) { span.is_covered(shape, @trial_ticks) }
+
   var cubic = first_guess(span, @solver.load(span.points, span.origin))
   var last_error = F64.infinity()
   for round in 0..max_rounds {
@@ -124,6 +177,8 @@ inline fn accepts(
   edit ticks: List<Int>,
   parameter: fn(Int) -> F64,
 ) -> Bool {
+  claim if result and shape.chord == span.chord { span.is_covered(shape, ticks) }
+
   cubic = shape.cubic()
   sag = cubic.sag()
   last_tick = shape.ticks()
@@ -131,14 +186,20 @@ inline fn accepts(
   var previous = 0
   ticks.clear()
   for i in 1..span.points.size {
+    invariant ticks.size == i - 1 and previous == (ticks.last() else 0)
+    invariant if i == span.points.size { previous == last_tick }
+    invariant 0 <= previous <= last_tick and are_in_order(ticks, last_tick)
+    invariant every j, tick in ticks { shape.passes(tick, span.points[j + 1] - span.origin) }
+
     tick = if i == span.points.size - 1 {
       last_tick
     } else {
       (parameter(i) * F64(last_tick) + 0.5).to_int_clamped(previous, last_tick)
     }
 
-    miss = cubic.at(F64(tick) * per_tick) - (span.points[i] - span.origin)
-    if miss.length_squared() > allowed_error * allowed_error { return false }
+    miss = (span.points[i] - span.origin) - cubic.at(F64(tick) / F64(max(last_tick, 1)))
+    if not (miss.length_squared() <= allowed_error * allowed_error) { return false }
+    prove shape.passes(tick, span.points[i] - span.origin)
 
     advance = F64(tick - previous) * per_tick
     bulge = sag * advance * advance
@@ -177,6 +238,8 @@ fn rounded(cubic: Cubic, span: Span) -> Shape? {
 
 // The last point has no direction, since it may be a corner.
 fn direction_at(points: [Point], at: Int) -> Point {
+  require 0 < at < points.size
+
   if at == points.size - 1 { return no_direction }
   var before = at - 1, after = at + 1
   while before > 0 and is_within_reach(points[before] - points[at]) { before -= 1 }

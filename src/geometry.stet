@@ -3,7 +3,7 @@
 
 import vectors { vec2 }
 
-import ./units { Point, max_coordinate }
+import ./units { Point, max_coordinate, nearest_step, steps_per_tolerance }
 
 pub type Distance = Int where -2 * max_coordinate <= it <= 2 * max_coordinate
 pub type HandleLength = Int where 0 <= it <= 2 * max_coordinate
@@ -36,10 +36,32 @@ pub fn Offset.resized(self, length: HandleLength) -> Offset? {
 pub data Position { x: Coordinate = 0, y: Coordinate = 0 }
 pub type Coordinate = Int where -max_coordinate <= it <= max_coordinate
 
-// The point has to be in range.
+pub spec fn fits_grid(point: Point) -> Bool {
+  point.x.abs() <= F64(max_coordinate) and point.y.abs() <= F64(max_coordinate)
+}
+
+pub spec fn is_within_tolerance(miss: Point) -> Bool {
+  miss.x * miss.x + miss.y * miss.y <= steps_per_tolerance * steps_per_tolerance
+}
+
 pub fn Position.nearest(point: Point) -> Position {
-  offset = Offset.nearest(point) else panic("a sample's range is checked as it comes in")
-  Position { x: offset.x, y: offset.y }
+  proved require fits_grid(point)
+
+  claim never panics
+  claim is_within_tolerance(point - result.point())
+
+  (x, y) = (nearest_step(point.x), nearest_step(point.y))
+  proof rounding_is_within_tolerance(point, vec2(F64(x), F64(y)))
+  Position { x, y }
+}
+
+proof fn rounding_is_within_tolerance(point: Point, rounded: Point) {
+  require fits_grid(point), fits_grid(rounded)
+  require (rounded.x - point.x).abs() <= 0.6, (rounded.y - point.y).abs() <= 0.6
+
+  claim is_within_tolerance(point - rounded)
+
+  prove (point.x - rounded.x).abs() <= 1.0 and (point.y - rounded.y).abs() <= 1.0
 }
 
 pub fn Position.point(self) -> Point { vec2(F64(@x), F64(@y)) }
@@ -69,6 +91,27 @@ pub fn Shape.ticks(self) -> Int {
   Handles { start, end } = @handles else return @chord.x.abs() + @chord.y.abs()
   middle = (@chord.x - start.x - end.x).abs() + (@chord.y - start.y - end.y).abs()
   start.x.abs() + start.y.abs() + middle + end.x.abs() + end.y.abs()
+}
+
+// Whether the curve is within the tolerance of a point at this tick. The point is measured from the
+// curve's start.
+pub spec fn Shape.passes(self, tick: Int, point: Point) -> Bool {
+  opaque
+
+  if not (0 <= tick <= @ticks()) { return false }
+  (first, second, end) = @control_points()
+  t = F64(tick) / F64(max(@ticks(), 1))
+  s = 1.0 - t
+  is_within_tolerance(
+    point - (first * (3.0 * s * s * t) + second * (3.0 * s * t * t) + end * (t * t * t))
+  )
+}
+
+// The three that come after its start, measured from there.
+pub spec fn Shape.control_points(self) -> (Point, Point, Point) {
+  end = @chord.point()
+  handles = @handles else return (end / 3.0, end - end / 3.0, end)
+  (handles.start.point(), end - handles.end.point(), end)
 }
 
 pub fn Shape.cubic(self) -> Cubic {

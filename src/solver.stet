@@ -68,7 +68,11 @@ pub fn Solver.load(edit self, points: [Point], origin: Point) -> F64 {
   length
 }
 
-pub fn Solver.parameter(self, sample: Int) -> F64 { @t[sample / lanes][sample % lanes] }
+pub fn Solver.parameter(self, sample: Int) -> F64 {
+  require 0 <= sample < max_samples
+
+  @t[sample / lanes][sample % lanes]
+}
 
 // The equations for the moves of the two control points, and the worst error before those moves.
 pub type System {
