@@ -19,38 +19,92 @@ const mark_spacing = 1.0
 // A shorter arm would take noise for a corner, and a longer one the loop of a small letter.
 const arm_length = 4.0 * steps_per_tolerance
 
-// An arm passes at most 9 marks, and the marks in use cover three arms.
+// Marks are a step apart, so an arm reaches its length in this many. The count only matters past
+// 2^53 steps, where a float can't tell that the path has grown by one.
+const max_arm_marks = 9
+
+// The marks in use cover three arms.
 const ring_size = 32
+
+pub const max_stroke_samples = 1 << 56
 
 type Mark {
   point: Point = vec2(0.0, 0.0),
-  sample: Int = 0,   // Its sample's number in the stroke.
+  sample: Size = 0,  // Its sample's number in the stroke.
   along: F64 = 0.0,  // The length of the path up to here.
   // The square of the difference, which is 2 - 2 cos(turn) for straight arms.
   sharpness: F64 = 0.0,
-  arm_start: Int = 0,  // The numbers of the marks at the ends of its arms.
-  arm_end: Int = 0,
+  arm_start: Size = 0,  // The numbers of the marks at the ends of its arms.
+  arm_end: Size = 0,
 }
+
+fn Mark.has_backward_arm(self) -> Bool { @along >= arm_length }
 
 // Marks are numbered from the start of the stroke. Each is added, then measured once it has both
 // arms, and then judged once the marks inside its arms have been measured.
 pub type Detector {
   min_sharpness: F64,
   ring: [Mark; ring_size] = [Mark {}; ring_size],
-  samples: Int = 0,
-  added: Int = 0,
-  measured: Int = 0,
-  judged: Int = 0,
-  arm_start: Int = 0,
-  has_ended: Bool = false,
+  pub readonly samples: Size = 0,
+  added: Size = 0,
+  measured: Size = 0,
+  judged: Size = 0,
+  arm_start: Size = 0,
+  pub readonly has_ended: Bool = false,
+
+  // The corners that have been reported in this stroke.
+  pub readonly found: ProofOnly<List<Size>> = proof_only([]),
+}
+  claim @judged <= @measured <= @added <= @samples
+  claim @added - @measured <= max_arm_marks + 1 and @added - @judged <= ring_size
+  claim every number in @judged..@added {
+    mark = @ring[slot(number)]
+    mark.sample < @samples
+      and mark.arm_end <= number + max_arm_marks
+      and every earlier in @judged..number { @ring[slot(earlier)].sample < mark.sample }
+  }
+
+// Whether the sample may yet be reported as a corner.
+pub spec fn Detector.is_undecided(self, sample: Int) -> Bool {
+  opaque
+
+  sample >= @samples or any number in @judged..@added {
+    @ring[slot(number)].sample == sample and @may_be_corner(number)
+  }
 }
 
+// Whether every sample that was ruled out before still is.
+pub spec fn Detector.has_narrowed(self, before: Detector) -> Bool {
+  every sample: Size {
+    if @is_undecided(sample) { before.is_undecided(sample) }
+  }
+}
+
+// Whether every corner that's known has been reported.
+pub spec fn Detector.has_reported_all(self) -> Bool {
+  @judged == @measured or (not @has_ended and @ring[slot(@judged)].arm_end > @measured)
+}
+
+pub spec fn Detector.has_short_arms(self) -> Bool { @added - @measured <= max_arm_marks }
+pub spec fn Detector.is_ready(self) -> Bool { @has_reported_all() and @has_short_arms() }
+
+pub spec fn Detector.marks_to_judge(self) -> Int { @measured - @judged }
+
 pub fn Detector.new(min_degrees: F64) -> Detector {
+  claim never panics
+
   Detector { min_sharpness: 2.0 - 2.0 * min_degrees.to_radians().cos() }
 }
 
 // Call next_corner until it returns none before adding another sample.
 pub fn Detector.add(edit self, point: Point) {
+  proved require @is_ready(), @samples < max_stroke_samples
+
+  claim never panics
+  claim terminates
+  claim @samples == old @samples + 1 and @has_narrowed(old self)
+  claim @has_short_arms()
+
   sample = @samples
   @samples += 1
   var along = 0.0
@@ -63,49 +117,99 @@ pub fn Detector.add(edit self, point: Point) {
 
   @ring[slot(@added)] = Mark { point, sample, along }
   @added += 1
-  while along - @ring[slot(@measured)].along >= arm_length { @measure_next() }
+  while @is_next_arm_complete(along) {
+    invariant @has_narrowed(old self)
+    decreases @added - @measured
+
+    @measure_next()
+  }
+}
+
+// Whether the newest mark, which is this far along, ends the forward arm of the next to measure.
+fn Detector.is_next_arm_complete(self, along: F64) -> Bool {
+  marks = @added - 1 - @measured
+  marks > 0 and (along - @ring[slot(@measured)].along >= arm_length or marks >= max_arm_marks)
 }
 
 // Says that the stroke has no more samples, so that its last corners can be judged.
-pub fn Detector.end_stroke(edit self) { @has_ended = true }
+pub fn Detector.end_stroke(edit self) {
+  claim @has_ended and @has_narrowed(old self)
+
+  @has_ended = true
+}
 
 pub fn Detector.start_stroke(edit self) {
+  claim @samples == 0 and @found == [] and @is_ready()
+
+  @found = proof_only([])
   (@samples, @added, @measured, @judged, @arm_start) = (0, 0, 0, 0, 0)
   @has_ended = false
 }
 
 // Returns the number of the next sample that's now known to be a corner.
-pub fn Detector.next_corner(edit self) -> Int? {
+pub fn Detector.next_corner(edit self) -> Size? {
+  claim never panics
+  claim terminates
+  claim @has_narrowed(old self)
+  claim if result is some(corner) {
+    @found == old @found + [corner]
+      and corner < @samples
+      and (old self).is_undecided(corner)
+      and (every sample in 0..=corner { not @is_undecided(sample) })
+      and @marks_to_judge() < (old self).marks_to_judge()
+  } else {
+    @found == old @found and @has_reported_all()
+  }
+
   while @judged < @measured {
+    invariant @judged >= old @judged and @found == old @found
+
     number = @judged
     mark = @ring[slot(number)]
-    is_sharp = mark.sharpness > @min_sharpness
+    is_sharp = @may_be_corner(number)
     if is_sharp and mark.arm_end > @measured and not @has_ended { return none }
     @judged += 1
-    if is_sharp and @is_sharpest(number) { return mark.sample }
+    if is_sharp and @is_sharpest(number) {
+      @found = proof_only(@found + [mark.sample])
+      return mark.sample
+    }
   }
 
   none
 }
 
 // Returns the first sample after this one that has been added, and may yet turn out to be a corner.
-pub fn Detector.first_undecided_after(self, sample: Int) -> Int? {
+pub fn Detector.first_undecided_after(self, sample: Size) -> Size? {
+  claim never panics
+  claim if result is some(first) { sample < first < @samples }
+  claim every between in sample + 1..(result else @samples) { not @is_undecided(between) }
+
   for number in @judged..@added {
-    mark = @ring[slot(number)]
-    may_be_sharp = number >= @measured or mark.sharpness > @min_sharpness
-    if mark.sample > sample and mark.along >= arm_length and may_be_sharp { return mark.sample }
+    candidate = @ring[slot(number)].sample
+    if candidate > sample and @may_be_corner(number) { return candidate }
   }
 
   none
 }
 
+fn Detector.may_be_corner(self, number: Int) -> Bool {
+  mark = @ring[slot(number)]
+  mark.has_backward_arm() and (number >= @measured or mark.sharpness > @min_sharpness)
+}
+
 // The newest mark is the end of this one's forward arm.
 fn Detector.measure_next(edit self) {
+  proved require @measured < @added
+
+  claim @measured == old @measured + 1 and @has_narrowed(old self)
+
   number = @measured
   @measured += 1
+  if not @ring[slot(number)].has_backward_arm() { return }
   Mark { point, along, .. } = @ring[slot(number)]
-  if along < arm_length { return }
-  while along - @ring[slot(@arm_start + 1)].along >= arm_length { @arm_start += 1 }
+  while @arm_start < number and along - @ring[slot(@arm_start + 1)].along >= arm_length {
+    @arm_start += 1
+  }
 
   before = @ring[slot(@arm_start)]
   after = @ring[slot(@added - 1)]
