@@ -1,10 +1,10 @@
 // Turns samples into packets while the pen is moving.
 
-import ./bits { Writer }
 import ./corners { Detector }
 import ./fit { Fitter }
 import ./format { Piece, Start }
 import ./geometry { Offset, Position, Shape }
+import ./sender { Sender }
 import ./solver { max_samples }
 import ./track { Thinner, level_of }
 import ./units { Point, Reading, Sample, Tolerances, allowed_error }
@@ -39,8 +39,7 @@ pub type Encoder {
   options: Options,
   detector: Detector,
   fitter: Fitter = Fitter.new(),
-  writer: Writer = Writer.new(),
-  last_start: Start? = none,
+  sender: Sender,
 
   // The window, which is empty while the pen is up. Its first sample is the one at which the last
   // curve ended, and the three fields after the lists describe that sample.
@@ -52,7 +51,7 @@ pub type Encoder {
 
   pressure: Thinner = Thinner.new(0),
   time: Thinner = Thinner.new(0),
-  piece: Piece = Piece {},  // It has the last shape that was written, and the ramps made since.
+  piece: Piece = Piece {},  // It has the ramps made since the last piece was sent.
 }
   claim every pub method {
     @options.window == old @options.window and if (old self).has_room() { @has_room() }
@@ -67,7 +66,8 @@ pub fn Encoder.new(options: Options = Options {}) -> Encoder {
   claim result.held_samples() == 0 and result.has_room()
   claim result.options.window == options.window
 
-  Encoder { options, detector: Detector.new(options.corner_degrees) }
+  detector = Detector.new(options.corner_degrees)
+  Encoder { options, detector, sender: Sender.new(options.tolerances) }
 }
 
 // Takes the pen's next sample, which starts a stroke if the pen was up, and appends any bytes that
@@ -86,7 +86,7 @@ pub fn Encoder.add(edit self, sample: Sample, edit output: List<u8>) fails BadSa
   @detector.add(reading.point)
   @write_up_to_corners()
   if @points.size >= @options.window { @make_room() }
-  @writer.drain(edit output)
+  @sender.emit(edit output)
 }
 
 // Ends the stroke, and appends the rest of its bytes. It does nothing if the pen is already up.
@@ -100,7 +100,7 @@ pub fn Encoder.lift(edit self, edit output: List<u8>) {
   @write_ending()
   @points.clear()
   @values.clear()
-  @writer.drain(edit output)
+  @sender.emit(edit output)
 }
 
 // How many samples are in the window. The bytes so far cover the positions of all earlier ones.
@@ -113,17 +113,12 @@ fn Encoder.start_stroke(edit self, reading: Reading) {
     time: level_of(reading.time),
   }
 
-  if @last_start is none { format.write_header(edit @writer, @options.tolerances) }
-  format.write_start(edit @writer, start, @last_start else Start {})
-  @writer.align()
-
-  @last_start = start
+  @sender.send_start(start)
   @detector.start_stroke()
   @first_number = 0
   @place = 0
   @pressure = Thinner.new(start.pressure)
   @time = Thinner.new(start.time)
-  @piece.shape = Shape {}
 }
 
 fn Encoder.write_up_to_corners(edit self) {
@@ -164,7 +159,7 @@ fn Encoder.is_resting(self) -> Bool {
 fn Encoder.take_curve(edit self, limit: Int) -> Shape {
   claim @points.size < old @points.size
 
-  heading = if @is_at_corner { Offset {} } else { @piece.shape.heading() }
+  heading = if @is_at_corner { Offset {} } else { @sender.heading }
   found = @fitter.next_curve(@points[..limit + 1], heading)
   for index in 0..found.end { @track(index + 1, @fitter.ticks[index]) }
   @points.remove_range(0, found.end)
@@ -187,11 +182,9 @@ fn Encoder.write_piece(edit self, shape: Shape, is_last: Bool = false) {
     @time.finish(edit @piece.time)
   }
 
-  heading = @piece.shape.heading()
   @piece.shape = shape
   @piece.is_last = is_last
-  format.write_piece(edit @writer, @piece, heading)
-  @writer.align()
+  @sender.send_piece(@piece, proof_only(@sender.ink()))
   @piece.pressure.clear()
   @piece.time.clear()
 }

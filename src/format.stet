@@ -150,8 +150,9 @@ pub fn read_start(edit reader: Reader, previous: Start) -> Start fails Unreadabl
 
 // The heading is that of the previous piece's shape, or zero for a stroke's first piece.
 pub fn write_piece(edit writer: Writer, piece: Piece, heading: Offset) {
-  require piece.pressure.size <= max_ramps, piece.time.size <= max_ramps
+  proved require piece.can_be_written()
 
+  claim never panics
   claim writer.bits() == (old writer).bits() + piece_code(piece, heading)
 
   writer.put_flag(piece.is_last)
@@ -269,6 +270,8 @@ fn read_offset(edit reader: Reader, width: Width) -> Offset fails Unreadable {
 }
 
 fn write_ramps(edit writer: Writer, ramps: [Ramp], can_fall: Bool) {
+  proved require can_write(ramps, can_fall)
+
   claim writer.bits() == (old writer).bits() + ramps_code(ramps, can_fall)
 
   writer.put_golomb(ramps.size, count_order)

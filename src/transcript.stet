@@ -21,28 +21,38 @@ pub spec fn Drawing.is_pen_down(self) -> Bool {
 
 pub spec type Packet = header(Tolerances) | start(Start) | piece(Piece)
 
+pub spec fn Packet.code(self, before: Drawing) -> [Bool] {
+  match self {
+    :header(tolerances) => header_code(tolerances)
+    :start(start) => start_code(start, before.last_start)
+    :piece(piece) => piece_code(piece, before.heading)
+  }
+}
+
+// Whether the packet may come next in one drawing, and turns it into the other.
+pub spec fn Packet.leads(self, before: Drawing, after: Drawing) -> Bool {
+  match self {
+    :header(tolerances) =>
+      before.tolerances is none and identical(after, Drawing { ..before, tolerances })
+    :start(start) => before.tolerances is some(tolerances)
+      and not before.is_pen_down()
+      and identical(after, before.with_stroke(start, tolerances))
+    :piece(piece) => before.tolerances is not none
+      and before.is_pen_down()
+      and piece.can_be_written()
+      and after.strokes.last() is some(ink)
+      and before.strokes[before.strokes.size - 1].grows_by(piece, ink)
+      and identical(after, before.with_last_stroke(ink, piece.shape.heading()))
+  }
+}
+
 // A packet, its bytes, and the drawing after it.
 pub spec data Entry { packet: Packet, bytes: List<u8>, drawing: Drawing }
 
 pub spec fn Entry.can_follow(self, before: Drawing) -> Bool {
   opaque
 
-  match @packet {
-    :header(tolerances) => before.tolerances is none
-      and spells(@bytes, header_code(tolerances))
-      and identical(@drawing, Drawing { ..before, tolerances })
-    :start(start) => before.tolerances is some(tolerances)
-      and not before.is_pen_down()
-      and spells(@bytes, start_code(start, before.last_start))
-      and identical(@drawing, before.with_stroke(start, tolerances))
-    :piece(piece) => before.tolerances is not none
-      and before.is_pen_down()
-      and piece.can_be_written()
-      and spells(@bytes, piece_code(piece, before.heading))
-      and @drawing.strokes.last() is some(ink)
-      and before.strokes[before.strokes.size - 1].grows_by(piece, ink)
-      and identical(@drawing, before.with_last_stroke(ink, piece.shape.heading()))
-  }
+  @packet.leads(before, @drawing) and spells(@bytes, @packet.code(before))
 }
 
 pub spec fn Drawing.with_stroke(self, start: Start, tolerances: Tolerances) -> Drawing {

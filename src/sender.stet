@@ -1,0 +1,124 @@
+// Writes a drawing's packets in order, and keeps their bytes until they're wanted.
+
+import ./bits { Writer }
+import ./format { Piece, Start }
+import ./geometry { Offset }
+import ./ink { Ink }
+import ./transcript { Drawing, Entry, Packet, Transcript }
+import ./units { Tolerances }
+
+pub type Sender {
+  pub readonly tolerances: Tolerances,
+
+  // That of the last piece, or zero at the start of a stroke.
+  pub readonly heading: Offset = Offset {},
+
+  last_start: Start? = none,
+  writer: Writer = Writer.new(),
+  pub readonly ready: List<u8> = [],
+
+  pub readonly sent: ProofOnly<Transcript> = proof_only(Transcript {}),
+  pub readonly emitted: ProofOnly<List<u8>> = proof_only([]),
+}
+  claim @sent.is_valid() and @sent.bytes() == @emitted + @ready and @writer.bits() == []
+  claim @sent.drawing().heading == @heading
+  claim @sent.drawing().last_start == (@last_start else Start {})
+  claim if @last_start is none {
+    @sent.entries.is_empty()
+  } else {
+    @sent.drawing().tolerances is some(written)
+      and identical(written, @tolerances)
+      and not @sent.drawing().strokes.is_empty()
+  }
+
+pub spec fn Sender.strokes(self) -> [Ink] { @sent.drawing().strokes }
+pub spec fn Sender.is_pen_down(self) -> Bool { @sent.drawing().is_pen_down() }
+
+// The last stroke.
+pub spec fn Sender.ink(self) -> Ink { @strokes().last() else Ink.new(Start {}, @tolerances) }
+
+// Whether it has emitted nothing since, and has only written to the stroke after `earlier`.
+pub spec fn Sender.has_written_after(self, earlier: [Ink], before: Sender) -> Bool {
+  identical(@tolerances, before.tolerances)
+    and @emitted == before.emitted
+    and @strokes().size == earlier.size + 1
+    and identical(@strokes()[..earlier.size], earlier)
+}
+
+pub spec fn Sender.is_in_same_stroke(self, before: Sender) -> Bool {
+  before.strokes().size > 0
+    and @has_written_after(before.strokes()[..before.strokes().size - 1], before)
+}
+
+pub fn Sender.new(tolerances: Tolerances) -> Sender {
+  claim result.strokes().is_empty() and result.emitted == [] and result.ready == []
+
+  Sender { tolerances }
+}
+
+pub fn Sender.send_start(edit self, start: Start) {
+  proved require not @is_pen_down()
+
+  claim never panics
+  claim @has_written_after((old self).strokes(), old self)
+  claim identical(@ink(), Ink.new(start, @tolerances))
+
+  if @last_start is none {
+    format.write_header(edit @writer, @tolerances)
+    header: ProofOnly<Drawing> = proof_only(Drawing { tolerances: @tolerances })
+    end_packet(edit @writer, edit @ready, edit @sent, proof_only(:header(@tolerances)), header)
+  }
+
+  format.write_start(edit @writer, start, @last_start else Start {})
+  drawing: ProofOnly<Drawing> = proof_only(@sent.drawing().with_stroke(start, @tolerances))
+  end_packet(edit @writer, edit @ready, edit @sent, proof_only(:start(start)), drawing)
+  @last_start = start
+  @heading = Offset {}
+}
+
+// `next` is what the piece makes of the stroke.
+pub fn Sender.send_piece(edit self, piece: Piece, next: ProofOnly<Ink>) {
+  proved require @is_pen_down(), piece.can_be_written(), @ink().grows_by(piece, next)
+
+  claim never panics
+  claim @is_in_same_stroke(old self) and identical(@ink(), next)
+  claim @heading == piece.shape.heading()
+
+  format.write_piece(edit @writer, piece, @heading)
+  @heading = piece.shape.heading()
+  drawing: ProofOnly<Drawing> = proof_only(@sent.drawing().with_last_stroke(next, @heading))
+  end_packet(edit @writer, edit @ready, edit @sent, proof_only(:piece(piece)), drawing)
+}
+
+// Moves the bytes that are ready to the end of output.
+pub fn Sender.emit(edit self, edit output: List<u8>) {
+  claim output == old output + old @ready and @emitted == old @emitted + old @ready
+  claim @ready == []
+
+  @emitted = proof_only(@emitted + @ready)
+  output.extend(@ready)
+  @ready.clear()
+}
+
+// Pads the packet that the writer has, and moves its bytes to those that are ready.
+fn end_packet(
+  edit writer: Writer,
+  edit ready: List<u8>,
+  edit sent: ProofOnly<Transcript>,
+  packet: ProofOnly<Packet>,
+  drawing: ProofOnly<Drawing>,
+) {
+  proved require sent.is_valid(), writer.bits() == packet.code(sent.drawing())
+  proved require packet.leads(sent.drawing(), drawing)
+
+  claim sent.is_valid() and identical(sent.drawing(), drawing) and writer.bits() == []
+  claim ready.starts_with(old ready)
+  claim sent.bytes() == (old sent).bytes() + ready[(old ready).size..]
+
+  spec start = ready.size
+  writer.align()
+  writer.drain(edit ready)
+  entry: ProofOnly<Entry> = proof_only(Entry { packet, bytes: ready[start..], drawing })
+  prove entry.can_follow(sent.drawing())
+  sent = proof_only(Transcript { entries: sent.entries + [entry] })
+}
