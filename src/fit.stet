@@ -44,7 +44,9 @@ pub spec fn Fit.covers(self, points: [Point], ticks: [Int]) -> Bool {
 }
 
 pub spec fn are_in_order(ticks: [Int], last: Int) -> Bool {
-  every i, tick in ticks { 0 <= tick <= last and (i == 0 or ticks[i - 1] <= tick) }
+  every i, tick in ticks {
+    0 <= tick <= last and every j in 0..i { ticks[j] <= tick }
+  }
 }
 
 pub type Fitter {

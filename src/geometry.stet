@@ -5,6 +5,8 @@ import vectors { vec2 }
 
 import ./units { Point, max_coordinate, nearest_step, steps_per_tolerance }
 
+pub const max_curve_ticks = 20 * max_coordinate
+
 pub type Distance = Int where -2 * max_coordinate <= it <= 2 * max_coordinate
 pub type HandleLength = Int where 0 <= it <= 2 * max_coordinate
 
@@ -48,20 +50,20 @@ pub fn Position.nearest(point: Point) -> Position {
   proved require fits_grid(point)
 
   claim never panics
-  claim is_within_tolerance(point - result.point())
+  claim (point - result.point()).length_squared() <= 1.0
 
   (x, y) = (nearest_step(point.x), nearest_step(point.y))
-  proof rounding_is_within_tolerance(point, vec2(F64(x), F64(y)))
+  proof rounding_is_within_a_step(point, vec2(F64(x), F64(y)))
   Position { x, y }
 }
 
-proof fn rounding_is_within_tolerance(point: Point, rounded: Point) {
+proof fn rounding_is_within_a_step(point: Point, rounded: Point) {
   require fits_grid(point), fits_grid(rounded)
   require (rounded.x - point.x).abs() <= 0.6, (rounded.y - point.y).abs() <= 0.6
 
-  claim is_within_tolerance(point - rounded)
+  claim (point - rounded).length_squared() <= 1.0
 
-  prove (point.x - rounded.x).abs() <= 1.0 and (point.y - rounded.y).abs() <= 1.0
+  prove (point.x - rounded.x).abs() <= 0.7 and (point.y - rounded.y).abs() <= 0.7
 }
 
 pub fn Position.point(self) -> Point { vec2(F64(@x), F64(@y)) }
@@ -86,7 +88,7 @@ pub fn Shape.heading(self) -> Offset { @handles?.end else @chord }
 // A curve's parameter is divided into this many equal ticks, each about a step long. A place on a
 // stroke is a count of ticks from its start. Only a curve that never moves has none.
 pub fn Shape.ticks(self) -> Int {
-  claim 0 <= result <= 20 * max_coordinate
+  claim 0 <= result <= max_curve_ticks
 
   Handles { start, end } = @handles else return @chord.x.abs() + @chord.y.abs()
   middle = (@chord.x - start.x - end.x).abs() + (@chord.y - start.y - end.y).abs()

@@ -1,10 +1,12 @@
 // A stroke as proofs describe it, in steps. Only proofs use this file.
 
 import ./format { Piece, Start }
-import ./geometry { Position, Shape }
+import ./geometry { Position, Shape, fits_grid, is_within_tolerance }
 import ./stroke { Segment }
 import ./track { Knot, Level, Ramp }
-import ./units { Tolerances, steps_per_tolerance }
+import ./units { Point, Reading, Tolerances, steps_per_tolerance }
+
+pub const max_stroke_ticks = 1 << 56
 
 pub spec data Ink {
   tolerances: Tolerances,
@@ -50,7 +52,7 @@ pub spec fn Ink.grows_by(self, piece: Piece, next: Ink) -> Bool {
   identical(next.tolerances, @tolerances)
     and @path.end.offset_to(next.path.end) == piece.shape.chord
     and next.path == @path.extended(piece.shape, next.path.end)
-    and ticks <= 1 << 56
+    and ticks <= max_stroke_ticks
     and @pressure.climbs(piece.pressure, next.pressure)
     and @time.climbs(piece.time, next.time)
     and next.pressure.ends_by(ticks)
@@ -103,3 +105,74 @@ pub spec fn line_passes(from: Knot, to: Knot, place: Size, value: F64) -> Bool {
 }
 
 pub spec fn is_near(level: F64, value: F64) -> Bool { (value - level).abs() <= steps_per_tolerance }
+
+// The samples of a stroke, the place on its ink that stands for each, and the numbers of some
+// samples at which a curve ends.
+pub spec data Trace { readings: List<Reading> = [], places: List<Size> = [], ends: List<Int> = [] }
+
+// The main promise: the ink passes each sample in turn, with the sample's pressure and time.
+pub spec fn Ink.follows(self, trace: Trace) -> Bool {
+  opaque
+
+  @is_finished
+    and trace.places.size == trace.readings.size
+    and @path.follows(trace)
+    and every i, reading in trace.readings {
+      @pressure.passes(trace.places[i], reading.pressure)
+        and @time.passes(trace.places[i], reading.time)
+    }
+}
+
+pub spec fn Path.follows(self, trace: Trace) -> Bool {
+  opaque
+
+  claim if result { trace.is_in_order(@ticks()) }
+
+  trace.is_in_order(@ticks())
+    and (every i, reading in trace.readings { @passes(trace.places[i], reading.point) })
+    and every sample in trace.ends { @ends_at(trace, sample) }
+}
+
+// Whether the places run from the start of the ink to its end, and never turn back.
+pub spec fn Trace.is_in_order(self, ticks: Int) -> Bool {
+  @places.size == @readings.size
+    and @places.first() == 0
+    and @places.last() is some(last)
+    and last == ticks
+    and every i in 1..@places.size { @places[i - 1] <= @places[i] }
+}
+
+// Whether this place is within the tolerance of the point.
+pub spec fn Path.passes(self, place: Int, point: Point) -> Bool {
+  opaque
+
+  any count in 0..=@segments.size {
+    tick = place - @ticks_before(count)
+    way = point - @joint(count).point()
+    (tick == 0 and is_within_tolerance(way))
+      or (count < @segments.size and @segments[count].shape.passes(tick, way))
+  }
+}
+
+// Whether a curve starts or ends at this sample, rounded to the grid.
+pub spec fn Path.ends_at(self, trace: Trace, sample: Int) -> Bool {
+  trace.readings.get(sample) is some(reading)
+    and trace.places.get(sample) is some(place)
+    and fits_grid(reading.point)
+    and @has_joint(place, Position.nearest(reading.point))
+}
+
+pub spec fn Path.has_joint(self, place: Int, position: Position) -> Bool {
+  opaque
+
+  any count in 0..=@segments.size { @ticks_before(count) == place and @joint(count) == position }
+}
+
+// Where the path is after this many of its curves.
+pub spec fn Path.joint(self, count: Int) -> Position { @segments.get(count)?.start else @end }
+
+pub spec fn Path.ticks_before(self, count: Int) -> Int {
+  require 0 <= count <= @segments.size
+
+  @segments[..count].sum(segment => segment.shape.ticks())
+}
