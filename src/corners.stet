@@ -53,7 +53,7 @@ pub type Detector {
   pub readonly has_ended: Bool = false,
 
   // The corners that have been reported in this stroke.
-  pub readonly found: ProofOnly<List<Size>> = proof_only([]),
+  pub readonly found: ProofOnly<List<Int>> = proof_only([]),
 }
   claim @judged <= @measured <= @added <= @samples
   claim @added - @measured <= max_arm_marks + 1 and @added - @judged <= ring_size

@@ -1,12 +1,12 @@
 // Turns samples into packets while the pen is moving.
 
 import ./corners { Detector }
-import ./fit { Fit, Fitter }
 import ./format
-import ./geometry { Offset, Position, Shape }
-import ./inker { Inker }
+import ./ink { Ink, Trace, is_resting_on_first }
 import ./solver { max_samples }
-import ./units { Point, Reading, Sample, Tolerances, allowed_error }
+import ./tracer { Tracer, sure_stroke_samples }
+import ./transcript { Transcript }
+import ./units { Reading, Sample, Tolerances }
 
 // A piece can have a ramp for each sample in the window.
 pub type Window = Int where 2 <= it <= min(max_samples, format.max_ramps)
@@ -23,132 +23,204 @@ pub data Options {
   window: Window = 128,
 }
 
-pub type BadSample = out_of_range | time_went_back
+pub type BadSample = out_of_range | time_went_back | stroke_too_long
 
 pub BadSample is Shown {
   fn text(self) -> Text {
     match self {
       :out_of_range => "a sample has a number that isn't finite, or is too large for its tolerance"
       :time_went_back => "a sample is earlier than the one before it in its stroke"
+      :stroke_too_long => "a stroke is too long to take another sample, so the pen has to be lifted"
     }
   }
 }
 
 pub type Encoder {
-  options: Options,
+  internal readonly options: Options,
   detector: Detector,
-  fitter: Fitter = Fitter.new(),
-  inker: Inker,
+  tracer: Tracer,
 
-  // The window, which is empty while the pen is up. Its first sample is the one at which the last
-  // curve ended, and the two fields after the lists describe that sample.
-  points: List<Point> = [],
-  readings: List<Reading> = [],
-  first_number: Int = 0,
-  is_at_corner: Bool = false,
+  // The samples of each finished stroke. The `ends` of each are the corners that were detected.
+  internal readonly drawn: ProofOnly<List<Trace>> = proof_only([]),
 }
-  claim every pub method {
-    @options.window == old @options.window and if (old self).has_room() { @has_room() }
+  // Between calls, the window is never full, and no bytes are held back.
+  claim @tracer.readings.size < @options.window and @tracer.inker.sender.ready == []
+  claim identical(@tracer.inker.sender.tolerances, @options.tolerances)
+
+  // Each stroke that was drawn has been sent, in order, and then only the one that's being drawn.
+  claim @tracer.inker.sender.strokes().size == @drawn.size + Int(@tracer.readings.size > 0)
+  claim every i, trace in @drawn {
+    is_true_to(@tracer.inker.sender.strokes()[i], trace, @options.window)
   }
 
-// Between calls, the window is never full.
-spec fn Encoder.has_room(self) -> Bool { @points.size < @options.window }
+  claim if @tracer.readings.size > 0 {
+    @detector.is_ready()
+      and keeps_corners(@detector, @tracer)
+      and (@tracer.first_number == 0
+        or @detector.found != []
+        or @detector.samples >= @options.window)
+  }
 
-// Every sample of a rest is at the one tick of a curve that never moves.
-const resting_ticks = [0; max_samples]
+  claim every pub method { identical(@options, old @options) }
+
+// Whether the ink follows these samples, and is a dot if they're a tap.
+pub spec fn is_true_to(ink: Ink, trace: Trace, window: Window) -> Bool {
+  opaque
+
+  is_tap = trace.readings.size == 1
+    or (is_resting_on_first(trace.readings) and trace.readings.size < window and trace.ends == [])
+
+  ink.follows(trace) and (ink.path.segments == [] or not is_tap)
+}
+
+// Whether a curve ends at each corner so far, and at each sample that has left the window and may
+// yet turn out to be one.
+spec fn keeps_corners(detector: Detector, tracer: Tracer) -> Bool {
+  detector.samples == tracer.first_number + tracer.readings.size
+    and (every corner in detector.found { tracer.has_end_at(corner) })
+    and every sample in 0..=tracer.first_number {
+      if detector.is_undecided(sample) { tracer.has_end_at(sample) }
+    }
+}
+
+// The samples since the pen went down, the packets so far, and all the bytes that have been output.
+internal spec fn Encoder.stroke(self) -> [Reading] { @tracer.stroke() }
+internal spec fn Encoder.sent(self) -> Transcript { @tracer.inker.sender.sent }
+internal spec fn Encoder.emitted(self) -> [u8] { @tracer.inker.sender.emitted }
 
 pub fn Encoder.new(options: Options = Options {}) -> Encoder {
-  claim result.held_samples() == 0 and result.has_room()
-  claim result.options.window == options.window
+  claim never panics
+  claim identical(result.options, options) and result.held_samples() == 0
+  claim result.drawn.is_empty() and result.emitted() == []
 
   detector = Detector.new(options.corner_degrees)
-  Encoder { options, detector, inker: Inker.new(options.tolerances) }
+  Encoder { options, detector, tracer: Tracer.new(options.tolerances) }
 }
 
 // Takes the pen's next sample, which starts a stroke if the pen was up, and appends any bytes that
 // are now settled. If the sample is refused, nothing changes, and the stroke can go on.
 pub fn Encoder.add(edit self, sample: Sample, edit output: List<u8>) fails BadSample {
-  claim output.starts_with(old output)
+  spec steps = (old @options.tolerances).to_steps(sample)
+  spec is_earlier = (old self).stroke().last() is some(last) and steps.time < last.time
+
+  claim never panics
+  claim terminates
+  claim if not steps.is_in_range() {
+    fails :out_of_range
+  } else if is_earlier {
+    fails :time_went_back
+  } else {
+    succeeds or (fails :stroke_too_long and (old self).stroke().size >= sure_stroke_samples)
+  }
+
   claim if fails { identical(self, old self) and output == old output }
+  claim if succeeds { identical(@stroke(), (old self).stroke() + [steps]) }
+  claim identical(@drawn, old @drawn)
+  claim output.starts_with(old output)
+  claim @emitted() == (old self).emitted() + output[(old output).size..]
 
   reading = @options.tolerances.to_steps(sample)
   if not reading.is_in_range() { fail :out_of_range }
-  if @readings.last() is some(last) and reading.time < last.time { fail :time_went_back }
+  if @tracer.readings.last() is some(last) and reading.time < last.time { fail :time_went_back }
+  if @tracer.is_full() { fail :stroke_too_long }
 
-  if @points.is_empty() { @start_stroke(reading) }
-  @points.push(reading.point)
-  @readings.push(reading)
+  if @tracer.readings.is_empty() { @detector.start_stroke() }
+  @tracer.hold(reading)
   @detector.add(reading.point)
-  @write_up_to_corners()
-  if @points.size >= @options.window { @make_room() }
-  @inker.emit(edit output)
+  write_up_to_corners(edit @detector, edit @tracer)
+  if @tracer.readings.size >= @options.window { make_room(@detector, edit @tracer) }
+  @tracer.emit(edit output)
 }
 
 // Ends the stroke, and appends the rest of its bytes. It does nothing if the pen is already up.
 pub fn Encoder.lift(edit self, edit output: List<u8>) {
-  claim output.starts_with(old output)
+  claim never panics
+  claim terminates
   claim @held_samples() == 0
+  claim output.starts_with(old output)
+  claim @emitted() == (old self).emitted() + output[(old output).size..]
+  claim if (old self).stroke().is_empty() {
+    identical(self, old self) and output == old output
+  } else {
+    @drawn.last() is some(trace)
+      and identical(@drawn, old @drawn + [trace])
+      and identical(trace.readings, (old self).stroke())
+      and trace.ends == @detector.found
+      and @detector.samples == trace.readings.size
+      and @detector.has_ended
+      and @detector.has_reported_all()
+  }
 
-  if @points.is_empty() { return }
+  if @tracer.readings.is_empty() { return }
   @detector.end_stroke()
-  @write_up_to_corners()
-  @write_ending()
-  @points.clear()
-  @readings.clear()
-  @inker.emit(edit output)
+  write_up_to_corners(edit @detector, edit @tracer)
+  @tracer.finish()
+
+  spec trace = Trace { ..@tracer.inker.trace, ends: @detector.found }
+  proof follows_with_fewer_ends(@tracer.inker.sender.ink(), @tracer.inker.trace, @detector.found)
+  prove is_true_to(@tracer.inker.sender.ink(), trace, @options.window)
+  @drawn = proof_only(@drawn + [trace])
+  @tracer.emit(edit output)
 }
 
 // How many samples are in the window. The bytes so far cover the positions of all earlier ones.
-pub fn Encoder.held_samples(self) -> Size { @points.size }
+pub fn Encoder.held_samples(self) -> Size { @tracer.readings.size }
 
-fn Encoder.start_stroke(edit self, reading: Reading) {
-  @inker.start(reading)
-  @detector.start_stroke()
-  @first_number = 0
+fn write_up_to_corners(edit detector: Detector, edit tracer: Tracer) {
+  proved require tracer.readings.size > 0, keeps_corners(detector, tracer)
+
+  claim never panics
+  claim terminates
+  claim keeps_corners(detector, tracer) and detector.has_reported_all()
+  claim tracer.has_traced_more(old tracer) and 0 < tracer.readings.size <= old tracer.readings.size
+  claim (old detector.found).is_prefix_of(detector.found)
+  claim tracer.first_number == old tracer.first_number or detector.found != []
+
+  while detector.next_corner() is some(corner) {
+    invariant keeps_corners(detector, tracer) and tracer.has_traced_more(old tracer)
+    invariant 0 < tracer.readings.size <= old tracer.readings.size
+    invariant (old detector.found).is_prefix_of(detector.found)
+    invariant tracer.first_number == old tracer.first_number or detector.found != []
+    decreases detector.marks_to_judge()
+
+    // make_room ended a curve there while it was undecided.
+    if corner < tracer.first_number { continue }
+    write_up_to(edit tracer, corner)
+    tracer.turn_corner()
+  }
 }
 
-fn Encoder.write_up_to_corners(edit self) {
-  claim @points.size <= old @points.size
+fn write_up_to(edit tracer: Tracer, sample: Size) {
+  proved require 0 <= sample - tracer.first_number < tracer.readings.size
 
-  while @detector.next_corner() is some(corner) {
-    if corner < @first_number { continue }  // make_room ended a curve there while it was undecided.
-    while @first_number < corner { @write_curve(corner - @first_number) }
-    @is_at_corner = true
+  claim tracer.has_traced_more(old tracer) and tracer.first_number == sample
+  claim sample + tracer.readings.size == old tracer.first_number + old tracer.readings.size
+
+  while tracer.first_number < sample {
+    invariant tracer.has_traced_more(old tracer) and tracer.first_number <= sample
+    invariant tracer.first_number + tracer.readings.size
+      == old tracer.first_number + old tracer.readings.size
+
+    decreases sample - tracer.first_number
+
+    tracer.write_toward(sample)
   }
 }
 
 // Writes one curve. It stops at any sample that may yet be a corner, so that it's an endpoint if
 // so.
-fn Encoder.make_room(edit self) {
-  undecided = @detector.first_undecided_after(@first_number)
-  @write_curve(undecided.map(number => number - @first_number) else (@points.size - 1))
+fn make_room(detector: Detector, edit tracer: Tracer) {
+  proved require tracer.readings.size >= 2, keeps_corners(detector, tracer)
+
+  claim keeps_corners(detector, tracer) and tracer.has_traced_more(old tracer)
+  claim 0 < tracer.readings.size < old tracer.readings.size
+
+  undecided = detector.first_undecided_after(tracer.first_number)
+  tracer.write_toward(undecided else (detector.samples - 1))
 }
 
-fn Encoder.write_ending(edit self) {
-  while not @is_resting() {
-    @write_curve(@points.size - 1, is_ending: true)
-    if @points.size == 1 { return }
-  }
+proof fn follows_with_fewer_ends(ink: Ink, trace: Trace, ends: [Int]) {
+  require ink.follows(trace), every sample in ends { trace.ends.has(sample) }
 
-  @inker.add_curve(Shape {}, @readings[1..], resting_ticks[..@readings.size - 1], is_last: true)
-}
-
-// Whether the point that the stroke has reached covers the whole window, as it does for a tap.
-fn Encoder.is_resting(self) -> Bool {
-  reached = Position.nearest(@points[0]).point()
-  @points.all(point => (point - reached).length_squared() <= allowed_error * allowed_error)
-}
-
-// Writes a curve that ends no later than the limit, and removes its samples from the window.
-fn Encoder.write_curve(edit self, limit: Int, is_ending: Bool = false) {
-  claim @points.size < old @points.size
-
-  heading = if @is_at_corner { Offset {} } else { @inker.sender.heading }
-  Fit { shape, end } = @fitter.next_curve(@points[..limit + 1], heading)
-  is_last = is_ending and end == @points.size - 1
-  @inker.add_curve(shape, @readings[1..end + 1], @fitter.ticks, is_last)
-  @points.remove_range(0, end)
-  @readings.remove_range(0, end)
-  @first_number += end
-  @is_at_corner = false
+  claim ink.follows(Trace { ..trace, ends })
 }

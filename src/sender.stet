@@ -21,6 +21,7 @@ pub type Sender {
   pub readonly emitted: ProofOnly<List<u8>> = proof_only([]),
 }
   claim @sent.is_valid() and @sent.bytes() == @emitted + @ready and @writer.bits() == []
+  claim every ink in @sent.drawing().strokes { identical(ink.tolerances, @tolerances) }
   claim @sent.drawing().heading == @heading
   claim @sent.drawing().last_start == (@last_start else Start {})
   claim if @last_start is none {

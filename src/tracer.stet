@@ -1,0 +1,189 @@
+// Holds the window of samples that no curve covers yet, and turns them into curves when it's told.
+
+import ./corners { max_stroke_samples }
+import ./fit { Fit, Fitter }
+import ./geometry { Offset, Position, Shape, max_curve_ticks }
+import ./ink { is_resting_on_first, max_stroke_ticks }
+import ./inker { Inker, can_ink, is_in_time_order }
+import ./sender { Sender }
+import ./solver { max_samples }
+import ./units { Point, Reading, Tolerances, allowed_error }
+
+// A stroke can have at least this many samples, even if each needs the longest curve there is.
+pub const sure_stroke_samples = 1 << 22
+
+// Every sample of a rest is at the one tick of a curve that never moves.
+const resting_ticks = [0; max_samples]
+
+pub type Tracer {
+  fitter: Fitter = Fitter.new(),
+  pub readonly inker: Inker,
+
+  // The window, which is empty while the pen is up. Its first sample is the one at which the last
+  // curve ended, and the two fields after the lists describe that sample.
+  pub readonly readings: List<Reading> = [],
+  points: List<Point> = [],  // Those of the readings, side by side for the fitter.
+  pub readonly first_number: Size = 0,
+  is_at_corner: Bool = false,
+}
+  claim @points.size == @readings.size <= max_samples and is_in_time_order(@readings)
+  claim every i, reading in @readings {
+    reading.is_in_range() and identical(@points[i], reading.point)
+  }
+
+  claim @inker.sender.is_pen_down() == (@readings.size > 0)
+  claim if @readings.size > 0 {
+    @inker.trace.readings.size == @first_number + 1
+      and identical(@inker.trace.readings[@first_number], @readings[0])
+      and @first_number + @readings.size <= max_stroke_samples
+      and @inker.place <= @first_number * max_curve_ticks
+      and @inker.place + (@readings.size - 1) * max_curve_ticks <= max_stroke_ticks
+      and (@first_number > 0 or @inker.sender.ink().path.segments == [])
+  }
+
+// All the samples since the pen went down.
+pub spec fn Tracer.stroke(self) -> [Reading] {
+  if @readings.is_empty() { [] } else { @inker.trace.readings + @readings[1..] }
+}
+
+// Whether a curve ends at this sample of the stroke.
+pub spec fn Tracer.has_end_at(self, sample: Int) -> Bool { @inker.trace.ends.has(sample) }
+
+// Whether it has the same samples as before, and has only turned some into curves.
+pub spec fn Tracer.has_traced_more(self, before: Tracer) -> Bool {
+  @inker.sender.is_in_same_stroke(before.inker.sender)
+    and before.inker.trace.ends.is_prefix_of(@inker.trace.ends)
+    and identical(
+      if @readings.is_empty() { @inker.trace.readings } else { @stroke() },
+      before.stroke(),
+    )
+    and (not @readings.is_empty() or @inker.sender.ink().follows(@inker.trace))
+}
+
+pub fn Tracer.new(tolerances: Tolerances) -> Tracer {
+  claim result.readings.is_empty() and identical(result.inker.sender, Sender.new(tolerances))
+
+  Tracer { inker: Inker.new(tolerances) }
+}
+
+// Whether one more sample might make the stroke longer than the format allows.
+pub fn Tracer.is_full(self) -> Bool {
+  claim if result { @stroke().size >= sure_stroke_samples }
+
+  not @readings.is_empty()
+    and (@inker.place > max_stroke_ticks - max_samples * max_curve_ticks
+      or @first_number + @readings.size >= max_stroke_samples)
+}
+
+// Adds a sample to the window, and starts a stroke if the pen was up.
+pub fn Tracer.hold(edit self, reading: Reading) {
+  proved require reading.is_in_range(), @readings.size < max_samples, not @is_full()
+  proved require if @readings.last() is some(last) { last.time <= reading.time }
+
+  claim never panics
+  claim identical(@stroke(), (old self).stroke() + [reading])
+  claim @readings.size == old @readings.size + 1
+  claim if (old @readings).is_empty() {
+    @first_number == 0
+      and @inker.sender.has_written_after((old @inker.sender).strokes(), old @inker.sender)
+  } else {
+    @first_number == old @first_number and identical(@inker, old @inker)
+  }
+
+  if @readings.is_empty() {
+    @inker.start(reading)
+    @first_number = 0
+  }
+
+  @points.push(reading.point)
+  @readings.push(reading)
+}
+
+// Writes one curve, which ends at the sample with this number if it can, and otherwise earlier.
+pub fn Tracer.write_toward(edit self, sample: Size) {
+  proved require 0 < sample - @first_number < @readings.size
+
+  claim never panics
+  claim terminates
+  claim @has_traced_more(old self) and old @first_number < @first_number <= sample
+  claim @first_number + @readings.size == old @first_number + old @readings.size
+
+  @write_curve(sample - @first_number, is_ending: false)
+}
+
+// Lets the next curve start in any direction.
+pub fn Tracer.turn_corner(edit self) { @is_at_corner = true }
+
+// Writes the whole window, and ends the stroke.
+pub fn Tracer.finish(edit self) {
+  proved require not @readings.is_empty()
+
+  claim never panics
+  claim terminates
+  claim @has_traced_more(old self) and @readings.is_empty()
+  claim if old @first_number == 0 and is_resting_on_first((old self).stroke()) {
+    @inker.sender.ink().path.segments == []
+  }
+
+  while not @is_resting() {
+    invariant @has_traced_more(old self) and not @readings.is_empty()
+    invariant if old @first_number == 0 and is_resting_on_first((old self).stroke()) {
+      identical(self, old self)
+    }
+
+    decreases @readings.size
+
+    @write_curve(@readings.size - 1, is_ending: true)
+    if @readings.is_empty() { return }
+  }
+
+  rest = @readings[1..]
+  prove can_ink(@inker.sender.ink().path.end, Shape {}, rest, resting_ticks[..rest.size], true)
+  @inker.add_curve(Shape {}, rest, resting_ticks[..rest.size], is_last: true)
+  @points.clear()
+  @readings.clear()
+}
+
+pub fn Tracer.emit(edit self, edit output: List<u8>) {
+  claim output == old output + old @inker.sender.ready and @inker.sender.ready == []
+  claim @inker.sender.emitted == old @inker.sender.emitted + old @inker.sender.ready
+  claim identical(@inker.sender.sent, old @inker.sender.sent)
+
+  @inker.emit(edit output)
+}
+
+// Whether the point that the stroke has reached covers the whole window, as it does for a tap.
+fn Tracer.is_resting(self) -> Bool {
+  proved require not @readings.is_empty()
+
+  claim result == is_resting_on_first(@readings)
+
+  reached = Position.nearest(@points[0]).point()
+  @points.all(point => (point - reached).length_squared() <= allowed_error * allowed_error)
+}
+
+// Writes a curve that ends no later than this index of the window, and removes its samples. If the
+// pen has been lifted, a curve that reaches the last sample ends the stroke.
+fn Tracer.write_curve(edit self, limit: Int, is_ending: Bool) {
+  proved require 0 < limit < @readings.size
+
+  claim never panics
+  claim terminates
+  claim @has_traced_more(old self) and @readings.size < old @readings.size
+  claim if not is_ending {
+    0 < @first_number - old @first_number <= limit
+      and @first_number + @readings.size == old @first_number + old @readings.size
+  }
+
+  heading = if @is_at_corner { Offset {} } else { @inker.sender.heading }
+  Fit { shape, end } = @fitter.next_curve(@points[..limit + 1], heading)
+  is_last = is_ending and end == @readings.size - 1
+  prove can_ink(@inker.sender.ink().path.end, shape, @readings[1..end + 1], @fitter.ticks, is_last)
+  @inker.add_curve(shape, @readings[1..end + 1], @fitter.ticks, is_last)
+
+  done = if is_last { @readings.size } else { end }
+  @points.remove_range(0, done)
+  @readings.remove_range(0, done)
+  @first_number += end
+  @is_at_corner = false
+}
