@@ -166,7 +166,7 @@ pub fn Encoder.lift(edit self, edit output: List<u8>) {
 // How many samples are in the window. The bytes so far cover the positions of all earlier ones.
 pub fn Encoder.held_samples(self) -> Size { @tracer.readings.size }
 
-fn write_up_to_corners(edit detector: Detector, edit tracer: Tracer) {
+inline fn write_up_to_corners(edit detector: Detector, edit tracer: Tracer) {
   proved require tracer.readings.size > 0, keeps_corners(detector, tracer)
 
   claim never panics

@@ -76,7 +76,7 @@ pub fn Tracer.is_full(self) -> Bool {
 }
 
 // Adds a sample to the window, and starts a stroke if the pen was up.
-pub fn Tracer.hold(edit self, reading: Reading) {
+pub inline fn Tracer.hold(edit self, reading: Reading) {
   proved require reading.is_in_range(), @readings.size < max_samples, not @is_full()
   proved require if @readings.last() is some(last) { last.time <= reading.time }
 

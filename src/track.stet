@@ -133,8 +133,11 @@ pub fn Thinner.add(edit self, place: Size, value: F64, edit ramps: List<Ramp>) {
     @highest = max(@highest, rise)
   } else {
     per_tick = 1.0 / F64(place - @anchor.place)
-    @min_slope = max(@min_slope, (rise - allowed_error) * per_tick)
-    @max_slope = min(@max_slope, (rise + allowed_error) * per_tick)
+    (low, high) = ((rise - allowed_error) * per_tick, (rise + allowed_error) * per_tick)
+
+    // No slope is NaN, and `max` and `min` would take time to look for one.
+    @min_slope = if low > @min_slope { low } else { @min_slope }
+    @max_slope = if high < @max_slope { high } else { @max_slope }
   }
 }
 

@@ -57,7 +57,9 @@ pub fn nearest_step(steps: F64) -> Int {
   below = steps.floor().to_int_clamped()
   fraction = steps - F64(below)
   prove 0.0 <= fraction <= 1.01
-  if fraction > 0.5 or (fraction == 0.5 and below % 2 != 0) { below + 1 } else { below }
+
+  // Which way a sample rounds can't be predicted, so that mustn't be a branch.
+  if fraction == 0.5 { below + (below & 1) } else { below + Int(fraction > 0.5) }
 }
 
 pub proof fn rounding_keeps_order(a: F64, b: F64) {
