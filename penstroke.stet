@@ -7,8 +7,10 @@ pub module
 
 import ./src/decoder
 import ./src/encoder
+import ./src/promises { encodes, has_taken, ink_of, is_valid_stroke }
 import ./src/replay
 import ./src/stroke
+import ./src/transcript { Transcript }
 import ./src/units
 
 pub type Window = encoder.Window
@@ -37,17 +39,39 @@ pub EmptyStroke is Shown {
 
 pub fn encode(strokes: [List<Sample>], options: Options = Options {}) -> List<u8>
     fails EmptyStroke | BadSample {
+  claim never panics
+  claim terminates
+  claim if every samples in strokes { is_valid_stroke(samples, options.tolerances) } { succeeds }
+  claim if succeeds { encodes(result, strokes, options.tolerances) }
+
   var pen = Encoder.new(options), bytes = List<u8>()
   for index, samples in strokes {
+    invariant has_taken(pen, options, bytes, strokes[..index], [])
+
     if samples.is_empty() { fail EmptyStroke { index } }
-    for sample in samples { pen.add(sample, edit bytes) }
+    for i, sample in samples {
+      invariant has_taken(pen, options, bytes, strokes[..index], samples[..i])
+
+      proof promises.steps_keep_time_order(samples[max(i - 1, 0)], sample, options.tolerances)
+      pen.add(sample, edit bytes)
+    }
+
     pen.lift(edit bytes)
   }
 
+  proof promises.taken_strokes_are_encoded(pen, options, bytes, strokes)
   bytes
 }
 
 pub fn decode(bytes: [u8]) -> List<Stroke> fails Damaged {
+  claim never panics
+  claim terminates
+  claim every sent: Transcript {
+    if sent.is_whole() and sent.bytes() == bytes {
+      succeeds and identical(result.map(stroke => ink_of(stroke)), sent.drawing().strokes)
+    }
+  }
+
   var receiver = Decoder.new()
   receiver.push(bytes)
   receiver.finish()

@@ -1,6 +1,16 @@
 // The promises that take several calls to state. Users of the package can't import this file.
 
-import ./penstroke { Sample, Stroke, View }
+import ./penstroke { Options, Sample, Stroke, View, decode, encode }
+import ./src/promises { ink_of, is_ink_of }
+
+// What's encoded decodes, to one stroke for each list of samples, which follows those samples.
+pub proof fn round_trip(drawing: [List<Sample>], options: Options) {
+  claim if encode(drawing, options) returns bytes {
+    strokes = decode(bytes)
+    strokes.size == drawing.size
+      and every i, samples in drawing { is_ink_of(ink_of(strokes[i]), samples, options.tolerances) }
+  }
+}
 
 // Any stroke can be replayed on any view. The claims aren't on `replay` itself, since they would
 // then be asked of every app's closure too.

@@ -67,6 +67,8 @@ internal spec fn Decoder.is_following(self, sent: Transcript) -> Bool {
     and (count == sent.entries.size or @pending.size < sent.entries[count].bytes.size)
 }
 
+internal spec fn Decoder.is_damaged(self) -> Bool { @invalid_at is not none }
+
 pub fn Decoder.new() -> Decoder {
   claim result.is_faithful() and result.pushed == []
 
@@ -134,6 +136,14 @@ pub fn Decoder.push(edit self, chunk: [u8]) fails Damaged {
 pub fn Decoder.finish(take self) -> List<Stroke> fails Damaged {
   claim never panics
   claim if succeeds { identical(result, @strokes) }
+  claim every sent: Transcript {
+    if @is_faithful() and sent.is_whole() and @pushed == sent.bytes() {
+      succeeds and identical(@drawing(), sent.drawing())
+    }
+  } by {
+    has_caught_up(self, sent)
+  }
+
   claim if @invalid_at is some(offset) { fails :invalid(at) and at == offset }
 
   if @invalid_at is some(offset) { fail :invalid(offset) }

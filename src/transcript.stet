@@ -87,3 +87,9 @@ pub spec fn Transcript.bytes_of_first(self, count: Int) -> [u8] {
 
 pub spec fn Transcript.drawing(self) -> Drawing { @drawing_after(@entries.size) }
 pub spec fn Transcript.bytes(self) -> [u8] { @bytes_of_first(@entries.size) }
+
+// Whether it's valid, and ends where a stroke does, or has no packets at all.
+pub spec fn Transcript.is_whole(self) -> Bool {
+  @is_valid()
+    and (@entries.is_empty() or (@drawing().strokes.last() is some(ink) and ink.is_finished))
+}

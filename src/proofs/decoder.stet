@@ -28,3 +28,19 @@ proof fn packet_is_seen(bytes: [u8], packet: [u8], code: [Bool]) {
       and 8 * packet.size == code.size + padding(code.size).size
   }
 }
+
+internal proof fn has_caught_up(decoder: Decoder, sent: Transcript) {
+  claim if decoder.is_faithful() and sent.is_valid() and decoder.pushed == sent.bytes() {
+    identical(decoder.drawing(), sent.drawing()) and decoder.pending == []
+  }
+
+  if not (decoder.is_faithful() and sent.is_valid() and decoder.pushed == sent.bytes()) { return }
+  prove decoder.is_following(sent)
+  spec count = decoder.packets.value
+  if count < sent.entries.size {
+    prove sent.bytes()
+      == sent.bytes_of_first(count)
+        + sent.entries[count].bytes
+        + sent.entries[count + 1..].flat_map(entry => entry.bytes)
+  }
+}

@@ -1,0 +1,128 @@
+// The promises that join the encoder to the decoder. Only proofs use this file. The words that they
+// use for "within the tolerance" are in ink.stet.
+
+import ./decoder { Decoder, has_caught_up }
+import ./encoder { Encoder, Options, is_true_to }
+import ./ink { Ink, Trace }
+import ./stroke { Stroke }
+import ./tracer { sure_stroke_samples }
+import ./transcript { Transcript }
+import ./units { Reading, Sample, Tolerances, max_level, step }
+
+// ## Streaming
+// These are about any encoder, after any calls. Every decoder is faithful, by its own claims.
+
+// However few of an encoder's bytes have arrived, and in whatever chunks, they aren't refused.
+pub proof fn any_prefix_is_accepted(encoder: Encoder, decoder: Decoder) {
+  require decoder.is_faithful(), decoder.pushed.is_prefix_of(encoder.emitted())
+
+  claim not decoder.is_damaged()
+
+  prove decoder.is_following(encoder.sent())
+}
+
+// Once they all have, the decoder has each stroke that was drawn, in order, and any that's still
+// being drawn.
+pub proof fn every_stroke_arrives(encoder: Encoder, decoder: Decoder) {
+  require decoder.is_faithful(), decoder.pushed == encoder.emitted()
+
+  claim decoder.strokes.size == encoder.drawn.size + Int(encoder.held_samples() > 0)
+  claim every i, trace in encoder.drawn {
+    ink = decoder.strokes[i].ink()
+    is_true_to(ink, trace, encoder.options.window)
+      and identical(ink.tolerances, encoder.options.tolerances)
+  }
+
+  has_caught_up(decoder, encoder.sent())
+}
+
+// ## Whole drawings
+
+// Whether the samples make a stroke that an encoder has to accept.
+pub spec fn is_valid_stroke(samples: [Sample], tolerances: Tolerances) -> Bool {
+  0 < samples.size <= sure_stroke_samples and every i, sample in samples {
+    tolerances.to_steps(sample).is_in_range() and (i == 0 or samples[i - 1].time <= sample.time)
+  }
+}
+
+// Whether the ink follows these samples, and is a dot if there's only one.
+pub spec fn is_ink_of(ink: Ink, samples: [Sample], tolerances: Tolerances) -> Bool {
+  opaque
+
+  identical(ink.tolerances, tolerances)
+    and (samples.size > 1 or ink.path.segments == [])
+    and any trace: Trace {
+      are_in_steps(trace.readings, samples, tolerances) and ink.follows(trace)
+    }
+}
+
+spec fn are_in_steps(readings: [Reading], samples: [Sample], tolerances: Tolerances) -> Bool {
+  readings.size == samples.size
+    and every i, sample in samples { identical(readings[i], tolerances.to_steps(sample)) }
+}
+
+pub spec fn ink_of(stroke: Stroke) -> Ink { stroke.ink() }
+
+// Whether the bytes are those of a whole transcript, which has an ink for each list of samples.
+pub spec fn encodes(bytes: [u8], drawing: [List<Sample>], tolerances: Tolerances) -> Bool {
+  any sent: Transcript {
+    inks = sent.drawing().strokes
+    sent.is_whole()
+      and sent.bytes() == bytes
+      and inks.size == drawing.size
+      and every i, samples in drawing { is_ink_of(inks[i], samples, tolerances) }
+  }
+}
+
+// Whether the encoder has output these bytes, and has been given these strokes and then the
+// samples.
+pub spec fn has_taken(
+  encoder: Encoder,
+  options: Options,
+  bytes: [u8],
+  strokes: [List<Sample>],
+  samples: [Sample],
+) -> Bool {
+  identical(encoder.options, options)
+    and encoder.emitted() == bytes
+    and are_in_steps(encoder.stroke(), samples, options.tolerances)
+    and encoder.drawn.size == strokes.size
+    and every i, trace in encoder.drawn {
+      are_in_steps(trace.readings, strokes[i], options.tolerances)
+    }
+}
+
+pub proof fn taken_strokes_are_encoded(
+  encoder: Encoder,
+  options: Options,
+  bytes: [u8],
+  strokes: [List<Sample>],
+) {
+  require has_taken(encoder, options, bytes, strokes, [])
+
+  claim encodes(bytes, strokes, options.tolerances)
+
+  spec inks = encoder.sent().drawing().strokes
+  prove encoder.sent().is_whole() and encoder.sent().bytes() == bytes
+  prove every i, samples in strokes { is_ink_of(inks[i], samples, options.tolerances) } by {
+    prove is_true_to(inks[i], encoder.drawn[i], options.window)
+  }
+}
+
+pub proof fn steps_keep_time_order(earlier: Sample, later: Sample, tolerances: Tolerances) {
+  claim if earlier.time <= later.time and tolerances.to_steps(later).is_in_range() {
+    tolerances.to_steps(earlier).time <= tolerances.to_steps(later).time
+  }
+
+  prove 0.0 <= step(tolerances.time) <= 1e100
+
+  division_keeps_order(earlier.time, later.time, step(tolerances.time))
+}
+
+proof fn division_keeps_order(a: F64, b: F64, divisor: F64) {
+  require 0.0 <= divisor <= 1e100
+
+  claim if a <= b and (b / divisor).abs() <= F64(max_level) { a / divisor <= b / divisor } by {
+    cases divisor == 0.0
+  }
+}
