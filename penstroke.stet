@@ -5,6 +5,9 @@
 
 pub module
 
+must only panic explicitly
+must terminate
+
 import ./src/decoder
 import ./src/encoder
 import ./src/promises { encodes, has_taken, ink_of, is_valid_stroke }

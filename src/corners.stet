@@ -10,6 +10,8 @@
 // A corner is a mark that's sharp enough, and the sharpest of those inside its arms. The first one
 // wins a tie. A mark that's too near an end of the stroke to have both arms isn't a corner.
 
+must not panic
+
 import vectors { vec2 }
 
 import ./units { Point, steps_per_tolerance }
@@ -48,7 +50,7 @@ pub type Detector {
   pub readonly samples: Size = 0,
   added: Size = 0,
   measured: Size = 0,
-  judged: Size = 0,
+  pub readonly judged: Size = 0,
   arm_start: Size = 0,
   pub readonly has_ended: Bool = false,
 
@@ -88,8 +90,6 @@ pub spec fn Detector.has_reported_all(self) -> Bool {
 pub spec fn Detector.has_short_arms(self) -> Bool { @added - @measured <= max_arm_marks }
 pub spec fn Detector.is_ready(self) -> Bool { @has_reported_all() and @has_short_arms() }
 
-pub spec fn Detector.marks_to_judge(self) -> Int { @measured - @judged }
-
 pub fn Detector.new(min_degrees: F64) -> Detector {
   claim never panics
 
@@ -127,6 +127,8 @@ pub fn Detector.add(edit self, point: Point) {
 
 // Whether the newest mark, which is this far along, ends the forward arm of the next to measure.
 fn Detector.is_next_arm_complete(self, along: F64) -> Bool {
+  claim if result { @measured < @added }
+
   marks = @added - 1 - @measured
   marks > 0 and (along - @ring[slot(@measured)].along >= arm_length or marks >= max_arm_marks)
 }
@@ -151,12 +153,12 @@ pub fn Detector.next_corner(edit self) -> Size? {
   claim never panics
   claim terminates
   claim @has_narrowed(old self)
+  claim result is none or @judged > old @judged
   claim if result is some(corner) {
     @found == old @found + [corner]
       and corner < @samples
       and (old self).is_undecided(corner)
       and (every sample in 0..=corner { not @is_undecided(sample) })
-      and @marks_to_judge() < (old self).marks_to_judge()
   } else {
     @found == old @found and @has_reported_all()
   }
@@ -201,7 +203,8 @@ fn Detector.may_be_corner(self, number: Int) -> Bool {
 fn Detector.measure_next(edit self) {
   proved require @measured < @added
 
-  claim @measured == old @measured + 1 and @has_narrowed(old self)
+  claim @measured == old @measured + 1
+  claim @has_narrowed(old self)
 
   number = @measured
   @measured += 1

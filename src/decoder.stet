@@ -43,6 +43,8 @@ pub type Decoder {
     if (old self).is_faithful() { @is_faithful() }
   }
 
+type PacketSize = Size where it > 0
+
 spec data Count { value: Int }
 
 internal spec fn Decoder.drawing(self) -> Drawing {
@@ -156,8 +158,8 @@ pub fn Decoder.finish(take self) -> List<Stroke> fails Damaged {
 }
 
 // Returns the packet's size. Nothing is kept of a packet until all of it has been read.
-fn Decoder.read_packet(edit self, bytes: [u8]) -> Size fails Unreadable {
-  claim if succeeds { 0 < result <= bytes.size }
+fn Decoder.read_packet(edit self, bytes: [u8]) -> PacketSize fails Unreadable {
+  claim if succeeds { result <= bytes.size }
   claim only_grow(old @strokes, @strokes)
   claim if fails { identical(@strokes, old @strokes) }
   claim every entry: Entry {

@@ -1,6 +1,6 @@
 // Turns samples into packets while the pen is moving.
 
-import ./corners { Detector }
+import ./corners { Detector, max_stroke_samples }
 import ./format
 import ./ink { Ink, Trace, is_resting_on_first }
 import ./solver { max_samples }
@@ -181,7 +181,7 @@ inline fn write_up_to_corners(edit detector: Detector, edit tracer: Tracer) {
     invariant 0 < tracer.readings.size <= old tracer.readings.size
     invariant (old detector.found).is_prefix_of(detector.found)
     invariant tracer.first_number == old tracer.first_number or detector.found != []
-    decreases detector.marks_to_judge()
+    decreases max_stroke_samples - detector.judged
 
     // make_room ended a curve there while it was undecided.
     if corner < tracer.first_number { continue }
@@ -193,6 +193,7 @@ inline fn write_up_to_corners(edit detector: Detector, edit tracer: Tracer) {
 fn write_up_to(edit tracer: Tracer, sample: Size) {
   proved require 0 <= sample - tracer.first_number < tracer.readings.size
 
+  claim terminates
   claim tracer.has_traced_more(old tracer) and tracer.first_number == sample
   claim sample + tracer.readings.size == old tracer.first_number + old tracer.readings.size
 

@@ -26,7 +26,8 @@ const direction_reach = 6.0
 const no_direction = vec2(0.0, 0.0)
 
 // A curve, and the index of the sample at which it ends.
-pub data Fit { shape: Shape, end: Int }
+pub data Fit { shape: Shape, end: End }
+pub type End = Int where 0 < it < max_samples
 
 // Whether the curve joins the points at its ends, once they're rounded, and passes each of the
 // others at its tick. There's a tick for each point after the first.

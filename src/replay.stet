@@ -168,10 +168,10 @@ fn Cursor.new(track: Track, scale: F64) -> Cursor {
 }
 
 fn Cursor.last_value(self) -> F64 { F64(@last.level) * @scale }
-fn Cursor.next_place(self) -> Int { @ahead.first()?.place else Int.max_value() }
+inline fn Cursor.next_place(self) -> Int { @ahead.first()?.place else Int.max_value() }
 
 // Returns the value at a place that's no further than the next knot. It passes at most one knot.
-fn Cursor.advance(edit self, place: Size) -> F64 {
+inline fn Cursor.advance(edit self, place: Size) -> F64 {
   next = @ahead.first() else return @last_value()
   if place < next.place {
     share = F64(place - @last.place) / F64(next.place - @last.place)

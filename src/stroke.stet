@@ -25,6 +25,11 @@ pub type Stroke {
 }
   claim @ticks == @segments.sum(segment => segment.shape.ticks())
 
+  // Each curve ends where the next starts.
+  claim every i, segment in @segments {
+    segment.start.offset_to(@segments.get(i + 1)?.start else @last_position) == segment.shape.chord
+  }
+
 pub Stroke is Equal
 
 // The level at the start of the stroke, and the knots after it.
@@ -76,6 +81,11 @@ pub proof fn curves_never_move(stroke: Stroke, later: Stroke) {
 pub fn Stroke.curves(self) -> List<Curve> {
   claim never panics
   claim terminates
+  claim result.size == max(@segments.size, 1)
+  claim every i, curve in result {
+    segment = @segments.get(i) else Segment { start: @last_position, shape: Shape {} }
+    is_to_scale(curve, segment, step(@tolerances.position))
+  }
 
   if @is_dot() {
     return [@curve(Segment { start: @last_position, shape: Shape {} })]
@@ -84,7 +94,21 @@ pub fn Stroke.curves(self) -> List<Curve> {
   @segments.map(segment => @curve(segment))
 }
 
-pub fn Stroke.is_dot(self) -> Bool { @segments.is_empty() }
+pub fn Stroke.is_dot(self) -> Bool {
+  claim result == (@ink().path.segments == [])
+
+  @segments.is_empty()
+}
+
+// Whether the curve has the segment's four points, in units of which a step is this many.
+spec fn is_to_scale(curve: Curve, segment: Segment, scale: F64) -> Bool {
+  start = segment.start.point()
+  (first, second, end) = segment.shape.control_points()
+  identical(curve.start, start * scale)
+    and identical(curve.first_control, (start + first) * scale)
+    and identical(curve.second_control, (start + second) * scale)
+    and identical(curve.end, (start + end) * scale)
+}
 
 fn Stroke.curve(self, segment: Segment) -> Curve {
   scale = step(@tolerances.position)

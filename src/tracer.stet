@@ -1,8 +1,10 @@
 // Holds the window of samples that no curve covers yet, and turns them into curves when it's told.
 
+part proofs/tracer
+
 import ./corners { max_stroke_samples }
 import ./fit { Fit, Fitter }
-import ./geometry { Offset, Position, Shape, max_curve_ticks }
+import ./geometry { Offset, Position, Shape, is_within_tolerance, max_curve_ticks }
 import ./ink { is_resting_on_first, max_stroke_ticks }
 import ./inker { Inker, can_ink, is_in_time_order }
 import ./sender { Sender }
@@ -105,7 +107,8 @@ pub fn Tracer.write_toward(edit self, sample: Size) {
 
   claim never panics
   claim terminates
-  claim @has_traced_more(old self) and old @first_number < @first_number <= sample
+  claim @first_number > old @first_number
+  claim @has_traced_more(old self) and @first_number <= sample
   claim @first_number + @readings.size == old @first_number + old @readings.size
 
   @write_curve(sample - @first_number, is_ending: false)
@@ -138,7 +141,7 @@ pub fn Tracer.finish(edit self) {
   }
 
   rest = @readings[1..]
-  prove can_ink(@inker.sender.ink().path.end, Shape {}, rest, resting_ticks[..rest.size], true)
+  proof rest_can_be_inked(@readings, resting_ticks[..rest.size])
   @inker.add_curve(Shape {}, rest, resting_ticks[..rest.size], is_last: true)
   @points.clear()
   @readings.clear()
@@ -158,8 +161,10 @@ fn Tracer.is_resting(self) -> Bool {
 
   claim result == is_resting_on_first(@readings)
 
-  reached = Position.nearest(@points[0]).point()
-  @points.all(point => (point - reached).length_squared() <= allowed_error * allowed_error)
+  reached = Position.nearest(@readings[0].point).point()
+  @readings.all(reading => {
+    (reading.point - reached).length_squared() <= allowed_error * allowed_error
+  })
 }
 
 // Writes a curve that ends no later than this index of the window, and removes its samples. If the
@@ -169,7 +174,9 @@ fn Tracer.write_curve(edit self, limit: Int, is_ending: Bool) {
 
   claim never panics
   claim terminates
-  claim @has_traced_more(old self) and @readings.size < old @readings.size
+  claim @first_number > old @first_number
+  claim @readings.size < old @readings.size
+  claim @has_traced_more(old self)
   claim if not is_ending {
     0 < @first_number - old @first_number <= limit
       and @first_number + @readings.size == old @first_number + old @readings.size
@@ -178,7 +185,13 @@ fn Tracer.write_curve(edit self, limit: Int, is_ending: Bool) {
   heading = if @is_at_corner { Offset {} } else { @inker.sender.heading }
   Fit { shape, end } = @fitter.next_curve(@points[..limit + 1], heading)
   is_last = is_ending and end == @readings.size - 1
-  prove can_ink(@inker.sender.ink().path.end, shape, @readings[1..end + 1], @fitter.ticks, is_last)
+  proof fit_can_be_inked(
+    Fit { shape, end },
+    @points[..limit + 1],
+    @readings,
+    @fitter.ticks,
+    is_last,
+  )
   @inker.add_curve(shape, @readings[1..end + 1], @fitter.ticks, is_last)
 
   done = if is_last { @readings.size } else { end }
