@@ -1,3 +1,11 @@
+import random
+import vectors { vec2 }
+
+import ./decoder { Decoder }
+import ./fit { Fitter }
+import ./geometry { Offset, Position }
+import ./stroke { Segment }
+
 const header_size = 28
 
 fn sample_at(x: F64, y: F64, time: F64) -> Sample { Sample { x, y, pressure: 0.6, time } }
@@ -53,4 +61,42 @@ test "a corner is written soon after the pen leaves it, before the window fills"
   expect encoder.held_samples() == 51
   for i in 1..=6 { encoder.add(sample_at(50.0, F64(i), 0.0), edit bytes) }
   expect encoder.held_samples() == 7
+}
+
+// Whether the fitter gives this curve for some run of the readings, when it's asked to keep the
+// heading. It only drops one if no curve that it tries can keep it.
+fn is_fitted_with(heading: Offset, segment: Segment, readings: [Reading], window: Window) -> Bool {
+  points = readings.map(reading => reading.point)
+  var fitter = Fitter.new()
+  for first, point in points {
+    if Position.nearest(point) != segment.start { continue }
+    for size in 2..=min(window, points.size - first) {
+      if fitter.next_curve(points[first..first + size], heading).shape == segment.shape {
+        return true
+      }
+    }
+  }
+
+  false
+}
+
+test "without corners, each decoded curve was asked to keep the heading of the last" (seed: Int) {
+  options = Options { window: each(3, 16), corner_degrees: 180.0 }
+  var rng = random.new(seed), point = vec2(0.0, 0.0), angle = 0.0
+  samples = List.filled_by(40, _ => {
+    angle += 0.3 * rng.normal()
+    point += vec2(angle.cos(), angle.sin()) * (1.0 + 3.0 * rng.float())
+    sample_at(point.x, point.y, 0.0)
+  })
+
+  var encoder = Encoder.new(options), decoder = Decoder.new(), bytes = List<u8>()
+  for sample in samples { encoder.add(sample, edit bytes) }
+  encoder.lift(edit bytes)
+  decoder.push(bytes)
+
+  readings = samples.map(sample => options.tolerances.to_steps(sample))
+  segments = decoder.strokes[0].segments
+  for i in 1..segments.size {
+    expect is_fitted_with(segments[i - 1].shape.heading(), segments[i], readings, options.window)
+  }
 }

@@ -1,6 +1,8 @@
 import vectors { Vec2, vec2 }
 
-import penstroke { Curve, Sample, Stroke, View }
+import penstroke { Curve, Options, Sample, Stroke, View }
+
+import ../src/corners { Detector }
 
 pub type Point = Vec2<F64>
 
@@ -24,4 +26,24 @@ pub fn distance_to_line(point: Point, from: Sample, to: Sample) -> F64 {
   (way, line) = (point - point_of(from), point_of(to) - point_of(from))
   if line.length_squared() == 0.0 { return way.length() }
   (way - line * (way.dot(line) / line.length_squared()).clamp(0.0, 1.0)).length()
+}
+
+// Returns the corners, rounded to the grid. The detector runs by itself here, so it knows nothing
+// of the encoder's window.
+pub fn corners_of(samples: [Sample], options: Options) -> List<Point> {
+  step = options.tolerances.position / 2.0
+  var detector = Detector.new(options.corner_degrees), corners = List<Point>()
+  for number in 0..=samples.size {
+    if number < samples.size {
+      detector.add(point_of(samples[number]) / step)
+    } else {
+      detector.end_stroke()
+    }
+
+    while detector.next_corner() is some(corner) {
+      corners.push((point_of(samples[corner]) / step).map(steps => steps.round_half_even()) * step)
+    }
+  }
+
+  corners
 }

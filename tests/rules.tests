@@ -4,8 +4,7 @@ import vectors { vec2 }
 
 import penstroke { Options, Sample, Stroke, Tolerances, View }
 
-import ../src/corners { Detector }
-import ./helpers { distance_to_line, point_of, replayed }
+import ./helpers { corners_of, distance_to_line, point_of, replayed }
 
 // The part of a line between two shares of its length. It's empty if low is above high.
 data Interval { low: F64, high: F64 }
@@ -66,23 +65,12 @@ fn stays_close(ink: [Sample], samples: [Sample], tolerance: F64) -> Bool {
   true
 }
 
-// The detector runs by itself here, so it knows nothing of the encoder's window.
 fn keeps_corners(stroke: Stroke, samples: [Sample], options: Options) -> Bool {
-  step = options.tolerances.position / 2.0
   curves = stroke.curves()
   endpoints = [curves[0].start] + curves.map(curve => curve.end)
-  var detector = Detector.new(options.corner_degrees), passed = 0
-  for number in 0..=samples.size {
-    if number < samples.size {
-      detector.add(point_of(samples[number]) / step)
-    } else {
-      detector.end_stroke()
-    }
-
-    while detector.next_corner() is some(corner) {
-      rounded = (point_of(samples[corner]) / step).map(steps => steps.round_half_even()) * step
-      passed += endpoints[passed..].find(rounded) else return false
-    }
+  var passed = 0
+  for corner in corners_of(samples, options) {
+    passed += endpoints[passed..].find(corner) else return false
   }
 
   true

@@ -1,0 +1,71 @@
+// Checks on decoded strokes that curves share a direction where they meet, except at a corner.
+import math { pi }
+import random
+import vectors { vec2 }
+
+import penstroke { Curve, Options, Sample }
+
+import ../demo/sketch
+import ./helpers { Point, corners_of }
+
+const step = 0.25
+
+fn curves_of(samples: List<Sample>, options: Options = Options {}) -> List<Curve> {
+  penstroke.decode(penstroke.encode([samples], options))[0].curves()
+}
+
+// A cubic's control point may be half a step to one side, and a line may turn by 1 in 20.
+fn is_smooth(before: Curve, after: Curve) -> Bool {
+  (arriving, leaving) = (before.end - before.second_control, after.first_control - after.start)
+  (along, across) = (arriving.dot(leaving), arriving.cross(leaving).abs())
+  along > 0.0 and (across <= arriving.length() * step / 2.0 or across <= 0.0501 * along)
+}
+
+// The joints at which the direction changes.
+fn kinks(curves: [Curve]) -> List<Point> {
+  var found = List<Point>()
+  for i in 1..curves.size {
+    if not is_smooth(curves[i - 1], curves[i]) { found.push(curves[i].start) }
+  }
+
+  found
+}
+
+fn stroke_along(count: Size, path: fn(F64) -> Point) -> List<Sample> {
+  List.filled_by(count, i => {
+    Point { x, y } = path(F64(i))
+    Sample { x, y, pressure: 0.5, time: 4.0 * F64(i) }
+  })
+}
+
+test "a circle and a wave have no kinks, whether the window or the tolerance ends their curves" {
+  (window, speed) = (each(24, 128, 256), each(0.5, 1.0, 3.0, 10.0))
+  circle = stroke_along(600, i => vec2((i * speed / 60.0).cos(), (i * speed / 60.0).sin()) * 60.0)
+  wave = stroke_along(600, i => vec2(i * speed, 30.0 * (i * speed / 25.0).sin()))
+  for samples in [circle, wave] {
+    curves = curves_of(samples, Options { window })
+    expect curves.size >= 3 and kinks(curves) == []
+  }
+}
+
+test "a row of arches has kinks at its corners, and nowhere else" {
+  arches = stroke_along(600, i => vec2(i, 80.0 * (pi * i / 150.0).sin().abs()))
+  curves = curves_of(arches, Options { window: each(24, 128) })
+  expect curves.size >= 8
+  expect kinks(curves) == [vec2(150.0, 0.0), vec2(300.0, 0.0), vec2(450.0, 0.0)]
+}
+
+test "a corner frees the next curve, even where the old direction would have fitted" {
+  // It turns by 12 degrees, and its samples are too far apart to rule out a curve.
+  bend = stroke_along(3, i => vec2(10.0 * i, 2.0 * max(i - 1.0, 0.0)))
+  expect kinks(curves_of(bend, Options { window: 2 })) == []
+  expect kinks(curves_of(bend, Options { corner_degrees: 10.0 })) == [vec2(10.0, 0.0)]
+}
+
+test "handwriting has kinks only at its corners" {
+  var rng = random.new(each(0..5))
+  for samples in sketch.diagram(edit rng, samples_per_second: each(120.0, 240.0)) {
+    corners = corners_of(samples, Options {})
+    expect kinks(curves_of(samples)).all(kink => corners.has(kink))
+  }
+}
