@@ -1,3 +1,4 @@
+import codec
 import vectors { vec2 }
 
 fn sample_at(x: F64, y: F64, time: F64 = 0.0) -> Sample { Sample { x, y, pressure: 0.6, time } }
@@ -39,6 +40,25 @@ test "a box comes back as its four sides" {
   }
 
   expect decode(encode([samples]))[0].curves().map(curve => curve.end) == corners[1..]
+}
+
+// The round trip would still be proved if both sides changed the format alike.
+test "bytes that the first release wrote still mean the same" {
+  header = "50454e01000000000000e03fb81e85eb51b89e3f0000000000003040"
+  wave = "0101d403004ab826e1925a5419283c34604b1ec6c38a0c740c13023ff0ea5e0c4ec299e35d64f68d06"
+  tap = "bdb2f44f71624200010a"
+  strokes = decode(codec.from_hex(header + wave + tap) else panic("it's hex"))
+  expect strokes.size == 2 and strokes[1].is_dot() and strokes[1].curves()[0].end == vec2(-5.0, 7.0)
+
+  points =
+    strokes[0].curves().flat_map(curve => [curve.first_control, curve.second_control, curve.end])
+  expect points.map(point => point.x) == [42.5, 49.25, 87.0, 95.25, 105.25, 117.0]
+  expect points.map(point => point.y) == [64.75, -54.5, -9.25, 0.5, 18.5, 20.0]
+
+  var spots = List<Sample>()
+  View { width: 200.0, height: 200.0 }.replay(strokes[0], spot => spots.push(spot))
+  expect spots.any(spot => spot.pressure == 0.24 and spot.time == 576.0)
+  expect spots.last() == Sample { x: 117.0, y: 20.0, pressure: 0.39, time: 1520.0 }
 }
 
 test "it doesn't matter how the bytes are split up" {
