@@ -88,6 +88,9 @@ internal spec fn Encoder.stroke(self) -> [Reading] { @tracer.stroke() }
 internal spec fn Encoder.sent(self) -> Transcript { @tracer.inker.sender.sent }
 internal spec fn Encoder.emitted(self) -> [u8] { @tracer.inker.sender.emitted }
 
+// The first samples of the stroke, which the packets so far cover.
+internal spec fn Encoder.inked(self) -> Trace { @tracer.inker.trace }
+
 pub fn Encoder.new(options: Options = Options {}) -> Encoder {
   claim never panics
   claim identical(result.options, options) and result.held_samples() == 0

@@ -36,6 +36,21 @@ pub proof fn every_stroke_arrives(encoder: Encoder, decoder: Decoder) {
   has_caught_up(decoder, encoder.sent())
 }
 
+// The curves that have arrived of an unfinished stroke pass all of its samples but the window's.
+pub proof fn only_the_window_is_held_back(encoder: Encoder, decoder: Decoder) {
+  require decoder.is_faithful(), decoder.pushed == encoder.emitted(), encoder.held_samples() > 0
+
+  spec inked = encoder.inked()
+
+  claim encoder.stroke().size - inked.readings.size < encoder.options.window
+  claim identical(inked.readings, encoder.stroke()[..inked.readings.size])
+  claim decoder.strokes.last() is some(stroke)
+    and not stroke.is_finished
+    and stroke.ink().path.follows(inked)
+
+  has_caught_up(decoder, encoder.sent())
+}
+
 // ## Whole drawings
 
 // Whether the samples make a stroke that an encoder has to accept.

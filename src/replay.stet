@@ -45,6 +45,7 @@ pub fn View.replay(self, stroke: Stroke, visit: fn(Sample), until: F64 = F64.inf
   for index, segment in segments {
     invariant start == segments[..index].sum(done => done.shape.ticks())
 
+    // So `end` is no more than the stroke's ticks, and can't overflow.
     prove segments[..index + 1].sum(done => done.shape.ticks())
       <= segments.sum(done => done.shape.ticks())
 
