@@ -98,10 +98,8 @@ pub fn Writer.put(edit self, number: Unsigned, width: Width) {
   proof fields_join(@pending, @pending_bits, number, width)
   var word = @pending | (u64(number) << @pending_bits), count = @pending_bits + width
   while count >= 8 {
-    invariant 0 <= count < 64 and word >> count == 0
     invariant bits_of(@bytes) + field(word, count) == (old self).bits() + field(number, width)
 
-    proof byte_moves(@bytes, word, count)
     @bytes.push(u8.wrap(word))
     word >>= 8
     count -= 8

@@ -118,7 +118,6 @@ pub fn Detector.add(edit self, point: Point) {
   @ring[slot(@added)] = Mark { point, sample, along }
   @added += 1
   while @is_next_arm_complete(along) {
-    invariant @has_narrowed(old self)
     decreases @added - @measured
 
     @measure_next()
@@ -164,8 +163,6 @@ pub fn Detector.next_corner(edit self) -> Size? {
   }
 
   while @judged < @measured {
-    invariant @judged >= old @judged and @found == old @found
-
     number = @judged
     mark = @ring[slot(number)]
     is_sharp = @may_be_corner(number)

@@ -101,8 +101,6 @@ pub fn Decoder.push(edit self, chunk: [u8]) fails Damaged {
 
   var used: Size = 0
   while used < bytes.size {
-    invariant only_grow(old @strokes, @strokes)
-    invariant used <= bytes.size
     invariant every sent: Transcript {
       if (old self).is_faithful() and sent.is_valid() and @pushed.is_prefix_of(sent.bytes()) {
         0 <= @packets.value <= sent.entries.size
@@ -142,8 +140,6 @@ pub fn Decoder.finish(take self) -> List<Stroke> fails Damaged {
     if @is_faithful() and sent.is_whole() and @pushed == sent.bytes() {
       succeeds and identical(@drawing(), sent.drawing())
     }
-  } by {
-    has_caught_up(self, sent)
   }
 
   claim if @invalid_at is some(offset) { fails :invalid(at) and at == offset }

@@ -182,8 +182,6 @@ inline fn write_up_to_corners(edit detector: Detector, edit tracer: Tracer) {
   while detector.next_corner() is some(corner) {
     invariant keeps_corners(detector, tracer) and tracer.has_traced_more(old tracer)
     invariant 0 < tracer.readings.size <= old tracer.readings.size
-    invariant (old detector.found).is_prefix_of(detector.found)
-    invariant tracer.first_number == old tracer.first_number or detector.found != []
     decreases max_stroke_samples - detector.judged
 
     // make_room ended a curve there while it was undecided.
@@ -202,8 +200,6 @@ fn write_up_to(edit tracer: Tracer, sample: Size) {
 
   while tracer.first_number < sample {
     invariant tracer.has_traced_more(old tracer) and tracer.first_number <= sample
-    invariant tracer.first_number + tracer.readings.size
-      == old tracer.first_number + old tracer.readings.size
 
     decreases sample - tracer.first_number
 

@@ -110,8 +110,9 @@ fn Fitter.longest(edit self, points: [Point], heading: Offset) -> Fit? {
   start = Position.nearest(points[0])
   var best: Fit? = none, reached = 0, missed = points.size, end = points.size - 1
   while missed - reached > 1 + reached / 8 {
-    invariant 0 <= reached and missed <= points.size
     invariant if missed - reached > 1 { reached < end < missed }
+
+    // A failed try only writes to trial_ticks, so `ticks` stays that of the best curve.
     invariant if best is some(fit) { fit.covers(points, @ticks) }
     decreases missed - reached
 
@@ -192,7 +193,6 @@ inline fn accepts(
     invariant ticks.size == i - 1 and previous == (ticks.last() else 0)
     invariant if i == span.points.size { previous == last_tick }
     invariant 0 <= previous <= last_tick and are_in_order(ticks, last_tick)
-    invariant every j, tick in ticks { shape.passes(tick, span.points[j + 1] - span.origin) }
 
     tick = if i == span.points.size - 1 {
       last_tick

@@ -144,7 +144,6 @@ pub fn Inker.add_curve(edit self, shape: Shape, readings: [Reading], ticks: [Int
     }
   )
 
-  prove ink.grows_by(@piece, next)
   @sender.send_piece(@piece, next)
   @piece.pressure.clear()
   @piece.time.clear()
@@ -191,8 +190,6 @@ fn thin(
     invariant time.newest.place == pressure.newest.place
     invariant time.newest.level == level_of(all[i].time) and time.is_rising(piece.time)
     invariant piece.pressure.size <= i and piece.time.size <= i
-    invariant (old pressure.made).climbs(piece.pressure, pressure.made)
-    invariant (old time.made).climbs(piece.time, time.made)
 
     proof levels_keep_order(all[i].time, reading.time)
     pressure.add(place + ticks[i], reading.pressure, edit piece.pressure)

@@ -17,8 +17,6 @@ pub proof fn any_prefix_is_accepted(encoder: Encoder, decoder: Decoder) {
   require decoder.is_faithful(), decoder.pushed.is_prefix_of(encoder.emitted())
 
   claim not decoder.is_damaged()
-
-  prove decoder.is_following(encoder.sent())
 }
 
 // Once they all have, the decoder has each stroke that was drawn, in order, and any that's still
@@ -118,7 +116,6 @@ pub proof fn taken_strokes_are_encoded(
   claim encodes(bytes, strokes, options.tolerances)
 
   spec inks = encoder.sent().drawing().strokes
-  prove encoder.sent().is_whole() and encoder.sent().bytes() == bytes
   prove every i, samples in strokes { is_ink_of(inks[i], samples, options.tolerances) } by {
     prove is_true_to(inks[i], encoder.drawn[i], options.window)
   }
@@ -129,15 +126,11 @@ pub proof fn steps_keep_time_order(earlier: Sample, later: Sample, tolerances: T
     tolerances.to_steps(earlier).time <= tolerances.to_steps(later).time
   }
 
-  prove 0.0 <= step(tolerances.time) <= 1e100
-
   division_keeps_order(earlier.time, later.time, step(tolerances.time))
 }
 
 proof fn division_keeps_order(a: F64, b: F64, divisor: F64) {
   require 0.0 <= divisor <= 1e100
 
-  claim if a <= b and (b / divisor).abs() <= F64(max_level) { a / divisor <= b / divisor } by {
-    cases divisor == 0.0
-  }
+  claim if a <= b and (b / divisor).abs() <= F64(max_level) { a / divisor <= b / divisor }
 }

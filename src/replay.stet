@@ -82,7 +82,6 @@ fn View.flatten(self, curve: Projected, from: Stop, to: Stop, visit: fn(Sample))
   whole_sag = curve.sag * (to.t - from.t) * (to.t - from.t)
   var done = 0, span = whole_way
   while done < whole_way {
-    invariant 0 <= done and 0 < span <= 2 * whole_way
     decreases (whole_way - done, span)
 
     next = min(done + span, whole_way)

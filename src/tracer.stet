@@ -130,9 +130,6 @@ pub fn Tracer.finish(edit self) {
 
   while not @is_resting() {
     invariant @has_traced_more(old self) and not @readings.is_empty()
-    invariant if old @first_number == 0 and is_resting_on_first((old self).stroke()) {
-      identical(self, old self)
-    }
 
     decreases @readings.size
 

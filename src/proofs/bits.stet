@@ -20,13 +20,6 @@ proof fn fields_join(low: u64, low_width: BitInByte, high: Unsigned, high_width:
   claim field(word, low_width + high_width) == field(low, low_width) + field(high, high_width)
 }
 
-proof fn byte_moves(bytes: [u8], word: u64, width: Int) {
-  require 8 <= width < 64
-
-  claim bits_of(bytes + [u8.wrap(word)]) + field(word >> 8, width - 8)
-    == bits_of(bytes) + field(word, width)
-}
-
 proof fn word_has_bits(word: u64, bytes: [u8], offset: Size, bit: BitInByte) {
   require every k in 0..8 { byte_of(word, k) == (bytes.get(offset + k) else 0) }
 

@@ -10,13 +10,9 @@ proof fn entry_comes_next(sent: Transcript, count: Int, rest: [u8]) {
   claim sent.entries[count].can_follow(sent.drawing_after(count))
   claim agree(rest, sent.entries[count].bytes)
 
-  prove count < sent.entries.size
-
   spec before = sent.bytes_of_first(count)
   prove sent.bytes()
     == before + sent.entries[count].bytes + sent.entries[count + 1..].flat_map(entry => entry.bytes)
-
-  prove every i in 0..rest.size { rest[i] == sent.bytes()[before.size + i] }
 }
 
 proof fn packet_is_seen(bytes: [u8], packet: [u8], code: [Bool]) {
@@ -35,7 +31,6 @@ internal proof fn has_caught_up(decoder: Decoder, sent: Transcript) {
   }
 
   if not (decoder.is_faithful() and sent.is_valid() and decoder.pushed == sent.bytes()) { return }
-  prove decoder.is_following(sent)
   spec count = decoder.packets.value
   if count < sent.entries.size {
     prove sent.bytes()

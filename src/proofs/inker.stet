@@ -50,11 +50,6 @@ proof fn path_keeps_joints(path: Path, shape: Shape, end: Position, place: Int, 
   require path.end.offset_to(end) == shape.chord
 
   claim if path.has_joint(place, joint) { path.extended(shape, end).has_joint(place, joint) }
-
-  spec next = path.extended(shape, end)
-  prove every count in 0..=path.segments.size {
-    next.ticks_before(count) == path.ticks_before(count) and next.joint(count) == path.joint(count)
-  }
 }
 
 proof fn path_has_curve(path: Path, shape: Shape, end: Position, tick: Int, point: Point) {
@@ -114,8 +109,4 @@ proof fn path_follows_more(
       Position.nearest(trace.readings[sample].point),
     )
   }
-
-  prove every i, reading in longer.readings { next.passes(longer.places[i], reading.point) }
-  prove longer.is_in_order(next.ticks())
-  prove every sample in longer.ends { next.ends_at(longer, sample) }
 }

@@ -9,9 +9,6 @@ proof fn rest_can_be_inked(readings: [Reading], ticks: [Int]) {
   spec start = Position.nearest(readings[0].point)
 
   claim can_ink(start, Shape {}, readings[1..], ticks, true)
-
-  prove start.moved(Offset {}) == start
-  prove every reading in readings { is_within_tolerance(reading.point - start.point()) }
 }
 
 proof fn fit_can_be_inked(

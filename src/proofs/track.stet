@@ -15,17 +15,9 @@ proof fn line_passes_its_end(from: Knot, to: Knot, value: F64) {
 
   claim line_passes(from, to, to.place, value)
 
-  spec run = F64(to.place - from.place)
   if from.place < to.place {
     prove F64(to.level - from.level) == F64(to.level) - F64(from.level)
-    whole_share_is_near(F64(from.level), F64(to.level), run, value)
   }
-}
-
-proof fn whole_share_is_near(from: F64, to: F64, run: F64, value: F64) {
-  require fits_level(from), fits_level(to), 1.0 <= run <= F64(max_gap), (to - value).abs() <= 1.0
-
-  claim is_near((to - from) * (run / run), value - from)
 }
 
 proof fn level_line_stays_near(from: Knot, to: Knot, place: Size, value: F64) {
@@ -44,8 +36,6 @@ proof fn nothing_is_taken(value: F64, rise: F64, share: F64) {
   require rise == 0.0, 0.0 <= share <= 2.0
 
   claim if is_near(rise * share, value) { value.abs() <= 2.0 }
-
-  prove rise * share == 0.0
 }
 
 proof fn reachable_line_passes(thinner: Thinner, knot: Knot, place: Size, value: F64) {
