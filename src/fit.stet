@@ -1,7 +1,7 @@
 // Finds a rounded curve for as long a run of samples as it can.
 //
 // The solver proposes curves, and `accepts` decides. It measures a curve after rounding, just as
-// it will be decoded, so the tolerance depends on that function alone.
+// it will be decoded, so the tolerance doesn't depend on the solver.
 
 import vectors { vec2 }
 

@@ -22,7 +22,7 @@
 //            G(1)       how many ramps of time follow, each a run in G(6) and a rise in G(4)
 //
 // A tap is a start, and a line of no length. A ramp may end in an earlier piece than the one that
-// carries it, but not in a later one.
+// carries it, but not in a later one. codes.stet has the same table for the proofs.
 
 part codes
 
@@ -36,6 +36,9 @@ const magic: [u8; 4] = ['P', 'E', 'N', 1]
 
 // The most ramps of each kind in a piece. It limits how much a decoder has to buffer.
 pub const max_ramps = 256
+
+// The most ticks in a stroke. A decoder counts them in a Size.
+pub const max_stroke_ticks = 1 << 56
 
 const jump_order = 7
 const count_order = 1

@@ -1,12 +1,10 @@
 // A stroke as proofs describe it, in steps. Only proofs use this file.
 
-import ./format { Piece, Start }
+import ./format { Piece, Start, max_stroke_ticks }
 import ./geometry { Position, Shape, fits_grid, is_within_tolerance }
 import ./stroke { Segment }
 import ./track { Knot, Level, Ramp }
-import ./units { Point, Reading, Tolerances, allowed_error, steps_per_tolerance }
-
-pub const max_stroke_ticks = 1 << 56
+import ./units { Point, Reading, Tolerances, steps_per_tolerance }
 
 pub spec data Ink {
   tolerances: Tolerances,
@@ -177,10 +175,12 @@ pub spec fn Path.ticks_before(self, count: Int) -> Int {
   @segments[..count].sum(segment => segment.shape.ticks())
 }
 
+const tap_radius = steps_per_tolerance * 63.0 / 64.0
+
 // Whether the samples all stay near the first, once that's rounded. They do if there's only one.
 pub spec fn is_resting_on_first(readings: [Reading]) -> Bool {
   readings.first() is some(first) and fits_grid(first.point) and every reading in readings {
     way = reading.point - Position.nearest(first.point).point()
-    way.length_squared() <= allowed_error * allowed_error
+    way.length_squared() <= tap_radius * tap_radius
   }
 }

@@ -4,9 +4,9 @@
 part proofs/inker
 
 import ./fit { are_in_order }
-import ./format { Piece, Start, max_ramps }
+import ./format { Piece, Start, max_ramps, max_stroke_ticks }
 import ./geometry { Offset, Position, Shape, is_within_tolerance, max_curve_ticks }
-import ./ink { Ink, Path, Profile, Trace, max_stroke_ticks }
+import ./ink { Ink, Path, Profile, Trace }
 import ./sender { Sender }
 import ./track { Thinner, level_of, levels_keep_order }
 import ./units { Point, Reading, Tolerances }

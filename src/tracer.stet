@@ -4,8 +4,9 @@ part proofs/tracer
 
 import ./corners { max_stroke_samples }
 import ./fit { Fit, Fitter }
+import ./format { max_stroke_ticks }
 import ./geometry { Offset, Position, Shape, is_within_tolerance, max_curve_ticks }
-import ./ink { is_resting_on_first, max_stroke_ticks }
+import ./ink { is_resting_on_first }
 import ./inker { Inker, can_ink, is_in_time_order }
 import ./sender { Sender }
 import ./solver { max_samples }
