@@ -1,7 +1,7 @@
 # Notes
 
 ## Open questions about the spec
-- **Does "rounded" mean snapped to a grid, or smooth?** Both are done. Control points are rounded to a grid before a curve is measured, and curves share a direction where they meet away from a corner, whenever such a curve fits.
+- **Does "rounded" mean snapped to a grid, or smooth?** Both are done. Control points are rounded to a grid before a curve is measured, and curves share a direction where they meet away from a corner, whenever the fitter finds such a curve.
 - **Does "the tolerance" cover pressure and time?** It's taken to. Position, pressure and time each have a tolerance of their own.
 - **What does a patchy connection do to the bytes?** It's taken to delay them and to cut them anywhere. Resending, ordering and checksums are left to the transport.
 
@@ -12,15 +12,17 @@
 4. A corner that was detected is the end of a curve.
 5. Bytes that were emitted never change, and whatever part of them has arrived can be drawn.
 6. However long I keep the pen down, only a short window of samples is held back.
-7. No bytes, however damaged, crash the program that decodes them.
+7. No bytes, however damaged, crash the program that decodes or draws them.
+8. A valid sample is accepted, and the bytes of whatever was accepted can be decoded.
 
 ## Other rules that a user would notice
 - Positions, pressures and times are stored in steps of half their tolerance. A pressure above zero is never rounded to zero.
 - A tap that trembles is still a dot, as long as it stays inside the tolerance of its rounded start. If it fills the window, or shakes enough to make a corner, it may get tiny curves instead.
 - A turn within four tolerances of either end of a stroke isn't a corner.
+- A curve keeps the direction of the one before only if that one's last handle, or its line, is at least three steps long. So a slow pen with a small window can leave small kinks. A straight line may join at an angle of 1 in 20.
 - Lifting a pen that's already up does nothing, but `encode` refuses a stroke with no samples.
 - Times may repeat within a stroke, and may go back between strokes.
 - Pressure is tied to places on the stroke, and not to times. So if it changes while the pen rests, its peaks are kept, but not when in the rest they came.
-- Until a stroke is finished, the pressure and time along its newest curves are the last that arrived, and later bytes may correct them. The curves themselves never move.
+- Until a stroke is finished, the pressure and time along its newest curves are the last that arrived, and later bytes may correct them. The curves themselves never move. Before the first one arrives, the stroke is a dot at its start.
 - After damaged bytes, a decoder keeps what it had and refuses everything more.
 - Each encoder's bytes are a drawing of their own. A new encoder can't continue an old one's bytes.

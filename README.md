@@ -46,7 +46,7 @@ The demo syncs a sketch over a connection that keeps dropping, and draws what ar
 | `corner_degrees` | 50 | A turn of more than this, within four tolerances of a point, is a corner. |
 | `window` | 128 | The most samples held back, from 2 to 256. A smaller window emits sooner, and takes more bytes. |
 
-A sample is refused if it's earlier than the last one in its stroke, isn't finite, or is too far from zero: 2^28 tolerances for a position, and 2^43 for a pressure or a time.
+A sample is refused if it's earlier than the last one in its stroke, isn't finite, or is too far from zero: 2^28 tolerances for a position, and 2^43 for a pressure or a time. It's also refused once its stroke is some 2^55 tolerances long, which takes millions of jumps across that whole range. You can then lift the pen and go on.
 
 The format is described in src/format.stet. It has no checksum and no end marker, so a flipped bit can give a wrong drawing, and bytes that stop between two strokes are a valid, shorter one.
 
@@ -61,19 +61,37 @@ bench/main.stet runs a million samples of each kind. These are for one sample, o
 | Random points | 5.0 | 230 ns | 75 ns |
 
 ## What's proved
-- `add` and `lift` only append to your bytes, and a sample that's refused changes nothing.
-- Between calls, the encoder's window has fewer samples than `window`.
-- No bytes can make `Decoder.push` panic or loop forever, short of running out of memory or pushing 2^56 of them.
-- Pushing more bytes never removes, moves or alters a stroke that was finished.
+Positions, pressures and times are stored in *steps* of half their tolerance, and the proofs measure in those. src/ink.stet says exactly what "within the tolerance" means. src/promises.stet and proved.stet join the encoder to the decoder.
+
+**What you draw comes back.** These hold for any calls of `add` and `lift`, however their bytes are cut into chunks:
+- No prefix of the bytes is refused. Once they have all arrived, there's one stroke for each that was drawn, in order.
+- Each sample has a place on its finished stroke where the position, the pressure and the time are all within their tolerances. Those places never turn back, and run from the stroke's start to its end. Where a pressure or a time changes without the pen moving, that one place has every value on the way.
+- A stroke of one sample is a dot. So is one that has fewer samples than `window` and no detected corner, and stays within 63/64 of the tolerance of its rounded start.
+- Each corner that the detector reports, rounded to the grid, is a curve's endpoint.
+- `add` and `lift` only append to your bytes. Between calls, fewer samples than `window` are held back, and the bytes so far have curves for all the others.
+- `decode` accepts whatever `encode` returns, and gives the same strokes in the same order, within the same tolerances.
+
+**Valid input is accepted.**
+- `add` refuses a sample only if it's out of range, is earlier than the last, or follows at least 2^22 others in its stroke. A sample that's refused changes nothing.
+- `encode` accepts any strokes that each have from 1 to 2^22 samples, in range and in order of time.
+
+**Nothing crashes or hangs,** short of running out of memory.
+- Encoding, decoding any bytes, and calling `curves` or `replay` on whatever they decode to, all end without a panic. The one exception is pushing more than 2^56 bytes into a decoder. For `replay`, it's proved with a closure that collects the points.
+- Pushing more bytes, even damaged ones, never removes or alters a finished stroke, and never moves the curves of an unfinished one. After a failure, every push fails in the same way and changes nothing.
+
+### Where the proofs stop
+- They start once a sample has been divided into steps, and found to be in range. That division, and the range's limits, are only tested.
+- They end at the decoded curves and knots. `curves` is proved to return those curves multiplied by the step, but the rounding of that product isn't counted, and the points that `replay` gives are only tested.
+- Which samples are corners is only tested.
+- They show that a call ends, and not how soon. A `View` of infinite size can't skip what's out of sight, so with a deep zoom or damaged bytes it may visit billions of points.
 
 ## What's checked as it runs
-Each curve is measured against its samples after it has been rounded, and is used only if it passes all of them, in order, within the tolerance.
+The fitter measures each rounded curve that it tries, and takes it only if it passes its samples within the tolerance and doesn't swing wide between them. If none does, it takes a straight line to the next sample, so the proof of the tolerance doesn't depend on a search that succeeds.
 
 ## What's only tested
-- Valid samples are accepted, and their bytes decode, however they're split. Any prefix gives the beginning of the drawing.
-- Every sample is within the tolerances of its decoded stroke, in position, pressure and time.
+- In your own units, a replay passes every sample within the tolerances, even at the limits of each range.
 - The ink stays near the line between each two samples: within two tolerances, or one plus a quarter of their distance if that's more.
-- Strokes keep their number and order, and a tap is a dot.
-- A detected corner, rounded to the grid, is a curve's endpoint. The detector agrees with a plain version.
-- A replay is within a tenth of a pixel of the curves, at zooms from 10^-6 to 10^11.
-- Encoding and replaying finish, and don't panic.
+- Decoded curves share a direction where they meet away from a corner, whenever the fitter finds such a curve.
+- The corner detector agrees with a plain version.
+- A replay is within a tenth of a pixel of the curves, at zooms from 10^-6 to 10^11, and stops at the time that it's given. Its numbers are finite, even for damaged bytes.
+- Handwriting sheds most of its samples, and bytes from the first release still mean the same.
