@@ -28,6 +28,17 @@ test "each tap is a dot, even if it trembles or is on top of the last one" {
   expect strokes.all(decoded => decoded.is_dot() and decoded.curves() == [dot])
 }
 
+test "a tap is a dot, even if it outlasts the window" {
+  // It takes 150 ms on a tablet of 1,000 Hz, and drifts by 0.15 pixels.
+  tap = List.filled_by(150, i => sample_at(3.05 + 0.001 * F64(i), 4.0, F64(i)))
+  expect decode(encode([tap], Options { window: each(128, 2) }))[0].is_dot()
+}
+
+test "a tap is a dot, even if it shakes to and fro" {
+  tap = List.filled_by(40, i => sample_at(3.0 + 0.4 * F64(i * i).sin(), 4.0, F64(i)))
+  expect decode(encode([tap], Options { corner_degrees: 30.0 }))[0].is_dot()
+}
+
 test "a box comes back as its four sides" {
   corners = [vec2(0.0, 0.0), vec2(80.0, 0.0), vec2(80.0, 40.0), vec2(0.0, 40.0), vec2(0.0, 0.0)]
   per_side = each(1, 7, 80)
