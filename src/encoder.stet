@@ -49,9 +49,7 @@ pub type Encoder {
 
   // Each stroke that was drawn has been sent, in order, and then only the one that's being drawn.
   claim @tracer.inker.sender.strokes().size == @drawn.size + Int(@tracer.readings.size > 0)
-  claim every i, trace in @drawn {
-    is_true_to(@tracer.inker.sender.strokes()[i], trace, @options.window)
-  }
+  claim every i, trace in @drawn { is_true_to(@tracer.inker.sender.strokes()[i], trace) }
 
   claim if @tracer.readings.size > 0 {
     @detector.is_ready()
@@ -64,12 +62,10 @@ pub type Encoder {
   claim every pub method { identical(@options, old @options) }
 
 // Whether the ink follows these samples, and is a dot if they're a tap.
-pub spec fn is_true_to(ink: Ink, trace: Trace, window: Window) -> Bool {
+pub spec fn is_true_to(ink: Ink, trace: Trace) -> Bool {
   opaque
 
-  is_tap = trace.readings.size == 1
-    or (is_resting_on_first(trace.readings) and trace.readings.size < window and trace.ends == [])
-
+  is_tap = trace.readings.size == 1 or is_resting_on_first(trace.readings)
   ink.follows(trace) and (ink.path.segments == [] or not is_tap)
 }
 
@@ -161,7 +157,7 @@ pub fn Encoder.lift(edit self, edit output: List<u8>) {
 
   spec trace = Trace { ..@tracer.inker.trace, ends: @detector.found }
   proof follows_with_fewer_ends(@tracer.inker.sender.ink(), @tracer.inker.trace, @detector.found)
-  prove is_true_to(@tracer.inker.sender.ink(), trace, @options.window)
+  prove is_true_to(@tracer.inker.sender.ink(), trace)
   @drawn = proof_only(@drawn + [trace])
   @tracer.emit(edit output)
 }

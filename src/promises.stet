@@ -27,8 +27,7 @@ pub proof fn every_stroke_arrives(encoder: Encoder, decoder: Decoder) {
   claim decoder.strokes.size == encoder.drawn.size + Int(encoder.held_samples() > 0)
   claim every i, trace in encoder.drawn {
     ink = decoder.strokes[i].ink()
-    is_true_to(ink, trace, encoder.options.window)
-      and identical(ink.tolerances, encoder.options.tolerances)
+    is_true_to(ink, trace) and identical(ink.tolerances, encoder.options.tolerances)
   }
 
   has_caught_up(decoder, encoder.sent())
@@ -58,15 +57,13 @@ pub spec fn is_valid_stroke(samples: [Sample], tolerances: Tolerances) -> Bool {
   }
 }
 
-// Whether the ink follows these samples, and is a dot if there's only one.
+// Whether the ink follows these samples, and is a dot if they're a tap.
 pub spec fn is_ink_of(ink: Ink, samples: [Sample], tolerances: Tolerances) -> Bool {
   opaque
 
-  identical(ink.tolerances, tolerances)
-    and (samples.size > 1 or ink.path.segments == [])
-    and any trace: Trace {
-      are_in_steps(trace.readings, samples, tolerances) and ink.follows(trace)
-    }
+  identical(ink.tolerances, tolerances) and any trace: Trace {
+    are_in_steps(trace.readings, samples, tolerances) and is_true_to(ink, trace)
+  }
 }
 
 spec fn are_in_steps(readings: [Reading], samples: [Sample], tolerances: Tolerances) -> Bool {
@@ -117,7 +114,7 @@ pub proof fn taken_strokes_are_encoded(
 
   spec inks = encoder.sent().drawing().strokes
   prove every i, samples in strokes { is_ink_of(inks[i], samples, options.tolerances) } by {
-    prove is_true_to(inks[i], encoder.drawn[i], options.window)
+    prove is_true_to(inks[i], encoder.drawn[i])
   }
 }
 
