@@ -17,8 +17,8 @@
 
 ## Other rules that a user would notice
 - Positions, pressures and times are stored in steps of half their tolerance. A pressure above zero is never rounded to zero.
-- A tap that trembles is still a dot, as long as it stays inside the tolerance of its rounded start. If it fills the window, or shakes enough to make a corner, it may get tiny curves instead.
-- A turn within four tolerances of either end of a stroke isn't a corner.
+- A tap that trembles is still a dot, as long as it stays inside the tolerance of its rounded start.
+- A turn within four tolerances of either end of a stroke isn't a corner, and nor is any before the pen has left its start.
 - A curve keeps the direction of the one before only if that one's last handle, or its line, is at least three steps long. So a slow pen with a small window can leave small kinks. A straight line may join at an angle of 1 in 20.
 - Lifting a pen that's already up does nothing, but `encode` refuses a stroke with no samples.
 - Times may repeat within a stroke, and may go back between strokes.

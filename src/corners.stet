@@ -8,7 +8,8 @@
 // pen turns straight back, the tip itself is the sharpest mark.
 //
 // A corner is a mark that's sharp enough, and the sharpest of those inside its arms. The first one
-// wins a tie. A mark that's too near an end of the stroke to have both arms isn't a corner.
+// wins a tie. A mark that's too near an end of the stroke to have both arms isn't a corner, and
+// nor is one that the caller rules out.
 
 must not panic
 
@@ -32,15 +33,14 @@ pub const max_stroke_samples = 1 << 56
 
 type Mark {
   point: Point = vec2(0.0, 0.0),
-  sample: Size = 0,  // Its sample's number in the stroke.
-  along: F64 = 0.0,  // The length of the path up to here.
+  sample: Size = 0,            // Its sample's number in the stroke.
+  along: F64 = 0.0,            // The length of the path up to here.
+  is_candidate: Bool = false,  // It has a backward arm, and the caller hasn't ruled it out.
   // The square of the difference, which is 2 - 2 cos(turn) for straight arms.
   sharpness: F64 = 0.0,
   arm_start: Size = 0,  // The numbers of the marks at the ends of its arms.
   arm_end: Size = 0,
 }
-
-fn Mark.has_backward_arm(self) -> Bool { @along >= arm_length }
 
 // Marks are numbered from the start of the stroke. Each is added, then measured once it has both
 // arms, and then judged once the marks inside its arms have been measured.
@@ -97,13 +97,14 @@ pub fn Detector.new(min_degrees: F64) -> Detector {
 }
 
 // Call next_corner until it returns none before adding another sample.
-pub fn Detector.add(edit self, point: Point) {
+pub fn Detector.add(edit self, point: Point, is_ruled_out: Bool) {
   proved require @is_ready(), @samples < max_stroke_samples
 
   claim never panics
   claim terminates
   claim @samples == old @samples + 1 and @has_narrowed(old self)
   claim @has_short_arms()
+  claim if is_ruled_out { not @is_undecided(old @samples) }
 
   sample = @samples
   @samples += 1
@@ -115,7 +116,8 @@ pub fn Detector.add(edit self, point: Point) {
     along = last.along + gap_squared.sqrt()
   }
 
-  @ring[slot(@added)] = Mark { point, sample, along }
+  is_candidate = along >= arm_length and not is_ruled_out
+  @ring[slot(@added)] = Mark { point, sample, along, is_candidate }
   @added += 1
   while @is_next_arm_complete(along) {
     decreases @added - @measured
@@ -193,7 +195,7 @@ pub fn Detector.first_undecided_after(self, sample: Size) -> Size? {
 
 fn Detector.may_be_corner(self, number: Int) -> Bool {
   mark = @ring[slot(number)]
-  mark.has_backward_arm() and (number >= @measured or mark.sharpness > @min_sharpness)
+  mark.is_candidate and (number >= @measured or mark.sharpness > @min_sharpness)
 }
 
 // The newest mark is the end of this one's forward arm.
@@ -205,12 +207,12 @@ fn Detector.measure_next(edit self) {
 
   number = @measured
   @measured += 1
-  if not @ring[slot(number)].has_backward_arm() { return }
-  Mark { point, along, .. } = @ring[slot(number)]
+  Mark { point, along, is_candidate, .. } = @ring[slot(number)]
   while @arm_start < number and along - @ring[slot(@arm_start + 1)].along >= arm_length {
     @arm_start += 1
   }
 
+  if not is_candidate { return }
   before = @ring[slot(@arm_start)]
   after = @ring[slot(@added - 1)]
   arriving = (point - before.point) / (along - before.along)

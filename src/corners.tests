@@ -1,10 +1,15 @@
 import math { tau }
 import random
 
-fn corners_of(points: [Point], min_degrees: F64 = 50.0) -> List<Int> {
+fn corners_of(points: [Point], min_degrees: F64 = 50.0, ruled_out: Size = 0) -> List<Int> {
   var detector = Detector.new(min_degrees), corners = List<Int>(), undecided = 0
   for number in 0..=points.size {
-    if points.get(number) is some(point) { detector.add(point) } else { detector.end_stroke() }
+    if points.get(number) is some(point) {
+      detector.add(point, is_ruled_out: number < ruled_out)
+    } else {
+      detector.end_stroke()
+    }
+
     while detector.next_corner() is some(corner) {
       expect corner >= undecided  // A sample that was ruled out stays so.
       corners.push(corner)
@@ -17,7 +22,7 @@ fn corners_of(points: [Point], min_degrees: F64 = 50.0) -> List<Int> {
 }
 
 // Follows the description at the top of corners.stet, with the whole stroke at hand.
-fn plain_corners(points: [Point]) -> List<Int> {
+fn plain_corners(points: [Point], ruled_out: Size) -> List<Int> {
   var marks: List<Int> = [0], along: List<F64> = [0.0]
   for number, point in points {
     gap = (point - points[marks[marks.size - 1]]).length_squared().sqrt()
@@ -27,6 +32,7 @@ fn plain_corners(points: [Point]) -> List<Int> {
   }
 
   sharpness = List.filled_by(marks.size, i => {
+    if marks[i] < ruled_out { return 0.0 }
     a = along.find_last_where(there => along[i] - there >= 8.0) else return 0.0
     b = along.find_where(there => there - along[i] >= 8.0) else return 0.0
     arriving = (points[marks[i]] - points[marks[a]]) / (along[i] - along[a])
@@ -89,5 +95,6 @@ test "it finds the same corners as a plain version" (seed: Int) {
     point
   })
 
-  expect corners_of(points) == plain_corners(points)
+  ruled_out = each(0, 150)
+  expect corners_of(points, ruled_out: ruled_out) == plain_corners(points, ruled_out)
 }

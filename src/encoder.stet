@@ -51,13 +51,7 @@ pub type Encoder {
   claim @tracer.inker.sender.strokes().size == @drawn.size + Int(@tracer.readings.size > 0)
   claim every i, trace in @drawn { is_true_to(@tracer.inker.sender.strokes()[i], trace) }
 
-  claim if @tracer.readings.size > 0 {
-    @detector.is_ready()
-      and keeps_corners(@detector, @tracer)
-      and (@tracer.first_number == 0
-        or @detector.found != []
-        or @detector.samples >= @options.window)
-  }
+  claim if @tracer.readings.size > 0 { @detector.is_ready() and keeps_corners(@detector, @tracer) }
 
   claim every pub method { identical(@options, old @options) }
 
@@ -70,10 +64,12 @@ pub spec fn is_true_to(ink: Ink, trace: Trace) -> Bool {
 }
 
 // Whether a curve ends at each corner so far, and at each sample that has left the window and may
-// yet turn out to be one.
+// yet turn out to be one. A tap has no curves, so none of its samples may.
 spec fn keeps_corners(detector: Detector, tracer: Tracer) -> Bool {
   detector.samples == tracer.first_number + tracer.readings.size
     and (every corner in detector.found { tracer.has_end_at(corner) })
+    and (not tracer.is_tap
+      or every sample in 0..detector.samples { not detector.is_undecided(sample) })
     and every sample in 0..=tracer.first_number {
       if detector.is_undecided(sample) { tracer.has_end_at(sample) }
     }
@@ -125,7 +121,7 @@ pub fn Encoder.add(edit self, sample: Sample, edit output: List<u8>) fails BadSa
 
   if @tracer.readings.is_empty() { @detector.start_stroke() }
   @tracer.hold(reading)
-  @detector.add(reading.point)
+  @detector.add(reading.point, is_ruled_out: @tracer.is_tap)
   write_up_to_corners(edit @detector, edit @tracer)
   if @tracer.readings.size >= @options.window { make_room(@detector, edit @tracer) }
   @tracer.emit(edit output)
@@ -172,8 +168,6 @@ inline fn write_up_to_corners(edit detector: Detector, edit tracer: Tracer) {
   claim terminates
   claim keeps_corners(detector, tracer) and detector.has_reported_all()
   claim tracer.has_traced_more(old tracer) and 0 < tracer.readings.size <= old tracer.readings.size
-  claim (old detector.found).is_prefix_of(detector.found)
-  claim tracer.first_number == old tracer.first_number or detector.found != []
 
   while detector.next_corner() is some(corner) {
     invariant keeps_corners(detector, tracer) and tracer.has_traced_more(old tracer)
@@ -188,14 +182,17 @@ inline fn write_up_to_corners(edit detector: Detector, edit tracer: Tracer) {
 }
 
 fn write_up_to(edit tracer: Tracer, sample: Size) {
-  proved require 0 <= sample - tracer.first_number < tracer.readings.size
+  proved require 0 <= sample - tracer.first_number < tracer.readings.size, not tracer.is_tap
 
   claim terminates
+  claim sample == old tracer.first_number or tracer.has_end_at(sample)
   claim tracer.has_traced_more(old tracer) and tracer.first_number == sample
   claim sample + tracer.readings.size == old tracer.first_number + old tracer.readings.size
 
   while tracer.first_number < sample {
     invariant tracer.has_traced_more(old tracer) and tracer.first_number <= sample
+    invariant tracer.first_number == old tracer.first_number
+      or tracer.has_end_at(tracer.first_number)
 
     decreases sample - tracer.first_number
 
@@ -203,14 +200,15 @@ fn write_up_to(edit tracer: Tracer, sample: Size) {
   }
 }
 
-// Writes one curve. It stops at any sample that may yet be a corner, so that it's an endpoint if
-// so.
+// Writes one curve, unless the stroke may still be a dot. The curve stops at any sample that may
+// yet be a corner, so that it's an endpoint if so.
 fn make_room(detector: Detector, edit tracer: Tracer) {
   proved require tracer.readings.size >= 2, keeps_corners(detector, tracer)
 
   claim keeps_corners(detector, tracer) and tracer.has_traced_more(old tracer)
   claim 0 < tracer.readings.size < old tracer.readings.size
 
+  if tracer.is_tap { return tracer.write_rest(is_ending: false) }
   undecided = detector.first_undecided_after(tracer.first_number)
   tracer.write_toward(undecided else (detector.samples - 1))
 }

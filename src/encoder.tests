@@ -71,7 +71,8 @@ fn is_fitted_with(heading: Offset, segment: Segment, readings: [Reading], window
   for first, point in points {
     if Position.nearest(point) != segment.start { continue }
     for size in 2..=min(window, points.size - first) {
-      if fitter.next_curve(points[first..first + size], heading).shape == segment.shape {
+      if fitter.next_curve(segment.start, points[first..first + size], heading).shape
+          == segment.shape {
         return true
       }
     }

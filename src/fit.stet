@@ -29,14 +29,11 @@ const no_direction = vec2(0.0, 0.0)
 pub data Fit { shape: Shape, end: End }
 pub type End = Int where 0 < it < max_samples
 
-// Whether the curve joins the points at its ends, once they're rounded, and passes each of the
-// others at its tick. There's a tick for each point after the first.
-pub spec fn Fit.covers(self, points: [Point], ticks: [Int]) -> Bool {
-  if not (0 < @end < points.size and fits_grid(points[0]) and fits_grid(points[@end])) {
-    return false
-  }
+// Whether the curve leads from the start to its last point, once that's rounded, and passes each of
+// those between at its tick. There's a tick for each point after the first.
+pub spec fn Fit.covers(self, start: Position, points: [Point], ticks: [Int]) -> Bool {
+  if not (0 < @end < points.size and fits_grid(points[@end])) { return false }
 
-  start = Position.nearest(points[0])
   @shape.chord == start.offset_to(Position.nearest(points[@end]))
     and ticks.size == @end
     and ticks[@end - 1] == @shape.ticks()
@@ -72,9 +69,10 @@ spec fn Span.is_covered(self, shape: Shape, ticks: [Int]) -> Bool {
 
 pub fn Fitter.new() -> Fitter { Fitter {} }
 
-// Returns a curve from the first point to a later one, with both rounded to the grid. It carries on
-// in the direction of the heading if it can. A heading of zero leaves it free.
-pub fn Fitter.next_curve(edit self, points: [Point], heading: Offset) -> Fit {
+// Returns a curve from the start, which stands for the first point, to a later point, rounded to
+// the grid. It carries on in the direction of the heading if it can. A heading of zero leaves it
+// free.
+pub fn Fitter.next_curve(edit self, start: Position, points: [Point], heading: Offset) -> Fit {
   require 2 <= points.size <= max_samples
 
   proved require every point in points { fits_grid(point) }
@@ -82,38 +80,40 @@ pub fn Fitter.next_curve(edit self, points: [Point], heading: Offset) -> Fit {
   claim never panics
   claim terminates
   claim 0 < result.end < points.size
-  claim result.covers(points, @ticks)
+  claim result.covers(start, points, @ticks)
 
-  if heading.longer_side() >= min_heading and @longest(points, heading) is some(fit) { return fit }
-  @longest(points, Offset {}) else @first_line(points)
+  if heading.longer_side() >= min_heading and @longest(start, points, heading) is some(fit) {
+    return fit
+  }
+
+  @longest(start, points, Offset {}) else @first_line(start, points)
 }
 
 // A straight line joins any two neighbors, so there's always a curve.
-fn Fitter.first_line(edit self, points: [Point]) -> Fit {
+fn Fitter.first_line(edit self, start: Position, points: [Point]) -> Fit {
   require points.size >= 2
 
-  proved require fits_grid(points[0]), fits_grid(points[1])
+  proved require fits_grid(points[1])
 
-  shape = Shape { chord: Position.nearest(points[0]).offset_to(Position.nearest(points[1])) }
+  shape = Shape { chord: start.offset_to(Position.nearest(points[1])) }
   @ticks = [shape.ticks()]
   Fit { shape, end: 1 }
 }
 
 // Tries all the points, and then searches by halves. It stops when little is left to gain.
-fn Fitter.longest(edit self, points: [Point], heading: Offset) -> Fit? {
+fn Fitter.longest(edit self, start: Position, points: [Point], heading: Offset) -> Fit? {
   require 2 <= points.size <= max_samples
 
   proved require every point in points { fits_grid(point) }
 
-  claim if result is some(fit) { fit.covers(points, @ticks) }
+  claim if result is some(fit) { fit.covers(start, points, @ticks) }
 
-  start = Position.nearest(points[0])
   var best: Fit? = none, reached = 0, missed = points.size, end = points.size - 1
   while missed - reached > 1 + reached / 8 {
     invariant if missed - reached > 1 { reached < end < missed }
 
     // A failed try only writes to trial_ticks, so `ticks` stays that of the best curve.
-    invariant if best is some(fit) { fit.covers(points, @ticks) }
+    invariant if best is some(fit) { fit.covers(start, points, @ticks) }
     decreases missed - reached
 
     span = Span {

@@ -9,7 +9,7 @@ fn arc(degrees: F64) -> List<Point> {
 
 fn fit_of(points: [Point], heading: Offset = Offset {}) -> Fit {
   var fitter = Fitter.new()
-  fitter.next_curve(points, heading)
+  fitter.next_curve(Position.nearest(points[0]), points, heading)
 }
 
 test "samples that wobble along a line take one straight line" {
@@ -47,7 +47,7 @@ test "each sample is within two steps of its own tick, in order" (seed: Int, x: 
   })
 
   var fitter = Fitter.new()
-  Fit { shape, end } = fitter.next_curve(points, Offset { x, y })
+  Fit { shape, end } = fitter.next_curve(Position.nearest(points[0]), points, Offset { x, y })
   expect fitter.ticks.size == end and fitter.ticks.is_sorted()
   expect fitter.ticks.last() == shape.ticks()
   for i, tick in fitter.ticks {

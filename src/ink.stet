@@ -179,8 +179,15 @@ const tap_radius = steps_per_tolerance * 63.0 / 64.0
 
 // Whether the samples all stay near the first, once that's rounded. They do if there's only one.
 pub spec fn is_resting_on_first(readings: [Reading]) -> Bool {
-  readings.first() is some(first) and fits_grid(first.point) and every reading in readings {
-    way = reading.point - Position.nearest(first.point).point()
-    way.length_squared() <= tap_radius * tap_radius
-  }
+  readings.first() is some(first)
+    and fits_grid(first.point)
+    and every reading in readings { is_resting_at(Position.nearest(first.point), reading.point) }
+}
+
+pub spec fn is_resting_at(position: Position, point: Point) -> Bool {
+  opaque
+
+  claim if result { is_within_tolerance(point - position.point()) }
+
+  (point - position.point()).length_squared() <= tap_radius * tap_radius
 }

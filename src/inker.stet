@@ -31,8 +31,6 @@ pub type Inker {
       and @place == ink.path.ticks()
       and @trace.readings.last() is some(last)
       and last.is_in_range()
-      and ink.path.end == Position.nearest(last.point)
-      and @trace.ends.has(@trace.readings.size - 1)
       and ink.pressure == @pressure.made
       and ink.time == @time.made
       and @pressure.newest.place == @place
@@ -61,7 +59,8 @@ pub fn Inker.start(edit self, reading: Reading) {
   claim never panics
   claim @sender.has_written_after((old @sender).strokes(), old @sender)
   claim @sender.is_pen_down() and @place == 0 and @sender.ink().path.segments == []
-  claim identical(@trace.readings, [reading])
+  claim identical(@trace.readings, [reading]) and @trace.ends == [0]
+  claim @sender.ink().path.end == Position.nearest(reading.point)
 
   start = Start {
     position: Position.nearest(reading.point),
@@ -77,25 +76,22 @@ pub fn Inker.start(edit self, reading: Reading) {
   proof path_starts(reading)
 }
 
-// Whether a curve that starts here passes each of the readings at its tick. Unless it's the
-// stroke's last, it has to end at the last of them.
-pub spec fn can_ink(
-  start: Position,
-  shape: Shape,
-  readings: [Reading],
-  ticks: [Int],
-  is_last: Bool,
-) -> Bool {
+// Whether a curve that starts here passes each of the readings at its tick.
+pub spec fn can_ink(start: Position, shape: Shape, readings: [Reading], ticks: [Int]) -> Bool {
   end = start.moved(shape.chord) else return false
   ticks.size == readings.size
     and are_in_order(ticks, shape.ticks())
     and (ticks.last() else 0) == shape.ticks()
     and (every reading in readings { reading.is_in_range() })
-    and (is_last or (readings.last() is some(last) and end == Position.nearest(last.point)))
     and every i, reading in readings {
       shape.passes(ticks[i], reading.point - start.point())
         or (ticks[i] == shape.ticks() and is_within_tolerance(reading.point - end.point()))
     }
+}
+
+// Whether this is where the last of the readings is, once it's rounded.
+pub spec fn is_end_of(end: Position, readings: [Reading]) -> Bool {
+  readings.last() is some(last) and last.is_in_range() and end == Position.nearest(last.point)
 }
 
 // Whether no reading is earlier than the one before it.
@@ -107,7 +103,7 @@ pub spec fn is_in_time_order(readings: [Reading]) -> Bool {
 pub fn Inker.add_curve(edit self, shape: Shape, readings: [Reading], ticks: [Int], is_last: Bool) {
   proved require @sender.is_pen_down(), @place + shape.ticks() <= max_stroke_ticks
   proved require readings.size < max_ramps
-  proved require can_ink(@sender.ink().path.end, shape, readings, ticks, is_last)
+  proved require can_ink(@sender.ink().path.end, shape, readings, ticks)
   proved require is_in_time_order(@trace.readings[@trace.readings.size - 1..] + readings)
 
   claim never panics
@@ -119,12 +115,14 @@ pub fn Inker.add_curve(edit self, shape: Shape, readings: [Reading], ticks: [Int
 
   claim identical(@trace.readings, old @trace.readings + readings)
   claim (old @trace.ends).is_prefix_of(@trace.ends)
+  claim (old @sender).ink().path.end.moved(shape.chord) == @sender.ink().path.end
+  claim if is_end_of(@sender.ink().path.end, readings) { @trace.ends.has(@trace.readings.size - 1) }
   claim if is_last { @sender.ink().follows(@trace) }
 
   spec ink = @sender.ink()
   spec end = ink.path.end.moved(shape.chord) else ink.path.end
-  spec trace = extended(@trace, readings, places_of(ticks, @place), is_last)
-  proof path_follows_more(ink.path, @trace, shape, readings, ticks, is_last)
+  spec trace = extended(@trace, readings, places_of(ticks, @place), is_end_of(end, readings))
+  proof path_follows_more(ink.path, @trace, shape, readings, ticks)
 
   thin(edit @pressure, edit @time, edit @piece, readings, ticks, @trace)
   if is_last {
@@ -170,7 +168,7 @@ fn thin(
   proved require time.newest.level == level_of(all[0].time), time.is_rising([])
   proved require piece.pressure == [], piece.time == []
 
-  claim covers(pressure, time, extended(trace, readings, places_of(ticks, start), true))
+  claim covers(pressure, time, extended(trace, readings, places_of(ticks, start), false))
   claim pressure.newest.place == start + (ticks.last() else 0)
   claim time.newest.place == pressure.newest.place
   claim time.newest.level == level_of(all[readings.size].time) and time.is_rising(piece.time)

@@ -6,7 +6,7 @@ import ./corners { max_stroke_samples }
 import ./fit { Fit, Fitter }
 import ./format { max_stroke_ticks }
 import ./geometry { Offset, Position, Shape, is_within_tolerance, max_curve_ticks }
-import ./ink { is_resting_on_first }
+import ./ink { is_resting_at, is_resting_on_first }
 import ./inker { Inker, can_ink, is_in_time_order }
 import ./sender { Sender }
 import ./solver { max_samples }
@@ -23,11 +23,15 @@ pub type Tracer {
   pub readonly inker: Inker,
 
   // The window, which is empty while the pen is up. Its first sample is the one at which the last
-  // curve ended, and the two fields after the lists describe that sample.
+  // curve ended, and the three fields after the lists describe that sample.
   pub readonly readings: List<Reading> = [],
   points: List<Point> = [],  // Those of the readings, side by side for the fitter.
   pub readonly first_number: Size = 0,
   is_at_corner: Bool = false,
+  reached: Position = Position {},  // Where the ink is.
+
+  // Whether the pen has yet to leave the stroke's start.
+  pub readonly is_tap: Bool = false,
 }
   claim @points.size == @readings.size <= max_samples and is_in_time_order(@readings)
   claim every i, reading in @readings {
@@ -41,7 +45,18 @@ pub type Tracer {
       and @first_number + @readings.size <= max_stroke_samples
       and @inker.place <= @first_number * max_curve_ticks
       and @inker.place + (@readings.size - 1) * max_curve_ticks <= max_stroke_ticks
-      and (@first_number > 0 or @inker.sender.ink().path.segments == [])
+      and @reached == @inker.sender.ink().path.end
+      and is_resting_at(@reached, @readings[0].point)
+  }
+
+  claim if @readings.size > 0 {
+    @is_tap == is_resting_on_first(@inker.trace.readings + @readings[1..])
+  }
+
+  claim if @readings.size > 0 and @is_tap {
+    @inker.sender.ink().path.segments == []
+      and @reached == Position.nearest(@inker.trace.readings[0].point)
+      and every reading in @readings { is_resting_at(@reached, reading.point) }
   }
 
 // All the samples since the pen went down.
@@ -55,6 +70,7 @@ pub spec fn Tracer.has_end_at(self, sample: Int) -> Bool { @inker.trace.ends.has
 // Whether it has the same samples as before, and has only turned some into curves.
 pub spec fn Tracer.has_traced_more(self, before: Tracer) -> Bool {
   @inker.sender.is_in_same_stroke(before.inker.sender)
+    and @is_tap == before.is_tap
     and before.inker.trace.ends.is_prefix_of(@inker.trace.ends)
     and identical(
       if @readings.is_empty() { @inker.trace.readings } else { @stroke() },
@@ -88,28 +104,34 @@ pub inline fn Tracer.hold(edit self, reading: Reading) {
   claim @readings.size == old @readings.size + 1
   claim if (old @readings).is_empty() {
     @first_number == 0
+      and @has_end_at(0)
       and @inker.sender.has_written_after((old @inker.sender).strokes(), old @inker.sender)
   } else {
-    @first_number == old @first_number and identical(@inker, old @inker)
+    @first_number == old @first_number
+      and identical(@inker, old @inker)
+      and (old @is_tap or not @is_tap)
   }
 
   if @readings.is_empty() {
     @inker.start(reading)
     @first_number = 0
+    @reached = Position.nearest(reading.point)
+    @is_tap = true
   }
 
+  @is_tap = @is_tap and is_covered_by(@reached, reading.point)
   @points.push(reading.point)
   @readings.push(reading)
 }
 
 // Writes one curve, which ends at the sample with this number if it can, and otherwise earlier.
 pub fn Tracer.write_toward(edit self, sample: Size) {
-  proved require 0 < sample - @first_number < @readings.size
+  proved require 0 < sample - @first_number < @readings.size, not @is_tap
 
   claim never panics
   claim terminates
   claim @first_number > old @first_number
-  claim @has_traced_more(old self) and @first_number <= sample
+  claim @has_traced_more(old self) and @first_number <= sample and @has_end_at(@first_number)
   claim @first_number + @readings.size == old @first_number + old @readings.size
 
   @write_curve(sample - @first_number, is_ending: false)
@@ -125,9 +147,7 @@ pub fn Tracer.finish(edit self) {
   claim never panics
   claim terminates
   claim @has_traced_more(old self) and @readings.is_empty()
-  claim if old @first_number == 0 and is_resting_on_first((old self).stroke()) {
-    @inker.sender.ink().path.segments == []
-  }
+  claim if is_resting_on_first((old self).stroke()) { @inker.sender.ink().path.segments == [] }
 
   while not @is_resting() {
     invariant @has_traced_more(old self) and not @readings.is_empty()
@@ -138,11 +158,29 @@ pub fn Tracer.finish(edit self) {
     if @readings.is_empty() { return }
   }
 
-  rest = @readings[1..]
-  proof rest_can_be_inked(@readings, resting_ticks[..rest.size])
-  @inker.add_curve(Shape {}, rest, resting_ticks[..rest.size], is_last: true)
-  @points.clear()
-  @readings.clear()
+  @write_rest(is_ending: true)
+}
+
+// Writes the whole window as a curve that never moves, which ends the stroke if the pen has been
+// lifted.
+pub fn Tracer.write_rest(edit self, is_ending: Bool) {
+  proved require not @readings.is_empty()
+  proved require @is_tap or @is_resting()
+
+  claim never panics
+  claim terminates
+  claim @has_traced_more(old self) and @readings.size == Int(not is_ending)
+  claim @first_number == old @first_number + old @readings.size - 1
+  claim @inker.sender.ink().path.segments == (old @inker.sender).ink().path.segments
+
+  count = @readings.size - 1
+  proof rest_can_be_inked(@reached, @readings, resting_ticks[..count])
+  @inker.add_curve(Shape {}, @readings[1..], resting_ticks[..count], is_last: is_ending)
+
+  done = if is_ending { @readings.size } else { count }
+  @points.remove_range(0, done)
+  @readings.remove_range(0, done)
+  @first_number += count
 }
 
 pub fn Tracer.emit(edit self, edit output: List<u8>) {
@@ -155,20 +193,21 @@ pub fn Tracer.emit(edit self, edit output: List<u8>) {
 
 // Whether the point that the stroke has reached covers the whole window, as it does for a tap.
 fn Tracer.is_resting(self) -> Bool {
-  proved require not @readings.is_empty()
+  claim result == every reading in @readings { is_resting_at(@reached, reading.point) }
 
-  claim result == is_resting_on_first(@readings)
+  @readings.all(reading => is_covered_by(@reached, reading.point))
+}
 
-  reached = Position.nearest(@readings[0].point).point()
-  @readings.all(reading => {
-    (reading.point - reached).length_squared() <= allowed_error * allowed_error
-  })
+fn is_covered_by(position: Position, point: Point) -> Bool {
+  claim result == is_resting_at(position, point)
+
+  (point - position.point()).length_squared() <= allowed_error * allowed_error
 }
 
 // Writes a curve that ends no later than this index of the window, and removes its samples. If the
 // pen has been lifted, a curve that reaches the last sample ends the stroke.
 fn Tracer.write_curve(edit self, limit: Int, is_ending: Bool) {
-  proved require 0 < limit < @readings.size
+  proved require 0 < limit < @readings.size, not @is_tap
 
   claim never panics
   claim terminates
@@ -177,21 +216,23 @@ fn Tracer.write_curve(edit self, limit: Int, is_ending: Bool) {
   claim @has_traced_more(old self)
   claim if not is_ending {
     0 < @first_number - old @first_number <= limit
+      and @has_end_at(@first_number)
       and @first_number + @readings.size == old @first_number + old @readings.size
   }
 
   heading = if @is_at_corner { Offset {} } else { @inker.sender.heading }
-  Fit { shape, end } = @fitter.next_curve(@points[..limit + 1], heading)
+  Fit { shape, end } = @fitter.next_curve(@reached, @points[..limit + 1], heading)
   is_last = is_ending and end == @readings.size - 1
   proof fit_can_be_inked(
     Fit { shape, end },
+    @reached,
     @points[..limit + 1],
     @readings,
     @fitter.ticks,
-    is_last,
   )
   @inker.add_curve(shape, @readings[1..end + 1], @fitter.ticks, is_last)
 
+  @reached = Position.nearest(@points[end])
   done = if is_last { @readings.size } else { end }
   @points.remove_range(0, done)
   @readings.remove_range(0, done)

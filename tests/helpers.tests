@@ -29,13 +29,16 @@ pub fn distance_to_line(point: Point, from: Sample, to: Sample) -> F64 {
 }
 
 // Returns the corners, rounded to the grid. The detector runs by itself here, so it knows nothing
-// of the encoder's window.
+// of the encoder's window. There are none until the pen has left its start.
 pub fn corners_of(samples: [Sample], options: Options) -> List<Point> {
   step = options.tolerances.position / 2.0
+  start = (point_of(samples[0]) / step).map(steps => steps.round_half_even())
+  departure = samples.find_where(sample => (point_of(sample) / step - start).length() > 63.0 / 32.0)
   var detector = Detector.new(options.corner_degrees), corners = List<Point>()
   for number in 0..=samples.size {
     if number < samples.size {
-      detector.add(point_of(samples[number]) / step)
+      is_ruled_out = number < (departure else samples.size)
+      detector.add(point_of(samples[number]) / step, is_ruled_out)
     } else {
       detector.end_stroke()
     }

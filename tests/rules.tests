@@ -143,6 +143,22 @@ test "the rules hold when the pen rests in a corner for longer than the window" 
   expect curves.any(curve => (curve.end - vec2(100.0 * speed, 0.0)).length() <= 0.5)
 }
 
+test "a pen that trembles on its start makes a dot, and the rules hold if it then leaves" (
+  seed: Int,
+) {
+  var rng = random.new(seed)
+  options = Options { window: each(2, 5, 128), corner_degrees: F64(rng.between(10, 60)) }
+  onward = scribble(edit rng, 30)
+  tap = List.filled_by(rng.between(1, 300), i => {
+    shake = vec2(rng.float() - 0.5, rng.float() - 0.5) * if i == 0 { 0.0 } else { 0.44 }
+    point = point_of(onward[0]) + shake
+    Sample { x: point.x, y: point.y, pressure: rng.float(), time: onward[0].time + F64(i - 300) }
+  })
+
+  expect penstroke.decode(penstroke.encode([tap], options))[0].is_dot()
+  check_rules([tap, tap + onward[1..]], options)
+}
+
 test "the rules hold when every sample of the largest window needs its own knots" {
   speed = each(0.0, 1.0)
   samples = List.filled_by(each(255, 256, 257, 510, 511), i => {

@@ -11,8 +11,8 @@ spec fn places_of(ticks: [Int], start: Int) -> [Size] {
   ticks.map(tick => Size.of(start + tick) else 0)
 }
 
-spec fn extended(trace: Trace, readings: [Reading], places: [Size], is_last: Bool) -> Trace {
-  ends = if is_last { trace.ends } else { trace.ends + [trace.readings.size + readings.size - 1] }
+spec fn extended(trace: Trace, readings: [Reading], places: [Size], has_end: Bool) -> Trace {
+  ends = if has_end { trace.ends + [trace.readings.size + readings.size - 1] } else { trace.ends }
   Trace { readings: trace.readings + readings, places: trace.places + places, ends }
 }
 
@@ -79,13 +79,12 @@ proof fn path_follows_more(
   shape: Shape,
   readings: [Reading],
   ticks: [Int],
-  is_last: Bool,
 ) {
   spec end = path.end.moved(shape.chord) else path.end
   spec next = path.extended(shape, end)
-  spec longer = extended(trace, readings, places_of(ticks, path.ticks()), is_last)
+  spec longer = extended(trace, readings, places_of(ticks, path.ticks()), is_end_of(end, readings))
 
-  require path.follows(trace), can_ink(path.end, shape, readings, ticks, is_last)
+  require path.follows(trace), can_ink(path.end, shape, readings, ticks)
   require path.ticks() + shape.ticks() <= max_stroke_ticks
 
   claim next.follows(longer) and next.ticks() == path.ticks() + shape.ticks()
