@@ -73,3 +73,17 @@ test "a straight line tapers gradually" {
     expect 0.0 < points[i].pressure - points[i - 1].pressure <= 0.03
   }
 }
+
+test "a light touch leaves ink, even if it starts and ends with no pressure" {
+  speed = each(0.0, 1.0)
+  stroke = round_trip(List.filled_by(100, i => {
+    Sample {
+      x: speed * F64(i),
+      y: 0.0,
+      pressure: if 0 < i < 99 { 0.025 } else { 0.0 },
+      time: F64(i),
+    }
+  }))
+
+  expect replayed(stroke, screen).any(point => point.pressure > 0.0)
+}
