@@ -73,19 +73,30 @@ pub spec fn Profile.ends_by(self, place: Int) -> Bool {
   every knot in @knots { knot.place <= place }
 }
 
-// Whether the level at this place is within the tolerance of the value. It stays the same after the
-// last knot.
+// Whether the level at this place is within the tolerance of the value, and doesn't erase it. It
+// stays the same after the last knot.
 pub spec fn Profile.passes(self, place: Size, value: F64) -> Bool {
   opaque
 
   @passes_between_knots(place, value)
-    or (@knots.last() is some(last) and place >= last.place and is_near(F64(last.level), value))
+    or (@knots.last() is some(last)
+      and place >= last.place
+      and is_near(F64(last.level), value)
+      and not line_erases(last, last, value))
 }
 
 pub spec fn Profile.passes_between_knots(self, place: Size, value: F64) -> Bool {
   opaque
 
-  any i in 0..@knots.size { line_passes(@knots[max(i - 1, 0)], @knots[i], place, value) }
+  any i in 0..@knots.size {
+    (from, to) = (@knots[max(i - 1, 0)], @knots[i])
+    line_passes(from, to, place, value) and not line_erases(from, to, value)
+  }
+}
+
+// Whether a pen that was pressing would leave no ink anywhere between these knots.
+pub spec fn line_erases(from: Knot, to: Knot, value: F64) -> Bool {
+  value > 0.0 and from.level <= 0 and to.level <= 0
 }
 
 // Between two knots at one place, the level goes through all those between theirs.

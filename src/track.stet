@@ -7,7 +7,7 @@
 
 part proofs/track
 
-import ./ink { Profile, is_near, line_passes }
+import ./ink { Profile, is_near, line_erases, line_passes }
 import ./units { allowed_error, max_level, nearest_step, rounding_keeps_order }
 
 // The most ticks between two knots, so that the format can hold the gap. Any one curve has fewer.
@@ -47,7 +47,9 @@ pub spec fn Thinner.covers(self, place: Size, value: F64) -> Bool {
   opaque
 
   @made.passes_between_knots(place, value)
-    or (@is_bound_by(place, value) and line_passes(@anchor, @newest, place, value))
+    or (@is_bound_by(place, value)
+      and line_passes(@anchor, @newest, place, value)
+      and not line_erases(@anchor, @newest, value))
 }
 
 // Whether this sample has narrowed the lines that may leave the anchor.
@@ -89,7 +91,7 @@ pub fn Thinner.new(first: Level) -> Thinner {
   claim result.made == Profile.new(first) and result.newest == Knot { place: 0, level: first }
   claim result.is_rising([])
   claim every value: F64 {
-    if (F64(first) - value).abs() <= 1.0 { result.covers(0, value) }
+    if (F64(first) - value).abs() <= 1.0 and (first > 0 or value <= 0.0) { result.covers(0, value) }
   }
 
   anchor = Knot { place: 0, level: first }
