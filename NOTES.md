@@ -8,7 +8,7 @@
 ## Rules that must always hold
 1. The ink passes within the tolerance of everywhere that my pen was, in the same order, and with the pressure and the time that it had there.
 2. No ink appears far from where my pen went.
-3. I get back exactly the strokes that I drew, in order, and a tap is a dot.
+3. I get back exactly the strokes that I drew, in order. A tap is a dot, and even the lightest touch leaves some ink.
 4. A corner that was detected is the end of a curve.
 5. Bytes that were emitted never change, and whatever part of them has arrived can be drawn.
 6. However long I keep the pen down, only a short window of samples is held back.
@@ -16,7 +16,7 @@
 8. A valid sample is accepted, and the bytes of whatever was accepted can be decoded.
 
 ## Other rules that a user would notice
-- Positions, pressures and times are stored in steps of half their tolerance. A pressure above zero is never rounded to zero.
+- Positions, pressures and times are stored in steps of half their tolerance.
 - A tap that trembles is still a dot, as long as it stays inside the tolerance of its rounded start.
 - A turn within four tolerances of either end of a stroke isn't a corner, and nor is any before the pen has left its start.
 - A curve keeps the direction of the one before only if that one's last handle, or its line, is at least three steps long. So a slow pen with a small window can leave small kinks. A straight line may join at an angle of 1 in 20.

@@ -66,6 +66,7 @@ Positions, pressures and times are stored in *steps* of half their tolerance, an
 **What you draw comes back.** These hold for any calls of `add` and `lift`, however their bytes are cut into chunks:
 - No prefix of the bytes is refused. Once they have all arrived, there's one stroke for each that was drawn, in order.
 - Each sample has a place on its finished stroke where the position, the pressure and the time are all within their tolerances. Those places never turn back, and run from the stroke's start to its end. Where a pressure or a time changes without the pen moving, that one place has every value on the way.
+- A light touch is never erased. If a sample's pressure is above zero, so is one of the two control points of pressure that it lies between.
 - A stroke of one sample is a dot. So is any that stays within 63/64 of the tolerance of its rounded start, however long it lasts and however it shakes.
 - Each corner that the detector reports, rounded to the grid, is a curve's endpoint.
 - `add` and `lift` only append to your bytes. Between calls, fewer samples than `window` are held back, and the bytes so far have curves for all the others.

@@ -167,6 +167,9 @@ pub fn Thinner.finish(edit self, edit ramps: List<Ramp>) {
 
 // Whether a line from the anchor to this knot would pass every sample between them.
 fn Thinner.can_reach(self, knot: Knot) -> Bool {
+  // A light touch may be within the tolerance of zero, but it has to leave some ink.
+  if knot.level <= 0 and @anchor.level <= 0 and @newest.level > 0 { return false }
+
   run = F64(knot.place - @anchor.place)
   rise = F64(knot.level - @anchor.level)
   if run == 0.0 { return @rest_is_within(min(rise, 0.0), max(rise, 0.0)) }

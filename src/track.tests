@@ -1,8 +1,8 @@
 import random
 
-// Each sample is a place and a value. The track starts at level 0.
-fn thinned(samples: [(Int, F64)]) -> List<Ramp> {
-  var thinner = Thinner.new(0), ramps = List<Ramp>()
+// Each sample is a place and a value.
+fn thinned(samples: [(Int, F64)], first: Level = 0) -> List<Ramp> {
+  var thinner = Thinner.new(first), ramps = List<Ramp>()
   for (place, value) in samples { thinner.add(place, value, edit ramps) }
   thinner.finish(edit ramps)
   ramps
@@ -31,7 +31,7 @@ fn passes(ramps: [Ramp], place: Int, value: F64) -> Bool {
 test "a steady rise and fall take one ramp each, and a level track takes none" {
   hill = List.filled_by(21, i => (10 * i, 50.0 - 5.0 * F64((i - 10).abs())))
   expect thinned(hill) == [Ramp { run: 100, rise: 50 }, Ramp { run: 100, rise: -50 }]
-  expect thinned([(1, 0.4), (5, -0.9), (9, 0.0)]) == []
+  expect thinned([(1, 10.4), (5, 9.1), (9, 10.0)], first: 10) == []
 }
 
 test "a press that doesn't move keeps its peak" {
@@ -39,7 +39,11 @@ test "a press that doesn't move keeps its peak" {
   expect thinned(press) == [Ramp { run: 0, rise: 30 }, Ramp { run: 0, rise: -30 }]
 }
 
-test "the lightest touch isn't rounded away" { expect level_of(0.001) == 1 and level_of(0.0) == 0 }
+test "the lightest touch isn't rounded away" {
+  expect level_of(0.001) == 1 and level_of(0.0) == 0
+  expect thinned([(1, 0.4), (5, -0.9), (9, 0.0)])
+    == [Ramp { run: 1, rise: 1 }, Ramp { run: 8, rise: -1 }]
+}
 
 test "a gap that's too long for the format gets a knot" {
   expect thinned([(max_gap, 0.0), (max_gap + 1, 0.0)]) == [Ramp { run: max_gap, rise: 0 }]
