@@ -1,6 +1,6 @@
 import vectors { vec2 }
 
-import penstroke { Sample, Stroke, View }
+import penstroke { Decoder, Encoder, Sample, Stroke, View }
 
 import ./helpers { distance_to_line, point_of, point_on, replayed }
 
@@ -86,4 +86,19 @@ test "a light touch leaves ink, even if it starts and ends with no pressure" {
   }))
 
   expect replayed(stroke, screen).any(point => point.pressure > 0.0)
+}
+
+test "a steady pen's pressure and time arrive before it's lifted" {
+  var encoder = Encoder.new(), receiver = Decoder.new(), bytes = List<u8>()
+  for i in 0..5000 {
+    encoder.add(
+      Sample { x: 0.1 * F64(i), y: 0.0, pressure: F64(i) / 5000.0, time: 4.0 * F64(i) },
+      edit bytes,
+    )
+  }
+
+  receiver.push(bytes)
+  tip = replayed(receiver.strokes[0], screen).last() else panic("the stroke has begun")
+  expect tip.x > 450.0
+  expect tip.pressure > 0.9 and tip.time > 18_000.0
 }
