@@ -34,6 +34,7 @@ pub proof fn every_stroke_arrives(encoder: Encoder, decoder: Decoder) {
 }
 
 // The curves that have arrived of an unfinished stroke pass all of its samples but the window's.
+// Their pressures and times are at most one more window behind.
 pub proof fn only_the_window_is_held_back(encoder: Encoder, decoder: Decoder) {
   require decoder.is_faithful(), decoder.pushed == encoder.emitted(), encoder.held_samples() > 0
 
@@ -44,6 +45,10 @@ pub proof fn only_the_window_is_held_back(encoder: Encoder, decoder: Decoder) {
   claim decoder.strokes.last() is some(stroke)
     and not stroke.is_finished
     and stroke.ink().path.follows(inked)
+    and every i in 0..inked.readings.size - encoder.options.window {
+      stroke.ink().pressure.passes(inked.places[i], inked.readings[i].pressure)
+        and stroke.ink().time.passes(inked.places[i], inked.readings[i].time)
+    }
 
   has_caught_up(decoder, encoder.sent())
 }
