@@ -11,7 +11,7 @@
 3. I get back exactly the strokes that I drew, in order. A tap is a dot, and even the lightest touch leaves some ink.
 4. A corner that was detected is the end of a curve.
 5. Bytes that were emitted never change, and whatever part of them has arrived can be drawn.
-6. However long I keep the pen down, only a short window of samples is held back.
+6. However long I keep the pen down, only a short window of samples is held back, and that goes for their pressures and times too.
 7. No bytes, however damaged, crash the program that decodes or draws them.
 8. A valid sample is accepted, and the bytes of whatever was accepted can be decoded.
 
@@ -23,6 +23,6 @@
 - Lifting a pen that's already up does nothing, but `encode` refuses a stroke with no samples.
 - Times may repeat within a stroke, and may go back between strokes.
 - Pressure is tied to places on the stroke, and not to times. So if it changes while the pen rests, its peaks are kept, but not when in the rest they came.
-- Until a stroke is finished, the pressure and time along its newest curves are the last that arrived, and later bytes may correct them. The curves themselves never move. Before the first one arrives, the stroke is a dot at its start.
+- Until a stroke is finished, the pressure and time of its last `window` samples that have curves may just be the last that arrived. Later bytes correct those, and may adjust earlier ones within their tolerances. The curves themselves never move. Before the first one arrives, the stroke is a dot at its start.
 - After damaged bytes, a decoder keeps what it had and refuses everything more.
 - Each encoder's bytes are a drawing of their own. A new encoder can't continue an old one's bytes.

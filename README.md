@@ -56,7 +56,7 @@ bench/main.stet runs a million samples of each kind. These are for one sample, o
 | Input | Bytes | Encode | Decode |
 |-|-:|-:|-:|
 | Handwriting at 240 Hz | 0.36 | 120 ns | 7 ns |
-| Handwriting at 1,000 Hz | 0.11 | 80 ns | 2 ns |
+| Handwriting at 1,000 Hz | 0.12 | 80 ns | 2 ns |
 | A pen that trembles by more than the tolerance | 0.94 | 1,600 ns | 35 ns |
 | Random points | 5.0 | 230 ns | 75 ns |
 
@@ -69,7 +69,7 @@ Positions, pressures and times are stored in *steps* of half their tolerance, an
 - A light touch is never erased. If a sample's pressure is above zero, so is one of the two control points of pressure that it lies between.
 - A stroke of one sample is a dot. So is any that stays within 63/64 of the tolerance of its rounded start, however long it lasts and however it shakes.
 - Each corner that the detector reports, rounded to the grid, is a curve's endpoint.
-- `add` and `lift` only append to your bytes. Between calls, fewer samples than `window` are held back, and the bytes so far have curves for all the others.
+- `add` and `lift` only append to your bytes. Between calls, fewer samples than `window` are held back, and the bytes so far have curves for all the others. They have the pressures and times of all but `window` more.
 - `decode` accepts whatever `encode` returns, and gives the same strokes in the same order, within the same tolerances.
 
 **Valid input is accepted.**

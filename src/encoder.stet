@@ -46,6 +46,7 @@ pub type Encoder {
   // Between calls, the window is never full, and no bytes are held back.
   claim @tracer.readings.size < @options.window and @tracer.inker.sender.ready == []
   claim identical(@tracer.inker.sender.tolerances, @options.tolerances)
+  claim @tracer.inker.patience == @options.window
 
   // Each stroke that was drawn has been sent, in order, and then only the one that's being drawn.
   claim @tracer.inker.sender.strokes().size == @drawn.size + Int(@tracer.readings.size > 0)
@@ -89,7 +90,7 @@ pub fn Encoder.new(options: Options = Options {}) -> Encoder {
   claim result.drawn.is_empty() and result.emitted() == []
 
   detector = Detector.new(options.corner_degrees)
-  Encoder { options, detector, tracer: Tracer.new(options.tolerances) }
+  Encoder { options, detector, tracer: Tracer.new(options.tolerances, patience: options.window) }
 }
 
 // Takes the pen's next sample, which starts a stroke if the pen was up, and appends any bytes that

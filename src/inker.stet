@@ -8,23 +8,25 @@ import ./format { Piece, Start, max_ramps, max_stroke_ticks }
 import ./geometry { Offset, Position, Shape, is_within_tolerance, max_curve_ticks }
 import ./ink { Ink, Path, Profile, Trace }
 import ./sender { Sender }
-import ./track { Thinner, level_of, levels_keep_order }
+import ./track { Patience, Thinner, level_of, levels_keep_order }
 import ./units { Point, Reading, Tolerances }
 
 pub type Inker {
   pub readonly sender: Sender,
+  pub readonly patience: Patience,
 
   // The ticks in the stroke so far.
   pub readonly place: Size = 0,
 
-  pressure: Thinner = Thinner.new(0),
-  time: Thinner = Thinner.new(0),
+  pressure: Thinner,
+  time: Thinner,
   piece: Piece = Piece {},  // It's reused, to save allocating its lists.
 
   // The samples of the last stroke that have been inked. Its `ends` are those that end a curve.
   pub readonly trace: ProofOnly<Trace> = proof_only(Trace {}),
 }
   claim @piece.pressure == [] and @piece.time == []
+  claim @pressure.patience == @patience and @time.patience == @patience
   claim if @sender.is_pen_down() {
     ink = @sender.ink()
     ink.path.follows(@trace)
@@ -42,15 +44,23 @@ pub type Inker {
 
 spec fn covers(pressure: Thinner, time: Thinner, trace: Trace) -> Bool {
   trace.places.size == trace.readings.size and every i, reading in trace.readings {
-    pressure.covers(trace.places[i], reading.pressure)
-      and time.covers(trace.places[i], reading.time)
+    later = trace.readings.size - 1 - i
+    keeps(pressure, trace.places[i], reading.pressure, later)
+      and keeps(time, trace.places[i], reading.time, later)
   }
 }
 
-pub fn Inker.new(tolerances: Tolerances) -> Inker {
-  claim identical(result.sender, Sender.new(tolerances))
+// Whether the track will pass a sample that has this many after it, and already does unless the
+// sample is waiting.
+spec fn keeps(track: Thinner, place: Size, value: F64, later: Int) -> Bool {
+  track.covers(place, value) and (later < track.waiting or track.made.passes(place, value))
+}
 
-  Inker { sender: Sender.new(tolerances) }
+pub fn Inker.new(tolerances: Tolerances, patience: Patience) -> Inker {
+  claim identical(result.sender, Sender.new(tolerances)) and result.patience == patience
+
+  track = Thinner.new(0, patience)
+  Inker { sender: Sender.new(tolerances), patience, pressure: track, time: track }
 }
 
 pub fn Inker.start(edit self, reading: Reading) {
@@ -70,8 +80,8 @@ pub fn Inker.start(edit self, reading: Reading) {
 
   @sender.send_start(start)
   @place = 0
-  @pressure = Thinner.new(start.pressure)
-  @time = Thinner.new(start.time)
+  @pressure = Thinner.new(start.pressure, @patience)
+  @time = Thinner.new(start.time, @patience)
   @trace = proof_only(Trace { readings: [reading], places: [0], ends: [0] })
   proof path_starts(reading)
 }
@@ -126,8 +136,8 @@ pub fn Inker.add_curve(edit self, shape: Shape, readings: [Reading], ticks: [Int
 
   thin(edit @pressure, edit @time, edit @piece, readings, ticks, @trace)
   if is_last {
-    @pressure.finish(edit @piece.pressure)
-    @time.finish(edit @piece.time)
+    @pressure.settle(edit @piece.pressure)
+    @time.settle(edit @piece.time)
   }
 
   @piece.shape = shape
@@ -171,6 +181,7 @@ fn thin(
   claim covers(pressure, time, extended(trace, readings, places_of(ticks, start), false))
   claim pressure.newest.place == start + (ticks.last() else 0)
   claim time.newest.place == pressure.newest.place
+  claim pressure.patience == old pressure.patience and time.patience == old time.patience
   claim time.newest.level == level_of(all[readings.size].time) and time.is_rising(piece.time)
   claim piece.pressure.size <= readings.size and piece.time.size <= readings.size
   claim (old pressure.made).climbs(piece.pressure, pressure.made)
@@ -178,10 +189,15 @@ fn thin(
 
   place = pressure.newest.place
   for i, reading in readings {
-    invariant covers(pressure, time, trace)
+    invariant every j, earlier in trace.readings {
+      later = trace.readings.size - 1 - j + i
+      keeps(pressure, trace.places[j], earlier.pressure, later)
+        and keeps(time, trace.places[j], earlier.time, later)
+    }
+
     invariant every j in 0..i {
-      pressure.covers(Size(start + ticks[j]), readings[j].pressure)
-        and time.covers(Size(start + ticks[j]), readings[j].time)
+      keeps(pressure, Size(start + ticks[j]), readings[j].pressure, i - 1 - j)
+        and keeps(time, Size(start + ticks[j]), readings[j].time, i - 1 - j)
     }
 
     invariant pressure.newest.place == start + (ticks[..i].last() else 0)
