@@ -102,3 +102,15 @@ test "a steady pen's pressure and time arrive before it's lifted" {
   expect tip.x > 450.0
   expect tip.pressure > 0.9 and tip.time > 18_000.0
 }
+
+test "a damaged tolerance doesn't stall a replay on an endless view" {
+  ends = [0.0, 100.0].map(x => Sample { x, y: x / 7.0, pressure: 0.6, time: 0.0 })
+  var bytes = penstroke.encode([ends])
+  bytes[11] = 0x4f  // The tolerance of position is now about 10^77.
+
+  var count = 0
+  View { width: F64.infinity(), height: F64.infinity() }.replay(penstroke.decode(bytes)[0], _ => {
+    count += 1
+    expect count < 400
+  })
+}
