@@ -1,3 +1,5 @@
+import random
+
 import ./format { Piece, Start }
 import ./geometry { Handles, Offset, Position }
 
@@ -20,4 +22,34 @@ test "a deep zoom stays cheap where a slow curve starts far from zero" {
   }
 
   expect_fewer_points(1000, view, Segment { start, shape }, Tolerances {})
+}
+
+// Its size is anything from 0 to 2^28 steps, and small ones are as likely as large ones.
+fn any_offset(edit rng: random.Rng) -> Offset {
+  reach = if rng.chance(0.3) { 0 } else { 1 << rng.below(29) }
+  Offset { x: rng.between(-reach, reach), y: rng.between(-reach, reach) }
+}
+
+test "no curve takes many points, whatever the tolerance and the view" (seed: Int) {
+  var rng = random.new(seed)
+  (size, limit) = each((800.0, 2000), (1e6, 10_000), (1e15, 10_000), (F64.infinity(), 10_000))
+
+  // A curve lingers at an end whose handle is zero, and most if the other is its whole chord.
+  (way, chord) = (any_offset(edit rng), any_offset(edit rng))
+  start = if rng.chance(0.3) { chord } else { any_offset(edit rng) }
+  end = if rng.chance(0.3) { chord } else { any_offset(edit rng) }
+  segment = Segment {
+    start: Position { x: way.x, y: way.y },
+    shape: Shape { chord, handles: Handles { start, end } },
+  }
+
+  tolerances = Tolerances {
+    position: F64(10).powi(if rng.chance(0.2) { rng.between(-99, 99) } else { 0 }),
+  }
+
+  zoom = F64(10).pow(rng.float() * if rng.chance(0.2) { 99.0 } else { 25.0 })
+  t = [0.0, 0.5, 1.0, rng.float()][rng.below(4)]
+  corner = (way.point() + segment.shape.cubic().at(t)) * step(tolerances.position)
+  view = View { width: size, height: size, zoom, left: corner.x, top: corner.y }
+  expect_fewer_points(limit, view, segment, tolerances)
 }
