@@ -12,7 +12,7 @@
 4. A corner that was detected is the end of a curve.
 5. Bytes that were emitted never change, and whatever part of them has arrived can be drawn.
 6. However long I keep the pen down, only a short window of samples is held back, and that goes for their pressures and times too.
-7. No bytes, however damaged, crash the program that decodes or draws them.
+7. No bytes, however damaged, crash or stall the program that decodes or draws them.
 8. A valid sample is accepted, and the bytes of whatever was accepted can be decoded.
 
 ## Other rules that a user would notice
@@ -24,5 +24,6 @@
 - Times may repeat within a stroke, and may go back between strokes.
 - Pressure is tied to places on the stroke, and not to times. So if it changes while the pen rests, its peaks are kept, but not when in the rest they came.
 - Until a stroke is finished, the pressure and time of its last `window` samples that have curves may just be the last that arrived. Later bytes correct those, and may adjust earlier ones within their tolerances. The curves themselves never move. Before the first one arrives, the stroke is a dot at its start.
+- A replay may be more than a tenth of a pixel out in two cases: by one part in 10^7 if both the view and the curve are over a million pixels, and by the precision of an F64 once a position times the zoom is over about 10^14.
 - After damaged bytes, a decoder keeps what it had and refuses everything more.
 - Each encoder's bytes are a drawing of their own. A new encoder can't continue an old one's bytes.

@@ -84,7 +84,7 @@ Positions, pressures and times are stored in *steps* of half their tolerance, an
 - They start once a sample has been divided into steps, and found to be in range. That division, and the range's limits, are only tested.
 - They end at the decoded curves and knots. `curves` is proved to return those curves multiplied by the step, but the rounding of that product isn't counted, and the points that `replay` gives are only tested.
 - Which samples are corners is only tested.
-- They show that a call ends, and not how soon. A `View` of infinite size can't skip what's out of sight, so with a deep zoom or damaged bytes it may visit billions of points.
+- They show that a call ends, and not how soon.
 
 ## What's checked as it runs
 The fitter measures each rounded curve that it tries, and takes it only if it passes its samples within the tolerance and doesn't swing wide between them. If none does, it takes a straight line to the next sample, so the proof of the tolerance doesn't depend on a search that succeeds.
@@ -94,5 +94,6 @@ The fitter measures each rounded curve that it tries, and takes it only if it pa
 - The ink stays near the line between each two samples: within two tolerances, or one plus a quarter of their distance if that's more.
 - Decoded curves share a direction where they meet away from a corner, whenever the fitter finds such a curve.
 - The corner detector agrees with a plain version.
-- A replay is within a tenth of a pixel of the curves, at zooms from 10^-6 to 10^11, and stops at the time that it's given. Its numbers are finite, even for damaged bytes.
+- A replay is within a tenth of a pixel of the curves, at zooms from 10^-6 to 10^11 near zero, and at 10^6 near the edge of the range. It stops at the time that it's given. Its numbers are finite, even for damaged bytes.
+- Whatever the zoom and the tolerance, a curve's shape takes fewer than 2,000 points on an ordinary screen, and 20,000 on a `View` of any size.
 - Handwriting sheds most of its samples, and bytes from the first release still mean the same.

@@ -130,9 +130,11 @@ pub fn Cubic.at(self, t: F64) -> Point {
   @first * (3.0 * s * s * t) + @second * (3.0 * s * t * t) + @end * (t * t * t)
 }
 
-// The part of the curve from t to t + d is never further than sag * d² from its own chord.
-pub fn Cubic.sag(self) -> F64 {
+// The part of the curve from t to t + d is never further than sag * d² from its own chord, as long
+// as it's between `from` and `to`.
+pub fn Cubic.sag(self, from: F64 = 0.0, to: F64 = 1.0) -> F64 {
   at_start = @second - @first * 2.0
   at_end = @end - @second * 2.0 + @first
-  0.75 * max(at_start.length_squared(), at_end.length_squared()).sqrt()
+  (at_from, at_to) = (at_start * (1.0 - from) + at_end * from, at_start * (1.0 - to) + at_end * to)
+  0.75 * max(at_from.length_squared(), at_to.length_squared()).sqrt()
 }

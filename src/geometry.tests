@@ -33,4 +33,5 @@ test "no part of a curve sags more than its bound" (shape: Shape, from: u8, to: 
   (a, b) = (F64(from) / 255.0, F64(to) / 255.0)
   sag = (cubic.at((a + b) / 2.0) - (cubic.at(a) + cubic.at(b)) / 2.0).length()
   expect sag <= cubic.sag() * (b - a) * (b - a) + 1e-5
+  expect sag <= cubic.sag(a, b) * (b - a) * (b - a) + 1e-5
 }

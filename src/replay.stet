@@ -10,6 +10,10 @@ import ./units { Point, Sample, Tolerances, step }
 // How many pixels a line may be from the curve that it stands for.
 const flatness = 0.1
 
+// Or this share of the view's size or the curve's sag, whichever is less. It only matters once both
+// are over a million pixels, and it keeps a curve to thousands of lines.
+const flatness_share = 1e-7
+
 // A part of a curve that needs more lines than this is halved, to see if some of it is out of
 // sight.
 const max_lines = 16
@@ -32,7 +36,8 @@ pub data View { width: F64, height: F64, zoom: Zoom = 1.0, left: F64 = 0.0, top:
 // too.
 //
 // It stops where the pen was at the time `until`, and visits nothing if that's before the stroke.
-// Parts that are more than a screen out of sight get few points, so a deep zoom stays cheap.
+// Parts that are more than a screen out of sight get few points, so a deep zoom stays cheap. No
+// view makes a curve take more than 20,000, besides those for its pressure and time.
 pub fn View.replay(self, stroke: Stroke, visit: fn(Sample), until: F64 = F64.infinity()) {
   var pressure = Cursor.new(stroke.pressure, step(stroke.tolerances.pressure))
   var time = Cursor.new(stroke.time, step(stroke.tolerances.time))
@@ -79,7 +84,6 @@ pub fn View.replay(self, stroke: Stroke, visit: fn(Sample), until: F64 = F64.inf
 
 // Visits points along a curve, after one stop and up to the next.
 fn View.flatten(self, curve: Projected, from: Stop, to: Stop, visit: fn(Sample)) {
-  whole_sag = curve.sag * (to.t - from.t) * (to.t - from.t)
   var done = 0, span = whole_way
   while done < whole_way {
     decreases (whole_way - done, span)
@@ -87,8 +91,8 @@ fn View.flatten(self, curve: Projected, from: Stop, to: Stop, visit: fn(Sample))
     next = min(done + span, whole_way)
     span = next - done
     (first, last) = (from.mix(to, share_of_way(done)), from.mix(to, share_of_way(next)))
-    sag = whole_sag * share_of_way(span) * share_of_way(span)
-    var lines = (sag / flatness).sqrt().ceil().to_int_clamped(1, max_lines + 1)
+    sag = curve.sag(first.t, last.t)
+    var lines = (sag / curve.flatness).sqrt().ceil().to_int_clamped(1, max_lines + 1)
     if lines > max_lines {
       if span > min_span and @is_near(curve.at(first.t), curve.at(last.t), sag) {
         span /= 2
@@ -128,32 +132,42 @@ fn Stop.mix(self, other: Stop, share: F64) -> Stop {
   if share == 1.0 { other } else { self + (other - self) * share }
 }
 
-// A curve in steps, with what's needed to put it on the screen. Its sag is in pixels.
+// A curve in steps, with what's needed to put it on the screen. Its flatness is in pixels.
 type Projected {
   start: Point,
   cubic: Cubic,
   scale: F64,
   corner: Point,
   zoom: F64,
-  sag: F64,
+  flatness: F64,
   pressure_per_line: F64,
 }
 
 fn View.project(self, segment: Segment, tolerances: Tolerances) -> Projected {
   scale = step(tolerances.position)
   cubic = segment.shape.cubic()
+  sag = cubic.sag() * scale * @zoom
+
+  // Floats can't tell apart points that are closer than this, so more lines would show no more.
+  reach = max(segment.start.x.abs(), segment.start.y.abs()) + segment.shape.ticks()
+  blur = F64(reach) * F64.epsilon() * scale * @zoom
   Projected {
     start: segment.start.point(),
     cubic,
     scale,
     corner: vec2(@left, @top),
     zoom: @zoom,
-    sag: cubic.sag() * scale * @zoom,
+    flatness: max(max(flatness, blur), min(max(@width, @height), sag) * flatness_share),
     pressure_per_line: tolerances.pressure,
   }
 }
 
 fn Projected.at(self, t: F64) -> Point { ((@start + @cubic.at(t)) * @scale - @corner) * @zoom }
+
+// How many pixels this part of the curve may be from its chord.
+fn Projected.sag(self, from: F64, to: F64) -> F64 {
+  @cubic.sag(from, to) * (to - from) * (to - from) * @scale * @zoom
+}
 
 fn Projected.sample(self, stop: Stop) -> Sample {
   point = @at(stop.t)

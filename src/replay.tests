@@ -24,6 +24,17 @@ test "a deep zoom stays cheap where a slow curve starts far from zero" {
   expect_fewer_points(1000, view, Segment { start, shape }, Tolerances {})
 }
 
+test "a curve that crosses all that's near a huge view three times doesn't take many points" {
+  view = View { width: 1e15, height: 1e15, zoom: 1e15 / 25.0, left: 25.0, top: 25.0 }
+  handle = Offset { x: 900, y: 900 }
+  shape = Shape {
+    chord: Offset { x: 300, y: 300 },
+    handles: Handles { start: handle, end: handle },
+  }
+
+  expect_fewer_points(20_000, view, Segment { start: Position {}, shape }, Tolerances {})
+}
+
 // Its size is anything from 0 to 2^28 steps, and small ones are as likely as large ones.
 fn any_offset(edit rng: random.Rng) -> Offset {
   reach = if rng.chance(0.3) { 0 } else { 1 << rng.below(29) }

@@ -9,10 +9,15 @@ const screen = View { width: 800.0, height: 600.0 }
 fn round_trip(samples: List<Sample>) -> Stroke { penstroke.decode(penstroke.encode([samples]))[0] }
 
 // It takes 100 ms for each radian.
-fn circle() -> Stroke {
+fn circle(center: F64 = 0.0) -> Stroke {
   round_trip(List.filled_by(126, i => {
     angle = F64(i) / 20.0
-    Sample { x: 50.0 * angle.cos(), y: 50.0 * angle.sin(), pressure: 0.6, time: 100.0 * angle }
+    Sample {
+      x: center + 50.0 * angle.cos(),
+      y: 50.0 * angle.sin(),
+      pressure: 0.6,
+      time: 100.0 * angle,
+    }
   }))
 }
 
@@ -34,6 +39,19 @@ test "at any zoom, a few lines follow the curve to a tenth of a pixel" {
         distance_to_line(vec2(400.0, 300.0), points[at], points[at + 1]) <= 0.1
       })
     }
+  }
+}
+
+test "lines follow the curve as closely on a huge view, and far from zero" {
+  (size, center, zoom) = each((1e6, 0.0, 1e7), (F64.infinity(), 0.0, 1e4), (800.0, 1e8, 1e6))
+  stroke = circle(center)
+  for i in 0..=17 {
+    corner = point_on(stroke.curves()[0], F64(i) / 17.0)
+    points =
+      replayed(stroke, View { width: size, height: size, zoom, left: corner.x, top: corner.y })
+    expect (points.size - 1).any_below(at => {
+      distance_to_line(vec2(0.0, 0.0), points[at], points[at + 1]) <= 0.1
+    })
   }
 }
 
