@@ -65,6 +65,21 @@ fn stays_close(ink: [Sample], samples: [Sample], tolerance: F64) -> Bool {
   true
 }
 
+// Whether every value along the ink is near one that the pen went through, in their order.
+fn invents_nothing(ink: [Sample], samples: [Sample], slack: F64, value: fn(Sample) -> F64) -> Bool {
+  var line = 0
+  for spot in ink {
+    loop {
+      to = value(samples.get(line) else return false)
+      from = value(samples[max(line - 1, 0)])
+      if min(from, to) - slack <= value(spot) <= max(from, to) + slack { break }
+      line += 1
+    }
+  }
+
+  true
+}
+
 fn keeps_corners(stroke: Stroke, samples: [Sample], options: Options) -> Bool {
   curves = stroke.curves()
   endpoints = [curves[0].start] + curves.map(curve => curve.end)
@@ -91,6 +106,8 @@ fn check_rules(drawing: [List<Sample>], options: Options = Options {}) {
     expect passes_all(ink, samples, position, pressure, sample => sample.pressure)
     expect passes_all(ink, samples, position, time, sample => sample.time)
     expect stays_close(ink, samples, position)
+    expect invents_nothing(ink, samples, pressure, sample => sample.pressure)
+    expect invents_nothing(ink, samples, time, sample => sample.time)
     expect keeps_corners(strokes[index], samples, options)
     expect (ink.size - 1).all_below(i => ink[i].time <= ink[i + 1].time)
   }
