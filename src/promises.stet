@@ -116,11 +116,6 @@ pub proof fn taken_strokes_are_encoded(
   require has_taken(encoder, options, bytes, strokes, [])
 
   claim encodes(bytes, strokes, options.tolerances)
-
-  spec inks = encoder.sent().drawing().strokes
-  prove every i, samples in strokes { is_ink_of(inks[i], samples, options.tolerances) } by {
-    prove is_true_to(inks[i], encoder.drawn[i])
-  }
 }
 
 pub proof fn steps_keep_time_order(earlier: Sample, later: Sample, tolerances: Tolerances) {

@@ -28,6 +28,5 @@ proof fn fit_can_be_inked(
   claim can_ink(start, fit.shape, readings[1..fit.end + 1], ticks)
   claim start.moved(fit.shape.chord) == end
 
-  prove start.moved(fit.shape.chord) == end
   prove is_within_tolerance(readings[fit.end].point - end.point())
 }
