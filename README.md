@@ -66,7 +66,7 @@ Positions, pressures and times are stored in *steps* of half their tolerance, an
 **What you draw comes back.** These hold for any calls of `add` and `lift`, however their bytes are cut into chunks:
 - No prefix of the bytes is refused. Once they have all arrived, there's one stroke for each that was drawn, in order.
 - Each sample has a place on its finished stroke where the position, the pressure and the time are all within their tolerances. Those places never turn back, and run from the stroke's start to its end. Where a pressure or a time changes without the pen moving, that one place has every value on the way.
-- A light touch is never erased. If a sample's pressure is above zero, so is one of the two control points of pressure that it lies between.
+- A light touch is never erased. If a sample's pressure is above zero, so is the control point of pressure before it, or the one after.
 - A stroke of one sample is a dot. So is any that stays within 63/64 of the tolerance of its rounded start, however long it lasts and however it shakes.
 - Each corner that the detector reports, rounded to the grid, is a curve's endpoint.
 - `add` and `lift` only append to your bytes. Between calls, fewer samples than `window` are held back, and the bytes so far have curves for all the others. They have the pressures and times of all but `window` more.
@@ -84,13 +84,16 @@ Positions, pressures and times are stored in *steps* of half their tolerance, an
 - They start once a sample has been divided into steps, and found to be in range. That division, and the range's limits, are only tested.
 - They end at the decoded curves and knots. `curves` is proved to return those curves multiplied by the step, but the rounding of that product isn't counted, and the points that `replay` gives are only tested.
 - Which samples are corners is only tested.
+- They say nothing of the ink between two samples. Where the pen rests, they don't say in what order its pressures come, or which goes with which time.
 - They show that a call ends, and not how soon.
 
 ## What's checked as it runs
 The fitter measures each rounded curve that it tries, and takes it only if it passes its samples within the tolerance and doesn't swing wide between them. If none does, it takes a straight line to the next sample, so the proof of the tolerance doesn't depend on a search that succeeds.
 
 ## What's only tested
-- In your own units, a replay passes every sample within the tolerances, even at the limits of each range.
+- In your own units, a replay passes every sample within the tolerances, even at the limits of each range. Pressure and time are checked one at a time, since in a rest they may not be right together.
+- A replay has no pressure or time that's beyond the tolerance of those that the pen went through.
+- `decode` and `finish` refuse bytes that stop in the middle of a stroke.
 - The ink stays near the line between each two samples: within two tolerances, or one plus a quarter of their distance if that's more.
 - Decoded curves share a direction where they meet away from a corner, whenever the fitter finds such a curve.
 - The corner detector agrees with a plain version.
