@@ -1,23 +1,27 @@
 # Notes
 
 ## Open questions about the spec
-- **Does "rounded" mean snapped to a grid, or smooth?** Both are done. Control points are rounded to a grid before a curve is measured, and curves share a direction where they meet away from a corner, whenever the fitter finds such a curve.
-- **Does "the tolerance" cover pressure and time?** It's taken to. Position, pressure and time each have a tolerance of their own.
-- **What does a patchy connection do to the bytes?** It's taken to delay them and to cut them anywhere. Resending, ordering and checksums are left to the transport. Over half of all single flipped bits give a wrong drawing with no error. A checksum on each packet would catch them, but needs a new version of the format.
-- **Should a replay keep the timing of pressure while the pen rests?** It doesn't, since pressure is tied to places on the stroke. The peaks of a rest are kept in order, but an animation may show them at any time in it. Tying pressure to time there would take more control points.
-- **Should a slow pen's curves be smooth, or prompt?** They're prompt. A pen that moves less than about 25 tolerances in a window gets short curves, which keep the tolerance but can meet at any angle, and that shows when zoomed in. Avoiding it means holding more than `window` samples.
+None.
 
 ## Rules that must always hold
 1. The ink passes within the tolerance of everywhere that my pen was, in the same order, and with the pressure and the time that it had there.
 2. No ink appears far from where my pen went.
-3. I get back exactly the strokes that I drew, in order. A tap is a dot, and even the lightest touch leaves some ink.
+3. However I draw, erase, restore and reopen, and however the bytes are cut into chunks, the far end ends up showing exactly the strokes that I've left unerased, in the order drawn. A tap is a dot, and even the lightest touch leaves some ink.
 4. A corner that was detected is the end of a curve.
 5. Bytes that were emitted never change, and whatever part of them has arrived can be drawn.
 6. However long I keep the pen down, only a short window of samples is held back, and that goes for their pressures and times too.
-7. No bytes, however damaged, crash or stall the program that decodes or draws them.
+7. No bytes, however damaged, crash or stall the program that decodes, reopens or draws them, or moves an eraser over them.
 8. A valid sample is accepted, and the bytes of whatever was accepted can be decoded.
+9. Closing and reopening between strokes, with the same options, gives the same bytes as never closing.
+10. The eraser never misses a visible, finished stroke that it touches.
+11. Later bytes change nothing about a finished stroke but whether it's erased.
 
 ## Other rules that a user would notice
+- "Rounded" means both snapped and smooth. Control points are rounded to a grid before a curve is measured, and curves share a direction where they meet away from a corner, whenever the fitter finds such a curve.
+- Position, pressure and time each have a tolerance of their own.
+- A connection may delay the bytes and cut them anywhere. Resending, ordering and checksums are the transport's job.
+- Pressure in a rest isn't tied to time. Its peaks are kept in order, but an animation may show them at any time in the rest.
+- A slow pen's curves are prompt. One that moves less than about 25 tolerances in a window gets short curves, which keep the tolerance but can meet at any angle.
 - Positions, pressures and times are stored in steps of half their tolerance.
 - A tap that trembles is still a dot, as long as it stays inside the tolerance of its rounded start.
 - A turn within four tolerances of either end of a stroke isn't a corner, and nor is any before the pen has left its start.
@@ -27,4 +31,8 @@
 - Until a stroke is finished, the pressure and time of its last `window` samples that have curves may just be the last that arrived. Later bytes correct those, and may adjust earlier ones within their tolerances. The curves themselves never move. Before the first one arrives, the stroke is a dot at its start.
 - A replay may be more than a tenth of a pixel out in two cases: by one part in 10^7 if both the view and the curve are over a million pixels, and by the precision of an F64 once a position times the zoom is over about 10^14.
 - After damaged bytes, a decoder keeps what it had and refuses everything more.
-- Each encoder's bytes are a drawing of their own. A new encoder can't continue an old one's bytes.
+- A stroke that's finished by reopening keeps just what its saved bytes had. The samples, pressures and times that were still held back are lost, so rules 1, 3 and 4 don't cover those.
+- Bytes that stop right after the header open as a drawing with no strokes, and with the header's tolerances. `decode` calls them cut short until a stroke follows.
+- A negative number is no stroke's number.
+- A decoder refuses an erasure or a restoration of a stroke that hasn't begun. It accepts one that changes nothing, though no encoder emits that.
+- The eraser measures to the middle of the ink, whatever width an app draws it with.
