@@ -25,6 +25,13 @@ pub spec fn start_code(start: Start, previous: Start) -> [Bool] {
     + golomb_code(zigzag(start.time - previous.time), jump_order)
 }
 
+pub spec fn edit_code(change: Edit) -> [Bool] {
+  opaque
+
+  golomb_code(zigzag(if change.is_erased { edit_mark } else { -edit_mark }), jump_order)
+    + golomb_code(change.stroke, jump_order)
+}
+
 pub spec fn piece_code(piece: Piece, heading: Offset) -> [Bool] {
   opaque
 

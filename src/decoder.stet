@@ -16,7 +16,8 @@ pub type Damaged = truncated(Size) | invalid(Size)
 pub Damaged is Shown {
   fn text(self) -> Text {
     match self {
-      :truncated(offset) => "the drawing stops in the middle of a stroke, after byte {offset}"
+      :truncated(offset) =>
+        "the drawing stops in the middle of a stroke or an edit, after byte {offset}"
       :invalid(offset) => "the data at byte {offset} isn't part of a valid drawing"
     }
   }
@@ -49,7 +50,8 @@ spec data Count { value: Int }
 
 internal spec fn Decoder.drawing(self) -> Drawing {
   strokes = @strokes.map(stroke => stroke.ink())
-  Drawing { tolerances: @tolerances, strokes, last_start: @last_start, heading: @heading }
+  erased = @strokes.map(stroke => stroke.is_erased)
+  Drawing { tolerances: @tolerances, strokes, erased, last_start: @last_start, heading: @heading }
 }
 
 // If the bytes so far begin a valid transcript, the decoder has read each of its packets that has
@@ -83,7 +85,7 @@ pub fn Decoder.push(edit self, chunk: [u8]) fails Damaged {
   claim never panics except [count_received]
   claim terminates
 
-  // Later bytes, even damaged ones, only add to what has arrived.
+  // Later bytes, even damaged ones, only add to what has arrived, or erase and restore it.
   claim only_grow(old @strokes, @strokes)
 
   // The first failure is final.
@@ -132,7 +134,7 @@ pub fn Decoder.push(edit self, chunk: [u8]) fails Damaged {
   @pending = bytes[used..]
 }
 
-// Returns the strokes, or fails unless the bytes so far end where a stroke does.
+// Returns the strokes, or fails unless the bytes so far end where a stroke or an edit does.
 pub fn Decoder.finish(take self) -> List<Stroke> fails Damaged {
   claim never panics
   claim if succeeds { identical(result, @strokes) }
@@ -182,11 +184,20 @@ fn Decoder.read_packet(edit self, bytes: [u8]) -> PacketSize fails Unreadable {
     return size
   }
 
-  start = format.read_start(edit reader, @last_start)
+  packet = format.read_start_or_edit(edit reader, @last_start)
   size = reader.align()
-  @strokes.push(Stroke.new(start, tolerances))
-  @last_start = start
-  @heading = Offset {}
+  match packet {
+    :start(start) => {
+      @strokes.push(Stroke.new(start, tolerances))
+      @last_start = start
+      @heading = Offset {}
+    }
+    :change(change) => {
+      if change.stroke >= @strokes.size { fail :invalid }
+      @strokes[change.stroke].set_erased(change.is_erased)
+    }
+  }
+
   size
 }
 

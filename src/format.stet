@@ -1,6 +1,6 @@
 // The bytes of a drawing. They're a series of packets, each padded with zeros to a whole byte: a
-// header, and then for each stroke a start and one or more pieces. No packet depends on a later
-// one. A drawing with no strokes has no bytes.
+// header, and then for each stroke a start and one or more pieces. Any number of edits may follow a
+// stroke. No packet depends on a later one. A drawing with no strokes has no bytes.
 //
 // In this table, G(k) is a Golomb code of order k, and Z(k) is the same after zigzag (bits.stet).
 //
@@ -21,6 +21,9 @@
 //            G(1)       how many ramps of pressure follow, each a run in G(6) and a rise in Z(4)
 //            G(1)       how many ramps of time follow, each a run in G(6) and a rise in G(4)
 //
+//   Edit     Z(7)       2^30 + 1 to erase a stroke, or minus that to restore it. No start has this x
+//            G(7)       the stroke's number
+//
 // A tap is a start, and a line of no length. A ramp may end in an earlier piece than the one that
 // carries it, but not in a later one. codes.stet has the same table for the proofs.
 
@@ -30,7 +33,7 @@ import ./bits { Order, Reader, Signed, Unreadable, Width, Writer, unzigzag, zigz
 import ./bits { field, flag_code, golomb_code }
 import ./geometry { Distance, HandleLength, Handles, Offset, Position, Shape }
 import ./track { Level, Ramp, Rise, Run }
-import ./units { Tolerance, Tolerances }
+import ./units { Tolerance, Tolerances, max_coordinate }
 
 const magic: [u8; 4] = ['P', 'E', 'N', 1]
 
@@ -39,6 +42,9 @@ pub const max_ramps = 256
 
 // The most ticks in a stroke. A decoder counts them in a Size.
 pub const max_stroke_ticks = 1 << 56
+
+// It's one more than the longest jump, so a decoder from before there were edits refuses it.
+const edit_mark = 2 * max_coordinate + 1
 
 const jump_order = 7
 const count_order = 1
@@ -53,6 +59,15 @@ pub data Piece {
   time: List<Ramp> = [],
   is_last: Bool = false,
 }
+
+// Erases a stroke, or restores it.
+pub data Edit { stroke: StrokeNumber, is_erased: Bool }
+
+// A Golomb code holds no more, and nor does a list.
+pub type StrokeNumber = Int where 0 <= it < 1 << 48
+
+// What can come while the pen is up.
+pub type StartOrEdit = start(Start) | change(Edit)
 
 pub fn write_header(edit writer: Writer, tolerances: Tolerances) {
   claim writer.bits() == (old writer).bits() + header_code(tolerances)
@@ -129,13 +144,31 @@ pub fn write_start(edit writer: Writer, start: Start, previous: Start) {
   writer.put_golomb(zigzag(start.time - previous.time), jump_order)
 }
 
-pub fn read_start(edit reader: Reader, previous: Start) -> Start fails Unreadable {
+pub fn write_edit(edit writer: Writer, change: Edit) {
+  claim writer.bits() == (old writer).bits() + edit_code(change)
+
+  writer.put_golomb(zigzag(if change.is_erased { edit_mark } else { -edit_mark }), jump_order)
+  writer.put_golomb(change.stroke, jump_order)
+}
+
+pub fn read_start_or_edit(edit reader: Reader, previous: Start) -> StartOrEdit fails Unreadable {
   claim if succeeds { reader.is_beyond(old reader) }
   claim every start: Start {
     code = start_code(start, previous)
     if (old reader).sees(code) {
       if succeeds {
-        result == start and reader.has_passed(code, old reader)
+        result == :start(start) and reader.has_passed(code, old reader)
+      } else {
+        fails :truncated and (old reader).lacks(code)
+      }
+    }
+  }
+
+  claim every change: Edit {
+    code = edit_code(change)
+    if (old reader).sees(code) {
+      if succeeds {
+        result == :change(change) and reader.has_passed(code, old reader)
       } else {
         fails :truncated and (old reader).lacks(code)
       }
@@ -143,12 +176,17 @@ pub fn read_start(edit reader: Reader, previous: Start) -> Start fails Unreadabl
   }
 
   x = read_signed(edit reader, jump_order)
+  if x.abs() == edit_mark {
+    stroke = StrokeNumber.of(reader.get_golomb(jump_order)) else fail :invalid
+    return :change(Edit { stroke, is_erased: x > 0 })
+  }
+
   y = read_signed(edit reader, jump_order)
   jump = Offset.of(x, y) else fail :invalid
   position = previous.position.moved(jump) else fail :invalid
   pressure = Level.of(read_signed(edit reader, level_order)) else fail :invalid
   time = Level.of(previous.time + read_signed(edit reader, jump_order)) else fail :invalid
-  Start { position, pressure, time }
+  :start(Start { position, pressure, time })
 }
 
 // The heading is that of the previous piece's shape, or zero for a stroke's first piece.

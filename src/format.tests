@@ -39,7 +39,21 @@ test "a header reads back" (tolerances: Tolerances) {
 test "a start reads back" (start: Start, previous: Start) {
   bytes = packet((edit writer) => write_start(edit writer, start, previous))
   var reader = Reader.new(bytes)
-  expect read_start(edit reader, previous) == start
+  expect read_start_or_edit(edit reader, previous) == :start(start)
+}
+
+test "the longest jump isn't taken for an edit" {
+  x: geometry.Coordinate = each(-max_coordinate, max_coordinate)
+  (start, previous) = (Start { position: Position { x } }, Start { position: Position { x: -x } })
+  bytes = packet((edit writer) => write_start(edit writer, start, previous))
+  var reader = Reader.new(bytes)
+  expect read_start_or_edit(edit reader, previous) == :start(start)
+}
+
+test "an edit reads back" (change: Edit, previous: Start) {
+  bytes = packet((edit writer) => write_edit(edit writer, change))
+  var reader = Reader.new(bytes)
+  expect read_start_or_edit(edit reader, previous) == :change(change)
 }
 
 test "a piece reads back, unless it's cut short" (

@@ -33,12 +33,14 @@ pub data View { width: F64, height: F64, zoom: Zoom = 1.0, left: F64 = 0.0, top:
 
 // Visits the points to join with straight lines, in order. Their x and y are in the view's pixels,
 // and pressure and time vary evenly between them. A dot is visited at least twice, so it's a line
-// too.
+// too. An erased stroke has no points.
 //
 // It stops where the pen was at the time `until`, and visits nothing if that's before the stroke.
 // Parts that are more than a screen out of sight get few points, so a deep zoom stays cheap. No
 // view makes a curve take more than 20,000, besides those for its pressure and time.
 pub fn View.replay(self, stroke: Stroke, visit: fn(Sample), until: F64 = F64.infinity()) {
+  if stroke.is_erased { return }
+
   var pressure = Cursor.new(stroke.pressure, step(stroke.tolerances.pressure))
   var time = Cursor.new(stroke.time, step(stroke.tolerances.time))
   var from = Stop { t: 0.0, pressure: pressure.last_value(), time: time.last_value() }

@@ -22,6 +22,9 @@ pub type Stroke {
 
   // It's false while more of the stroke has yet to arrive.
   pub readonly is_finished: Bool = false,
+
+  // An erased stroke keeps its curves, so that it can be restored, but its replay has no points.
+  pub readonly is_erased: Bool = false,
 }
   claim @ticks == @segments.sum(segment => segment.shape.ticks())
 
@@ -47,9 +50,13 @@ internal spec fn Stroke.ink(self) -> Ink {
 
 spec fn Track.profile(self) -> Profile { Profile { knots: Profile.new(@first).knots + @knots } }
 
-// Whether `later` is this stroke, with only more curves and knots after those that it has.
+// Whether `later` is this stroke, with only more curves and knots after those that it has. Either
+// may be erased.
 internal spec fn Stroke.is_start_of(self, later: Stroke) -> Bool {
-  if @is_finished { return identical(later, self) }
+  if @is_finished {
+    return identical(later, Stroke { ..self, is_erased: later.is_erased })
+  }
+
   identical(later.tolerances, @tolerances)
     and later.joint(0) == @joint(0)
     and @segments.is_prefix_of(later.segments)
@@ -160,6 +167,8 @@ internal fn Stroke.add_piece(edit self, piece: Piece) -> Bool {
   @is_finished = piece.is_last
   true
 }
+
+internal fn Stroke.set_erased(edit self, is_erased: Bool) { @is_erased = is_erased }
 
 // Stops and returns false at the first knot that's out of range.
 fn Track.extend(edit self, ramps: [Ramp], last_place: Size) -> Bool {

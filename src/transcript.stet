@@ -2,7 +2,7 @@
 // encoder is proved to emit a transcript, and the decoder to follow any transcript that it's given.
 
 import ./bits { bits_of, padding }
-import ./format { Piece, Start, header_code, piece_code, start_code }
+import ./format { Edit, Piece, Start, edit_code, header_code, piece_code, start_code }
 import ./geometry { Offset }
 import ./ink { Ink }
 import ./units { Tolerances }
@@ -11,6 +11,7 @@ import ./units { Tolerances }
 pub spec data Drawing {
   tolerances: Tolerances? = none,
   strokes: List<Ink> = [],
+  erased: List<Bool> = [],  // Whether each stroke is.
   last_start: Start = Start {},
   heading: Offset = Offset {},
 }
@@ -19,13 +20,14 @@ pub spec fn Drawing.is_pen_down(self) -> Bool {
   @strokes.size > 0 and not @strokes[@strokes.size - 1].is_finished
 }
 
-pub spec type Packet = header(Tolerances) | start(Start) | piece(Piece)
+pub spec type Packet = header(Tolerances) | start(Start) | piece(Piece) | change(Edit)
 
 pub spec fn Packet.code(self, before: Drawing) -> [Bool] {
   match self {
     :header(tolerances) => header_code(tolerances)
     :start(start) => start_code(start, before.last_start)
     :piece(piece) => piece_code(piece, before.heading)
+    :change(change) => edit_code(change)
   }
 }
 
@@ -43,6 +45,10 @@ pub spec fn Packet.leads(self, before: Drawing, after: Drawing) -> Bool {
       and after.strokes.last() is some(ink)
       and before.strokes[before.strokes.size - 1].grows_by(piece, ink)
       and identical(after, before.with_last_stroke(ink, piece.shape.heading()))
+    :change(change) => before.tolerances is not none
+      and not before.is_pen_down()
+      and change.stroke < before.erased.size
+      and identical(after, before.with_edit(change))
   }
 }
 
@@ -57,11 +63,17 @@ pub spec fn Entry.can_follow(self, before: Drawing) -> Bool {
 
 pub spec fn Drawing.with_stroke(self, start: Start, tolerances: Tolerances) -> Drawing {
   strokes = @strokes + [Ink.new(start, tolerances)]
-  Drawing { ..self, strokes, last_start: start, heading: Offset {} }
+  Drawing { ..self, strokes, erased: @erased + [false], last_start: start, heading: Offset {} }
 }
 
 pub spec fn Drawing.with_last_stroke(self, ink: Ink, heading: Offset) -> Drawing {
   Drawing { ..self, strokes: @strokes[..max(@strokes.size - 1, 0)] + [ink], heading }
+}
+
+pub spec fn Drawing.with_edit(self, change: Edit) -> Drawing {
+  require change.stroke < @erased.size
+
+  Drawing { ..self, erased: @erased.with_item_at(change.stroke, change.is_erased) }
 }
 
 // Whether the bytes have this code, and then only its padding.

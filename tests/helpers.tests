@@ -1,3 +1,4 @@
+import codec
 import vectors { Vec2, vec2 }
 
 import penstroke { Curve, Options, Sample, Stroke, View }
@@ -5,6 +6,15 @@ import penstroke { Curve, Options, Sample, Stroke, View }
 import ../src/corners { Detector }
 
 pub type Point = Vec2<F64>
+
+pub fn from_hex(hex: Str) -> List<u8> { codec.from_hex(hex) else panic("it's hex") }
+
+// A line from (0, 0) to (100, 0), a dot at (50, 20), and a line from (0, 40) to (100, 40), as they
+// were written before there were edits.
+pub fn page() -> List<u8> {
+  header = "50454e01000000000000e03fb81e85eb51b89e3f0000000000003040"
+  from_hex(header + "010194020025900168425300" + "84200825f500010a" + "7c200825f50025900168425300")
+}
 
 pub fn point_of(sample: Sample) -> Point { vec2(sample.x, sample.y) }
 
