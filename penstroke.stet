@@ -26,6 +26,7 @@ pub type Tolerances = units.Tolerances
 pub type Options = encoder.Options
 pub type Encoder = encoder.Encoder
 pub type BadSample = encoder.BadSample
+pub type BadEdit = encoder.BadEdit
 pub type Decoder = decoder.Decoder
 pub type Damaged = decoder.Damaged
 pub type Stroke = stroke.Stroke

@@ -1,7 +1,7 @@
 // Turns samples into packets while the pen is moving.
 
 import ./corners { Detector, max_stroke_samples }
-import ./format
+import ./format { Edit }
 import ./ink { Ink, Trace, is_resting_on_first }
 import ./solver { max_samples }
 import ./tracer { Tracer, sure_stroke_samples }
@@ -31,6 +31,17 @@ pub BadSample is Shown {
       :out_of_range => "a sample has a number that isn't finite, or is too large for its tolerance"
       :time_went_back => "a sample is earlier than the one before it in its stroke"
       :stroke_too_long => "a stroke is too long to take another sample, so the pen has to be lifted"
+    }
+  }
+}
+
+pub type BadEdit = pen_is_down | no_such_stroke
+
+pub BadEdit is Shown {
+  fn text(self) -> Text {
+    match self {
+      :pen_is_down => "a stroke can't be erased or restored until the pen is lifted"
+      :no_such_stroke => "the drawing has no stroke with that number"
     }
   }
 }
@@ -158,6 +169,29 @@ pub fn Encoder.lift(edit self, edit output: List<u8>) {
   @drawn = proof_only(@drawn + [trace])
   @tracer.emit(edit output)
 }
+
+// Erases a stroke, and appends the bytes that say so, unless it's erased already.
+pub fn Encoder.erase(edit self, number: Int, edit output: List<u8>) fails BadEdit {
+  @set_erased(number, true, edit output)
+}
+
+// Brings an erased stroke back, and appends the bytes that say so. Any other is left as it is.
+pub fn Encoder.restore(edit self, number: Int, edit output: List<u8>) fails BadEdit {
+  @set_erased(number, false, edit output)
+}
+
+fn Encoder.set_erased(edit self, number: Int, is_erased: Bool, edit output: List<u8>)
+    fails BadEdit {
+  if not @tracer.readings.is_empty() { fail :pen_is_down }
+  was_erased = @tracer.inker.sender.erased.get(number) else fail :no_such_stroke
+  if was_erased == is_erased { return }
+
+  @tracer.send_edit(Edit { stroke: number, is_erased })
+  @tracer.emit(edit output)
+}
+
+// How many strokes have been begun, erased or not. They're numbered from 0, in that order.
+pub fn Encoder.stroke_count(self) -> Size { @tracer.inker.sender.erased.size }
 
 // How many samples are in the window. The bytes so far cover the positions of all earlier ones.
 pub fn Encoder.held_samples(self) -> Size { @tracer.readings.size }

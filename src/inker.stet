@@ -4,7 +4,7 @@
 part proofs/inker
 
 import ./fit { are_in_order }
-import ./format { Piece, Start, max_ramps, max_stroke_ticks }
+import ./format { Edit, Piece, Start, max_ramps, max_stroke_ticks }
 import ./geometry { Offset, Position, Shape, is_within_tolerance, max_curve_ticks }
 import ./ink { Ink, Path, Profile, Trace }
 import ./sender { Sender }
@@ -209,6 +209,12 @@ fn thin(
     pressure.add(place + ticks[i], reading.pressure, edit piece.pressure)
     time.add(place + ticks[i], reading.time, edit piece.time)
   }
+}
+
+pub fn Inker.send_edit(edit self, change: Edit) {
+  proved require not @sender.is_pen_down(), change.stroke < @sender.erased.size
+
+  @sender.send_edit(change)
 }
 
 pub fn Inker.emit(edit self, edit output: List<u8>) {

@@ -1,7 +1,7 @@
 // Writes a drawing's packets in order, and keeps their bytes until they're wanted.
 
 import ./bits { Writer }
-import ./format { Piece, Start }
+import ./format { Edit, Piece, Start }
 import ./geometry { Offset }
 import ./ink { Ink }
 import ./transcript { Drawing, Entry, Packet, Transcript }
@@ -13,6 +13,9 @@ pub type Sender {
   // That of the last piece, or zero at the start of a stroke.
   pub readonly heading: Offset = Offset {},
 
+  // For each stroke that has been begun, whether it's erased.
+  pub readonly erased: List<Bool> = [],
+
   last_start: Start? = none,
   writer: Writer = Writer.new(),
   pub readonly ready: List<u8> = [],
@@ -23,6 +26,7 @@ pub type Sender {
   claim @sent.is_valid() and @sent.bytes() == @emitted + @ready and @writer.bits() == []
   claim every ink in @sent.drawing().strokes { identical(ink.tolerances, @tolerances) }
   claim @sent.drawing().heading == @heading
+  claim @sent.drawing().erased == @erased and @erased.size == @sent.drawing().strokes.size
   claim @sent.drawing().last_start == (@last_start else Start {})
   claim if @last_start is none {
     @sent.entries.is_empty()
@@ -44,6 +48,8 @@ pub spec fn Sender.has_written_after(self, earlier: [Ink], before: Sender) -> Bo
     and @emitted == before.emitted
     and @strokes().size == earlier.size + 1
     and identical(@strokes()[..earlier.size], earlier)
+    and @erased
+      == if before.erased.size > earlier.size { before.erased } else { before.erased + [false] }
 }
 
 pub spec fn Sender.is_in_same_stroke(self, before: Sender) -> Bool {
@@ -75,6 +81,7 @@ pub fn Sender.send_start(edit self, start: Start) {
   end_packet(edit @writer, edit @ready, edit @sent, proof_only(:start(start)), drawing)
   @last_start = start
   @heading = Offset {}
+  @erased.push(false)
 }
 
 // `next` is what the piece makes of the stroke.
@@ -89,6 +96,19 @@ pub fn Sender.send_piece(edit self, piece: Piece, next: ProofOnly<Ink>) {
   @heading = piece.shape.heading()
   drawing: ProofOnly<Drawing> = proof_only(@sent.drawing().with_last_stroke(next, @heading))
   end_packet(edit @writer, edit @ready, edit @sent, proof_only(:piece(piece)), drawing)
+}
+
+pub fn Sender.send_edit(edit self, change: Edit) {
+  proved require not @is_pen_down(), change.stroke < @erased.size
+
+  claim never panics
+  claim identical(@strokes(), (old self).strokes())
+  claim @erased == (old @erased).with_item_at(change.stroke, change.is_erased)
+
+  format.write_edit(edit @writer, change)
+  drawing: ProofOnly<Drawing> = proof_only(@sent.drawing().with_edit(change))
+  end_packet(edit @writer, edit @ready, edit @sent, proof_only(:change(change)), drawing)
+  @erased[change.stroke] = change.is_erased
 }
 
 // Moves the bytes that are ready to the end of output.

@@ -4,7 +4,7 @@ part proofs/tracer
 
 import ./corners { max_stroke_samples }
 import ./fit { Fit, Fitter }
-import ./format { max_stroke_ticks }
+import ./format { Edit, max_stroke_ticks }
 import ./geometry { Offset, Position, Shape, is_within_tolerance, max_curve_ticks }
 import ./ink { is_resting_at, is_resting_on_first }
 import ./inker { Inker, can_ink, is_in_time_order }
@@ -183,6 +183,12 @@ pub fn Tracer.write_rest(edit self, is_ending: Bool) {
   @points.remove_range(0, done)
   @readings.remove_range(0, done)
   @first_number += count
+}
+
+pub fn Tracer.send_edit(edit self, change: Edit) {
+  proved require @readings.is_empty(), change.stroke < @inker.sender.erased.size
+
+  @inker.send_edit(change)
 }
 
 pub fn Tracer.emit(edit self, edit output: List<u8>) {

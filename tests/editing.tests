@@ -1,7 +1,7 @@
 // Checks erasing, restoring and reopening from outside.
 import vectors { vec2 }
 
-import penstroke { Decoder, View, decode }
+import penstroke { Decoder, Encoder, Sample, View, decode }
 
 import ./helpers { from_hex, page, replayed }
 
@@ -10,6 +10,22 @@ const view = View { width: 200.0, height: 200.0 }
 // Worked by hand: 24 zeros, a one, and 130 or 129 in 31 bits. Then a one, and 1 in seven bits.
 const erase_1 = "0000000501000003"
 const restore_1 = "0000000301000003"
+
+fn line(y: F64, start: F64) -> List<Sample> {
+  List.filled_by(101, i => Sample { x: F64(i), y, pressure: 0.5, time: start + 4.0 * F64(i) })
+}
+
+// The strokes of the page.
+const stroke_a = line(0.0, 0.0)
+const stroke_b: List<Sample> = [Sample { x: 50.0, y: 20.0, pressure: 0.5, time: 1000.0 }]
+const stroke_c = line(40.0, 2000.0)
+
+fn draw(edit encoder: Encoder, strokes: [List<Sample>], edit bytes: List<u8>) {
+  for samples in strokes {
+    for sample in samples { encoder.add(sample, edit bytes) }
+    encoder.lift(edit bytes)
+  }
+}
 
 test "an erased stroke keeps its place and its curves, and has no replay" {
   strokes = decode(page() + from_hex(erase_1))
@@ -40,4 +56,40 @@ test "an edit of a stroke that hasn't begun is invalid" {
   size = each(28, 40)
   expect decode(page()[..size] + from_hex(each(erase_1, restore_1))) fails :invalid(at)
     and at == size
+}
+
+test "an edit emits its bytes at once, unless it would change nothing" {
+  var encoder = Encoder.new(), bytes = List<u8>()
+  draw(edit encoder, [stroke_a, stroke_b, stroke_c], edit bytes)
+  encoder.restore(1, edit bytes)
+  expect bytes == page()
+
+  for _ in 0..2 { encoder.erase(1, edit bytes) }
+  expect bytes == page() + from_hex(erase_1) and encoder.stroke_count() == 3
+
+  for _ in 0..2 { encoder.restore(1, edit bytes) }
+  expect bytes == page() + from_hex(erase_1 + restore_1)
+}
+
+test "a refused edit changes nothing" {
+  var encoder = Encoder.new(), bytes = List<u8>()
+  for count, samples in [stroke_a, stroke_b, stroke_c] {
+    for number in [count, -1, Int.max_value(), Int.min_value()] {
+      expect encoder.erase(number, edit bytes) fails :no_such_stroke
+      expect encoder.restore(number, edit bytes) fails :no_such_stroke
+    }
+
+    for sample in samples {
+      encoder.add(sample, edit bytes)
+      for number in [0, 9] {
+        expect encoder.erase(number, edit bytes) fails :pen_is_down
+        expect encoder.restore(number, edit bytes) fails :pen_is_down
+      }
+    }
+
+    expect encoder.stroke_count() == count + 1
+    encoder.lift(edit bytes)
+  }
+
+  expect bytes == page()
 }
