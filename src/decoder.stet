@@ -7,7 +7,7 @@ import ./bits { Reader, Unreadable }
 import ./format { Piece, Start }
 import ./geometry { Offset }
 import ./stroke { Stroke }
-import ./transcript { Drawing, Entry, Transcript, spells }
+import ./transcript { Drawing, Entry, Sent, Transcript, spells }
 import ./units { Tolerances }
 
 // Each case has the offset of the packet that couldn't be read.
@@ -32,9 +32,9 @@ pub type Decoder {
 
   pending: List<u8> = [],  // The beginning of a packet whose end hasn't arrived.
   invalid_at: Size? = none,
-  tolerances: Tolerances? = none,
-  last_start: Start = Start {},
-  heading: Offset = Offset {},
+  internal readonly tolerances: Tolerances? = none,
+  internal readonly last_start: Start = Start {},
+  internal readonly heading: Offset = Offset {},
   scratch: Piece = Piece {},
 
   internal readonly pushed: ProofOnly<List<u8>> = proof_only([]),
@@ -96,7 +96,7 @@ pub fn Decoder.push(edit self, chunk: [u8]) fails Damaged {
 
   if @invalid_at is some(offset) { fail :invalid(offset) }
   @pushed = proof_only(@pushed + chunk)
-  first_offset = @received - @pending.size
+  first_offset = @decoded_size()
   @received = count_received(@received, chunk)
   var bytes = replace(edit @pending, [])
   bytes.extend(chunk)
@@ -148,12 +148,13 @@ pub fn Decoder.finish(take self) -> List<Stroke> fails Damaged {
 
   if @invalid_at is some(offset) { fail :invalid(offset) }
   is_between_strokes = @strokes.last()?.is_finished else (@received == 0)
-  if not is_between_strokes or not @pending.is_empty() {
-    fail :truncated(@received - @pending.size)
-  }
+  if not is_between_strokes or not @pending.is_empty() { fail :truncated(@decoded_size()) }
 
   @strokes
 }
+
+// How many bytes have arrived in whole packets.
+internal fn Decoder.decoded_size(self) -> Size { @received - @pending.size }
 
 // Returns the packet's size. Nothing is kept of a packet until all of it has been read.
 fn Decoder.read_packet(edit self, bytes: [u8]) -> PacketSize fails Unreadable {

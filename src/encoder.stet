@@ -1,11 +1,13 @@
 // Turns samples into packets while the pen is moving.
 
 import ./corners { Detector, max_stroke_samples }
+import ./decoder { Damaged, Decoder }
 import ./format { Edit }
 import ./ink { Ink, Trace, is_resting_on_first }
+import ./sender { Sender }
 import ./solver { max_samples }
 import ./tracer { Tracer, sure_stroke_samples }
-import ./transcript { Transcript }
+import ./transcript { Sent }
 import ./units { Reading, Sample, Tolerances }
 
 // A piece can have a ramp for each sample in the window.
@@ -51,7 +53,11 @@ pub type Encoder {
   detector: Detector,
   tracer: Tracer,
 
-  // The samples of each finished stroke. The `ends` of each are the corners that were detected.
+  // The strokes of earlier sittings.
+  internal readonly inherited: ProofOnly<List<Ink>>,
+
+  // The samples of each stroke finished since. The `ends` of each are the corners that were
+  // detected.
   internal readonly drawn: ProofOnly<List<Trace>> = proof_only([]),
 }
   // Between calls, the window is never full, and no bytes are held back.
@@ -60,8 +66,12 @@ pub type Encoder {
   claim @tracer.inker.patience == @options.window
 
   // Each stroke that was drawn has been sent, in order, and then only the one that's being drawn.
-  claim @tracer.inker.sender.strokes().size == @drawn.size + Int(@tracer.readings.size > 0)
-  claim every i, trace in @drawn { is_true_to(@tracer.inker.sender.strokes()[i], trace) }
+  claim @tracer.inker.sender.strokes().size
+    == @inherited.size + @drawn.size + Int(@tracer.readings.size > 0)
+  claim every i, ink in @inherited { identical(@tracer.inker.sender.strokes()[i], ink) }
+  claim every i, trace in @drawn {
+    is_true_to(@tracer.inker.sender.strokes()[@inherited.size + i], trace)
+  }
 
   claim if @tracer.readings.size > 0 { @detector.is_ready() and keeps_corners(@detector, @tracer) }
 
@@ -89,7 +99,7 @@ spec fn keeps_corners(detector: Detector, tracer: Tracer) -> Bool {
 
 // The samples since the pen went down, the packets so far, and all the bytes that have been output.
 internal spec fn Encoder.stroke(self) -> [Reading] { @tracer.stroke() }
-internal spec fn Encoder.sent(self) -> Transcript { @tracer.inker.sender.sent }
+internal spec fn Encoder.sent(self) -> Sent { @tracer.inker.sender.sent }
 internal spec fn Encoder.emitted(self) -> [u8] { @tracer.inker.sender.emitted }
 
 // The first samples of the stroke, which the packets so far cover.
@@ -100,8 +110,31 @@ pub fn Encoder.new(options: Options = Options {}) -> Encoder {
   claim identical(result.options, options) and result.held_samples() == 0
   claim result.drawn.is_empty() and result.emitted() == []
 
-  detector = Detector.new(options.corner_degrees)
-  Encoder { options, detector, tracer: Tracer.new(options.tolerances, patience: options.window) }
+  Encoder.with_sender(Sender.new(options.tolerances), options)
+}
+
+// Returns an encoder whose bytes continue a saved drawing. It keeps that drawing's tolerances,
+// whatever the options say. If the saved bytes stop with the pen down, it appends those that finish
+// the stroke as it stands. If they stop inside a packet, it fails with how many of them would open.
+pub fn Encoder.open(saved: [u8], edit output: List<u8>, options: Options = Options {}) -> Encoder
+    fails Damaged {
+  var decoder = Decoder.new()
+  decoder.push(saved)
+  if decoder.decoded_size() < saved.size { fail :truncated(decoder.decoded_size()) }
+  tolerances = decoder.tolerances else return Encoder.new(options)
+
+  var sender = Sender.after(decoder, tolerances)
+  sender.emit(edit output)
+  Encoder.with_sender(sender, Options { ..options, tolerances })
+}
+
+fn Encoder.with_sender(take sender: Sender, options: Options) -> Encoder {
+  Encoder {
+    options,
+    detector: Detector.new(options.corner_degrees),
+    inherited: proof_only(sender.strokes()),
+    tracer: Tracer.new(sender, patience: options.window),
+  }
 }
 
 // Takes the pen's next sample, which starts a stroke if the pen was up, and appends any bytes that

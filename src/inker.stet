@@ -9,7 +9,7 @@ import ./geometry { Offset, Position, Shape, is_within_tolerance, max_curve_tick
 import ./ink { Ink, Path, Profile, Trace }
 import ./sender { Sender }
 import ./track { Patience, Thinner, level_of, levels_keep_order }
-import ./units { Point, Reading, Tolerances }
+import ./units { Point, Reading }
 
 pub type Inker {
   pub readonly sender: Sender,
@@ -56,11 +56,11 @@ spec fn keeps(track: Thinner, place: Size, value: F64, later: Int) -> Bool {
   track.covers(place, value) and (later < track.waiting or track.made.passes(place, value))
 }
 
-pub fn Inker.new(tolerances: Tolerances, patience: Patience) -> Inker {
-  claim identical(result.sender, Sender.new(tolerances)) and result.patience == patience
+pub fn Inker.new(take sender: Sender, patience: Patience) -> Inker {
+  claim identical(result.sender, sender) and result.patience == patience
 
   track = Thinner.new(0, patience)
-  Inker { sender: Sender.new(tolerances), patience, pressure: track, time: track }
+  Inker { sender, patience, pressure: track, time: track }
 }
 
 pub fn Inker.start(edit self, reading: Reading) {

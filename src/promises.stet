@@ -1,7 +1,7 @@
 // The promises that join the encoder to the decoder. Only proofs use this file. The words that they
 // use for "within the tolerance" are in ink.stet.
 
-import ./decoder { Decoder, has_caught_up }
+import ./decoder { Decoder, has_all_of }
 import ./encoder { Encoder, Options, is_true_to }
 import ./ink { Ink, Trace }
 import ./stroke { Stroke }
@@ -30,7 +30,7 @@ pub proof fn every_stroke_arrives(encoder: Encoder, decoder: Decoder) {
     is_true_to(ink, trace) and identical(ink.tolerances, encoder.options.tolerances)
   }
 
-  has_caught_up(decoder, encoder.sent())
+  has_all_of(decoder, encoder.sent())
 }
 
 // The curves that have arrived of an unfinished stroke pass all of its samples but the window's.
@@ -50,7 +50,7 @@ pub proof fn only_the_window_is_held_back(encoder: Encoder, decoder: Decoder) {
         and stroke.ink().time.passes(inked.places[i], inked.readings[i].time)
     }
 
-  has_caught_up(decoder, encoder.sent())
+  has_all_of(decoder, encoder.sent())
 }
 
 // ## Whole drawings

@@ -1,10 +1,11 @@
 // Writes a drawing's packets in order, and keeps their bytes until they're wanted.
 
 import ./bits { Writer }
+import ./decoder { Decoder }
 import ./format { Edit, Piece, Start }
 import ./geometry { Offset }
 import ./ink { Ink }
-import ./transcript { Drawing, Entry, Packet, Transcript }
+import ./transcript { Drawing, Entry, Packet, Sent, is_undamaged }
 import ./units { Tolerances }
 
 pub type Sender {
@@ -16,28 +17,31 @@ pub type Sender {
   // For each stroke that has been begun, whether it's erased.
   pub readonly erased: List<Bool> = [],
 
-  last_start: Start? = none,
+  has_header: Bool = false,
+  last_start: Start = Start {},
   writer: Writer = Writer.new(),
   pub readonly ready: List<u8> = [],
 
-  pub readonly sent: ProofOnly<Transcript> = proof_only(Transcript {}),
+  // The bytes of earlier sittings. `sent` and `emitted` begin with them.
+  pub readonly saved: ProofOnly<List<u8>> = proof_only([]),
+  pub readonly sent: ProofOnly<Sent> = proof_only(Sent {}),
   pub readonly emitted: ProofOnly<List<u8>> = proof_only([]),
 }
-  claim @sent.is_valid() and @sent.bytes() == @emitted + @ready and @writer.bits() == []
-  claim every ink in @sent.drawing().strokes { identical(ink.tolerances, @tolerances) }
-  claim @sent.drawing().heading == @heading
-  claim @sent.drawing().erased == @erased and @erased.size == @sent.drawing().strokes.size
-  claim @sent.drawing().last_start == (@last_start else Start {})
-  claim if @last_start is none {
-    @sent.entries.is_empty()
-  } else {
-    @sent.drawing().tolerances is some(written)
+  claim if is_undamaged(@saved) { @sent.is_valid() }
+  claim @sent.bytes == @emitted + @ready and @writer.bits() == []
+  claim every ink in @sent.drawing.strokes { identical(ink.tolerances, @tolerances) }
+  claim @sent.drawing.heading == @heading and @sent.drawing.last_start == @last_start
+  claim @sent.drawing.erased == @erased and @erased.size == @sent.drawing.strokes.size
+  claim if @has_header {
+    @sent.drawing.tolerances is some(written)
       and identical(written, @tolerances)
-      and not @sent.drawing().strokes.is_empty()
+      and not (@sent.drawing.strokes.is_empty() and @saved.is_empty())
+  } else {
+    identical(@sent, Sent {})
   }
 
-pub spec fn Sender.strokes(self) -> [Ink] { @sent.drawing().strokes }
-pub spec fn Sender.is_pen_down(self) -> Bool { @sent.drawing().is_pen_down() }
+pub spec fn Sender.strokes(self) -> [Ink] { @sent.drawing.strokes }
+pub spec fn Sender.is_pen_down(self) -> Bool { @sent.drawing.is_pen_down() }
 
 // The last stroke.
 pub spec fn Sender.ink(self) -> Ink { @strokes().last() else Ink.new(Start {}, @tolerances) }
@@ -59,8 +63,30 @@ pub spec fn Sender.is_in_same_stroke(self, before: Sender) -> Bool {
 
 pub fn Sender.new(tolerances: Tolerances) -> Sender {
   claim result.strokes().is_empty() and result.emitted == [] and result.ready == []
+  claim result.saved == []
 
   Sender { tolerances }
+}
+
+// Carries on from the bytes that a decoder has read. If they stop with the pen down, it first ends
+// that stroke, with a piece that adds nothing.
+pub fn Sender.after(decoder: Decoder, tolerances: Tolerances) -> Sender {
+  var sender = Sender {
+    tolerances,
+    heading: decoder.heading,
+    erased: decoder.strokes.map(stroke => stroke.is_erased),
+    has_header: true,
+    last_start: decoder.last_start,
+    saved: decoder.pushed,
+    sent: proof_only(Sent { bytes: decoder.pushed, drawing: decoder.drawing() }),
+    emitted: decoder.pushed,
+  }
+
+  if decoder.strokes.last() is some(last) and not last.is_finished {
+    sender.send_piece(Piece { is_last: true }, proof_only(Ink { ..last.ink(), is_finished: true }))
+  }
+
+  sender
 }
 
 pub fn Sender.send_start(edit self, start: Start) {
@@ -70,14 +96,15 @@ pub fn Sender.send_start(edit self, start: Start) {
   claim @has_written_after((old self).strokes(), old self)
   claim identical(@ink(), Ink.new(start, @tolerances))
 
-  if @last_start is none {
+  if not @has_header {
     format.write_header(edit @writer, @tolerances)
     header: ProofOnly<Drawing> = proof_only(Drawing { tolerances: @tolerances })
     end_packet(edit @writer, edit @ready, edit @sent, proof_only(:header(@tolerances)), header)
+    @has_header = true
   }
 
-  format.write_start(edit @writer, start, @last_start else Start {})
-  drawing: ProofOnly<Drawing> = proof_only(@sent.drawing().with_stroke(start, @tolerances))
+  format.write_start(edit @writer, start, @last_start)
+  drawing: ProofOnly<Drawing> = proof_only(@sent.drawing.with_stroke(start, @tolerances))
   end_packet(edit @writer, edit @ready, edit @sent, proof_only(:start(start)), drawing)
   @last_start = start
   @heading = Offset {}
@@ -94,7 +121,7 @@ pub fn Sender.send_piece(edit self, piece: Piece, next: ProofOnly<Ink>) {
 
   format.write_piece(edit @writer, piece, @heading)
   @heading = piece.shape.heading()
-  drawing: ProofOnly<Drawing> = proof_only(@sent.drawing().with_last_stroke(next, @heading))
+  drawing: ProofOnly<Drawing> = proof_only(@sent.drawing.with_last_stroke(next, @heading))
   end_packet(edit @writer, edit @ready, edit @sent, proof_only(:piece(piece)), drawing)
 }
 
@@ -106,7 +133,7 @@ pub fn Sender.send_edit(edit self, change: Edit) {
   claim @erased == (old @erased).with_item_at(change.stroke, change.is_erased)
 
   format.write_edit(edit @writer, change)
-  drawing: ProofOnly<Drawing> = proof_only(@sent.drawing().with_edit(change))
+  drawing: ProofOnly<Drawing> = proof_only(@sent.drawing.with_edit(change))
   end_packet(edit @writer, edit @ready, edit @sent, proof_only(:change(change)), drawing)
   @erased[change.stroke] = change.is_erased
 }
@@ -125,21 +152,22 @@ pub fn Sender.emit(edit self, edit output: List<u8>) {
 fn end_packet(
   edit writer: Writer,
   edit ready: List<u8>,
-  edit sent: ProofOnly<Transcript>,
+  edit sent: ProofOnly<Sent>,
   packet: ProofOnly<Packet>,
   drawing: ProofOnly<Drawing>,
 ) {
-  proved require sent.is_valid(), writer.bits() == packet.code(sent.drawing())
-  proved require packet.leads(sent.drawing(), drawing)
+  proved require writer.bits() == packet.code(sent.drawing)
+  proved require packet.leads(sent.drawing, drawing)
 
-  claim sent.is_valid() and identical(sent.drawing(), drawing) and writer.bits() == []
+  claim if (old sent).is_valid() { sent.is_valid() }
+  claim identical(sent.drawing, drawing) and writer.bits() == []
   claim ready.starts_with(old ready)
-  claim sent.bytes() == (old sent).bytes() + ready[(old ready).size..]
+  claim sent.bytes == (old sent).bytes + ready[(old ready).size..]
 
   spec start = ready.size
   writer.align()
   writer.drain(edit ready)
   entry: ProofOnly<Entry> = proof_only(Entry { packet, bytes: ready[start..], drawing })
-  prove entry.can_follow(sent.drawing())
-  sent = proof_only(Transcript { entries: sent.entries + [entry] })
+  prove entry.can_follow(sent.drawing)
+  sent = proof_only(Sent { bytes: sent.bytes + entry.bytes, drawing })
 }

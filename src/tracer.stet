@@ -11,7 +11,7 @@ import ./inker { Inker, can_ink, is_in_time_order }
 import ./sender { Sender }
 import ./solver { max_samples }
 import ./track { Patience }
-import ./units { Point, Reading, Tolerances, allowed_error }
+import ./units { Point, Reading, allowed_error }
 
 // A stroke can have at least this many samples, even if each needs the longest curve there is.
 pub const sure_stroke_samples = 1 << 22
@@ -80,11 +80,11 @@ pub spec fn Tracer.has_traced_more(self, before: Tracer) -> Bool {
     and (not @readings.is_empty() or @inker.sender.ink().follows(@inker.trace))
 }
 
-pub fn Tracer.new(tolerances: Tolerances, patience: Patience) -> Tracer {
-  claim result.readings.is_empty() and identical(result.inker.sender, Sender.new(tolerances))
+pub fn Tracer.new(take sender: Sender, patience: Patience) -> Tracer {
+  claim result.readings.is_empty() and identical(result.inker.sender, sender)
   claim result.inker.patience == patience
 
-  Tracer { inker: Inker.new(tolerances, patience) }
+  Tracer { inker: Inker.new(sender, patience) }
 }
 
 // Whether one more sample might make the stroke longer than the format allows.

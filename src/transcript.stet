@@ -100,8 +100,30 @@ pub spec fn Transcript.bytes_of_first(self, count: Int) -> [u8] {
 pub spec fn Transcript.drawing(self) -> Drawing { @drawing_after(@entries.size) }
 pub spec fn Transcript.bytes(self) -> [u8] { @bytes_of_first(@entries.size) }
 
-// Whether it's valid, and ends where a stroke does, or has no packets at all.
+// Whether it's valid, and ends with the pen lifted, or has no packets at all.
 pub spec fn Transcript.is_whole(self) -> Bool {
   @is_valid()
     and (@entries.is_empty() or (@drawing().strokes.last() is some(ink) and ink.is_finished))
+}
+
+// Whether the bytes are the beginning of a valid transcript, as all that an encoder writes are.
+pub spec fn is_undamaged(bytes: [u8]) -> Bool {
+  opaque
+
+  any whole: Transcript { whole.is_valid() and bytes.is_prefix_of(whole.bytes()) }
+}
+
+// Some bytes, and the drawing that their sender takes them for. A sender can't keep a transcript
+// itself, since it may have been opened on damaged bytes that a decoder accepts and no transcript
+// has.
+pub spec data Sent { bytes: List<u8> = [], drawing: Drawing = Drawing {} }
+
+pub spec fn Sent.is_valid(self) -> Bool {
+  opaque
+
+  any packets: Transcript { packets.gives(self) }
+}
+
+pub spec fn Transcript.gives(self, sent: Sent) -> Bool {
+  @is_valid() and @bytes() == sent.bytes and identical(@drawing(), sent.drawing)
 }

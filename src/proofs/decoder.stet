@@ -25,7 +25,19 @@ proof fn packet_is_seen(bytes: [u8], packet: [u8], code: [Bool]) {
   }
 }
 
-internal proof fn has_caught_up(decoder: Decoder, sent: Transcript) {
+internal proof fn has_all_of(decoder: Decoder, sent: Sent) {
+  require decoder.is_faithful(), sent.is_valid(), decoder.pushed == sent.bytes
+
+  claim identical(decoder.drawing(), sent.drawing)
+
+  prove every packets: Transcript {
+    if packets.gives(sent) { identical(decoder.drawing(), sent.drawing) }
+  } by {
+    has_caught_up(decoder, packets)
+  }
+}
+
+proof fn has_caught_up(decoder: Decoder, sent: Transcript) {
   claim if decoder.is_faithful() and sent.is_valid() and decoder.pushed == sent.bytes() {
     identical(decoder.drawing(), sent.drawing()) and decoder.pending == []
   }
