@@ -1,4 +1,5 @@
 import codec
+import random
 import vectors { Vec2, vec2 }
 
 import penstroke { Curve, Options, Sample, Stroke, View }
@@ -59,4 +60,25 @@ pub fn corners_of(samples: [Sample], options: Options) -> List<Point> {
   }
 
   corners
+}
+
+// A pen that curves, turns sharply, doubles back, rests, trembles and jumps. Its times may repeat.
+pub fn scribble(edit rng: random.Rng, count: Size) -> List<Sample> {
+  var point = vec2(rng.normal(), rng.normal()) * 500.0, pressure = rng.float()
+  var time = 1.8e12 * rng.float(), angle = 0.0, turn = 0.0, speed = 1.0
+  tremble = [0.0, 0.05, 0.6][rng.below(3)]
+  List.filled_by(count, _ => {
+    if rng.chance(0.04) { speed = [0.0, 0.02, 0.3, 1.0, 4.0, 30.0][rng.below(6)] }
+    if rng.chance(0.05) { turn = 0.1 * rng.normal() }
+    angle += if rng.chance(0.02) { F64(45 * rng.below(8)).to_radians() } else { turn }
+    point += vec2(angle.cos(), angle.sin()) * if rng.chance(0.005) { 300.0 } else { speed }
+    pressure = if rng.chance(0.02) { rng.float() } else { (pressure + 0.01 * rng.normal()).abs() }
+    time += if rng.chance(0.01) { 900.0 } else { 4.17 * F64(rng.below(3)) }
+    Sample {
+      x: point.x + tremble * rng.normal(),
+      y: point.y + tremble * rng.normal(),
+      pressure,
+      time,
+    }
+  })
 }

@@ -4,7 +4,7 @@ import vectors { vec2 }
 
 import penstroke { Options, Sample, Stroke, Tolerances, View }
 
-import ./helpers { corners_of, distance_to_line, point_of, replayed }
+import ./helpers { corners_of, distance_to_line, point_of, replayed, scribble }
 
 // The part of a line between two shares of its length. It's empty if low is above high.
 data Interval { low: F64, high: F64 }
@@ -111,27 +111,6 @@ fn check_rules(drawing: [List<Sample>], options: Options = Options {}) {
     expect keeps_corners(strokes[index], samples, options)
     expect (ink.size - 1).all_below(i => ink[i].time <= ink[i + 1].time)
   }
-}
-
-// A pen that curves, turns sharply, doubles back, rests, trembles and jumps. Its times may repeat.
-fn scribble(edit rng: random.Rng, count: Size) -> List<Sample> {
-  var point = vec2(rng.normal(), rng.normal()) * 500.0, pressure = rng.float()
-  var time = 1.8e12 * rng.float(), angle = 0.0, turn = 0.0, speed = 1.0
-  tremble = [0.0, 0.05, 0.6][rng.below(3)]
-  List.filled_by(count, _ => {
-    if rng.chance(0.04) { speed = [0.0, 0.02, 0.3, 1.0, 4.0, 30.0][rng.below(6)] }
-    if rng.chance(0.05) { turn = 0.1 * rng.normal() }
-    angle += if rng.chance(0.02) { F64(45 * rng.below(8)).to_radians() } else { turn }
-    point += vec2(angle.cos(), angle.sin()) * if rng.chance(0.005) { 300.0 } else { speed }
-    pressure = if rng.chance(0.02) { rng.float() } else { (pressure + 0.01 * rng.normal()).abs() }
-    time += if rng.chance(0.01) { 900.0 } else { 4.17 * F64(rng.below(3)) }
-    Sample {
-      x: point.x + tremble * rng.normal(),
-      y: point.y + tremble * rng.normal(),
-      pressure,
-      time,
-    }
-  })
 }
 
 test "the rules hold for scribbles" (seed: Int) {
