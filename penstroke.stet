@@ -10,6 +10,7 @@ must terminate
 
 import ./src/decoder
 import ./src/encoder
+import ./src/eraser { Sweep }
 import ./src/promises { encodes, has_taken, ink_of, is_valid_stroke }
 import ./src/replay
 import ./src/stroke
@@ -20,6 +21,7 @@ pub type Window = encoder.Window
 
 pub type Degrees = encoder.Degrees
 
+pub type Point = units.Point
 pub type Sample = units.Sample
 pub type Tolerance = units.Tolerance
 pub type Tolerances = units.Tolerances
@@ -79,4 +81,18 @@ pub fn decode(bytes: [u8]) -> List<Stroke> fails Damaged {
   var receiver = Decoder.new()
   receiver.push(bytes)
   receiver.finish()
+}
+
+// Returns the numbers, rising, of the strokes that an eraser touches as it moves straight between
+// two points. Those are the finished strokes that aren't erased and come within its radius, and
+// maybe some that are up to half the position tolerance further away. A negative radius, or a
+// number that isn't finite, finds nothing.
+pub fn touched_strokes(strokes: [Stroke], from: Point, to: Point, radius: F64) -> List<Size> {
+  sweep = Sweep.of(from, to, radius) else return []
+  var numbers = List<Size>()
+  for number, drawn in strokes {
+    if drawn.is_finished and not drawn.is_erased and sweep.touches(drawn) { numbers.push(number) }
+  }
+
+  numbers
 }
