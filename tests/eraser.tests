@@ -1,9 +1,12 @@
 import math { tau }
+import random
 import vectors { vec2 }
 
-import penstroke { Decoder, Encoder, Sample, decode, encode, touched_strokes }
+import penstroke {
+  Decoder, Encoder, Options, Point, Sample, Stroke, Tolerances, decode, encode, touched_strokes,
+}
 
-import ./helpers { page }
+import ./helpers { page, point_of, point_on, scribble }
 
 test "a move finds the strokes that it crosses" {
   strokes = decode(page())
@@ -80,4 +83,52 @@ test "a radius may be as large as floats allow" {
   expect touched_strokes(strokes, vec2(far, far), vec2(far, far), far) == []
   expect touched_strokes(strokes, vec2(-far, far), vec2(-far, -far), far * (1.0 - 1e-13) - 0.3)
     == []
+}
+
+fn distance_to(point: Point, from: Point, to: Point) -> F64 {
+  if (point - from).dot(to - from) <= 0.0 { return (point - from).length() }
+  if (point - to).dot(to - from) >= 0.0 { return (point - to).length() }
+  (point - from).cross(to - from).abs() / (to - from).length()
+}
+
+// Whether the line through a and b passes between c and d.
+fn separates(a: Point, b: Point, c: Point, d: Point) -> Bool {
+  (b - a).cross(c - a) * (b - a).cross(d - a) < 0.0
+}
+
+// A plain version, which measures to each of many short lines. It returns the least and the most
+// that the true distance can be.
+fn distance_between(stroke: Stroke, from: Point, to: Point) -> (F64, F64) {
+  var nearest = F64.infinity()
+  for curve in stroke.curves() {
+    // A curve's second derivative is under 18 times its size, so these lines are within 0.005 of
+    // it.
+    size = [curve.first_control, curve.second_control, curve.end].sum(
+      point => (point - curve.start).length()
+    )
+    lines = (450.0 * size).sqrt().ceil().to_int_clamped(1, Int.max_value())
+    for i in 0..lines {
+      (a, b) = (point_on(curve, F64(i) / F64(lines)), point_on(curve, F64(i + 1) / F64(lines)))
+      if separates(a, b, from, to) and separates(from, to, a, b) { nearest = 0.0 }
+      nearest = min(nearest, min(distance_to(a, from, to), distance_to(b, from, to)))
+      nearest = min(nearest, min(distance_to(from, a, b), distance_to(to, a, b)))
+    }
+  }
+
+  (nearest - 0.005, nearest + 0.005)
+}
+
+test "a scribble is found at its distance, and not at half a tolerance less" (seed: Int) {
+  var rng = random.new(seed)
+  position = [0.1, 0.5, 7.0][rng.below(3)]
+  samples = scribble(edit rng, rng.between(1, 40))
+  strokes = decode(encode([samples], Options { tolerances: Tolerances { position } }))
+  for length in [0.0, 3.0, 300.0] {
+    near = point_of(samples[rng.below(samples.size)]) + vec2(rng.normal(), rng.normal()) * 10.0
+    way = vec2(rng.normal(), rng.normal()) * length
+    (from, to) = (near - way * rng.float(), near + way)
+    (least, most) = distance_between(strokes[0], from, to)
+    expect touched_strokes(strokes, from, to, most) == [0]
+    expect touched_strokes(strokes, from, to, least - position / 2.0) == []
+  }
 }
