@@ -88,6 +88,17 @@ pub fn decode(bytes: [u8]) -> List<Stroke> fails Damaged {
 // maybe some that are up to half the position tolerance further away. A negative radius, or a
 // number that isn't finite, finds nothing.
 pub fn touched_strokes(strokes: [Stroke], from: Point, to: Point, radius: F64) -> List<Size> {
+  claim never panics
+  claim terminates
+  claim every i in 1..result.size { result[i - 1] < result[i] }
+  claim every number in result {
+    number < strokes.size and strokes[number].is_finished and not strokes[number].is_erased
+  }
+
+  claim if radius < 0.0 or not (from.is_finite() and to.is_finite() and radius.is_finite()) {
+    result == []
+  }
+
   sweep = Sweep.of(from, to, radius) else return []
   var numbers = List<Size>()
   for number, drawn in strokes {

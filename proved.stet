@@ -17,6 +17,7 @@ pub proof fn round_trip(drawing: [List<Sample>], options: Options) {
 pub fn replayed(stroke: Stroke, view: View, until: F64) -> List<Sample> {
   claim never panics
   claim terminates
+  claim if stroke.is_erased { result.is_empty() }
 
   var points = List<Sample>()
   view.replay(stroke, point => points.push(point), until)

@@ -7,7 +7,7 @@ import ./bits { Reader, Unreadable }
 import ./format { Piece, Start }
 import ./geometry { Offset }
 import ./stroke { Stroke }
-import ./transcript { Drawing, Entry, Sent, Transcript, spells }
+import ./transcript { Drawing, Entry, Sent, Transcript, is_undamaged, spells }
 import ./units { Tolerances }
 
 // Each case has the offset of the packet that couldn't be read.
@@ -40,6 +40,9 @@ pub type Decoder {
   internal readonly pushed: ProofOnly<List<u8>> = proof_only([]),
   packets: ProofOnly<Count> = proof_only(Count { value: 0 }),
 } where pending.size <= received
+  claim every stroke in @strokes {
+    @tolerances is some(tolerances) and identical(stroke.tolerances, tolerances)
+  }
   claim every pub method {
     if (old self).is_faithful() { @is_faithful() }
   }
@@ -55,11 +58,13 @@ internal spec fn Decoder.drawing(self) -> Drawing {
 }
 
 // If the bytes so far begin a valid transcript, the decoder has read each of its packets that has
-// arrived, however the bytes were cut into chunks.
+// arrived, however the bytes were cut into chunks. Whatever the bytes, its first was a header.
 internal spec fn Decoder.is_faithful(self) -> Bool {
-  @received == @pushed.size and every sent: Transcript {
-    if sent.is_valid() and @pushed.is_prefix_of(sent.bytes()) { @is_following(sent) }
-  }
+  @received == @pushed.size
+    and (@is_damaged() or (@tolerances is none) == (@decoded_size() == 0))
+    and every sent: Transcript {
+      if sent.is_valid() and @pushed.is_prefix_of(sent.bytes()) { @is_following(sent) }
+    }
 }
 
 internal spec fn Decoder.is_following(self, sent: Transcript) -> Bool {
@@ -103,6 +108,7 @@ pub fn Decoder.push(edit self, chunk: [u8]) fails Damaged {
 
   var used: Size = 0
   while used < bytes.size {
+    invariant if (old self).is_faithful() { (@tolerances is none) == (first_offset + used == 0) }
     invariant every sent: Transcript {
       if (old self).is_faithful() and sent.is_valid() and @pushed.is_prefix_of(sent.bytes()) {
         0 <= @packets.value <= sent.entries.size

@@ -1,13 +1,13 @@
 // Turns samples into packets while the pen is moving.
 
 import ./corners { Detector, max_stroke_samples }
-import ./decoder { Damaged, Decoder }
+import ./decoder { Damaged, Decoder, has_all_of }
 import ./format { Edit }
 import ./ink { Ink, Trace, is_resting_on_first }
 import ./sender { Sender }
 import ./solver { max_samples }
 import ./tracer { Tracer, sure_stroke_samples }
-import ./transcript { Sent }
+import ./transcript { Sent, is_undamaged }
 import ./units { Reading, Sample, Tolerances }
 
 // A piece can have a ramp for each sample in the window.
@@ -75,7 +75,11 @@ pub type Encoder {
 
   claim if @tracer.readings.size > 0 { @detector.is_ready() and keeps_corners(@detector, @tracer) }
 
-  claim every pub method { identical(@options, old @options) }
+  claim every pub method {
+    identical(@options, old @options)
+      and identical(@inherited, old @inherited)
+      and @saved() == (old self).saved()
+  }
 
 // Whether the ink follows these samples, and is a dot if they're a tap.
 pub spec fn is_true_to(ink: Ink, trace: Trace) -> Bool {
@@ -97,10 +101,16 @@ spec fn keeps_corners(detector: Detector, tracer: Tracer) -> Bool {
     }
 }
 
-// The samples since the pen went down, the packets so far, and all the bytes that have been output.
+// The samples since the pen went down, the drawing so far, and its bytes from every sitting.
 internal spec fn Encoder.stroke(self) -> [Reading] { @tracer.stroke() }
 internal spec fn Encoder.sent(self) -> Sent { @tracer.inker.sender.sent }
 internal spec fn Encoder.emitted(self) -> [u8] { @tracer.inker.sender.emitted }
+
+internal spec fn Encoder.erased(self) -> [Bool] { @tracer.inker.sender.erased }
+
+// The bytes that it was opened on, and whether they're such as an encoder writes.
+internal spec fn Encoder.saved(self) -> [u8] { @tracer.inker.sender.saved }
+internal spec fn Encoder.is_sound(self) -> Bool { is_undamaged(@saved()) }
 
 // The first samples of the stroke, which the packets so far cover.
 internal spec fn Encoder.inked(self) -> Trace { @tracer.inker.trace }
@@ -109,6 +119,7 @@ pub fn Encoder.new(options: Options = Options {}) -> Encoder {
   claim never panics
   claim identical(result.options, options) and result.held_samples() == 0
   claim result.drawn.is_empty() and result.emitted() == []
+  claim result.inherited.is_empty() and result.saved() == [] and result.is_sound()
 
   Encoder.with_sender(Sender.new(options.tolerances), options)
 }
@@ -118,8 +129,43 @@ pub fn Encoder.new(options: Options = Options {}) -> Encoder {
 // the stroke as it stands. If they stop inside a packet, it fails with how many of them would open.
 pub fn Encoder.open(saved: [u8], edit output: List<u8>, options: Options = Options {}) -> Encoder
     fails Damaged {
+  claim never panics
+  claim terminates
+  claim if fails { output == old output }
+  claim output.starts_with(old output)
+  claim if succeeds {
+    result.saved() == saved
+      and result.emitted() == saved + output[(old output).size..]
+      and result.drawn.is_empty()
+      and result.held_samples() == 0
+      and identical(result.options, Options { ..options, tolerances: result.options.tolerances })
+  }
+
+  // A beginning of a drawing is never called invalid.
+  claim if is_undamaged(saved) { succeeds or fails :truncated(_) }
+
+  // Whole packets open, with the strokes that they hold.
+  claim every sent: Sent {
+    if sent.is_valid() and sent.bytes == saved {
+      succeeds
+        and identical(result.inherited, sent.drawing.lifted().strokes)
+        and result.erased() == sent.drawing.erased
+        and identical(result.options.tolerances, sent.drawing.tolerances else options.tolerances)
+        and (sent.drawing.is_pen_down() or output == old output)
+    }
+  }
+
   var decoder = Decoder.new()
+  prove decoder.received == 0
   decoder.push(saved)
+  prove every sent: Sent {
+    if sent.is_valid() and sent.bytes == saved {
+      identical(decoder.drawing(), sent.drawing) and decoder.decoded_size() == saved.size
+    }
+  } by {
+    has_all_of(decoder, sent)
+  }
+
   if decoder.decoded_size() < saved.size { fail :truncated(decoder.decoded_size()) }
   tolerances = decoder.tolerances else return Encoder.new(options)
 
@@ -129,6 +175,9 @@ pub fn Encoder.open(saved: [u8], edit output: List<u8>, options: Options = Optio
 }
 
 fn Encoder.with_sender(take sender: Sender, options: Options) -> Encoder {
+  proved require not sender.is_pen_down(), sender.ready == []
+  proved require identical(sender.tolerances, options.tolerances)
+
   Encoder {
     options,
     detector: Detector.new(options.corner_degrees),
@@ -156,6 +205,13 @@ pub fn Encoder.add(edit self, sample: Sample, edit output: List<u8>) fails BadSa
   claim if fails { identical(self, old self) and output == old output }
   claim if succeeds { identical(@stroke(), (old self).stroke() + [steps]) }
   claim identical(@drawn, old @drawn)
+  claim @erased()
+    == if succeeds and (old self).stroke().is_empty() {
+      (old self).erased() + [false]
+    } else {
+      (old self).erased()
+    }
+
   claim output.starts_with(old output)
   claim @emitted() == (old self).emitted() + output[(old output).size..]
 
@@ -176,7 +232,7 @@ pub fn Encoder.add(edit self, sample: Sample, edit output: List<u8>) fails BadSa
 pub fn Encoder.lift(edit self, edit output: List<u8>) {
   claim never panics
   claim terminates
-  claim @held_samples() == 0
+  claim @held_samples() == 0 and @erased() == (old self).erased()
   claim output.starts_with(old output)
   claim @emitted() == (old self).emitted() + output[(old output).size..]
   claim if (old self).stroke().is_empty() {
@@ -205,11 +261,33 @@ pub fn Encoder.lift(edit self, edit output: List<u8>) {
 
 // Erases a stroke, and appends the bytes that say so, unless it's erased already.
 pub fn Encoder.erase(edit self, number: Int, edit output: List<u8>) fails BadEdit {
+  claim never panics
+  claim if old @held_samples() > 0 {
+    fails :pen_is_down
+  } else if 0 <= number < old @stroke_count() {
+    succeeds and @erased() == (old self).erased().with_item_at(number, true)
+  } else {
+    fails :no_such_stroke
+  }
+
+  claim @has_only_edited(old self, output, old output)
+
   @set_erased(number, true, edit output)
 }
 
 // Brings an erased stroke back, and appends the bytes that say so. Any other is left as it is.
 pub fn Encoder.restore(edit self, number: Int, edit output: List<u8>) fails BadEdit {
+  claim never panics
+  claim if old @held_samples() > 0 {
+    fails :pen_is_down
+  } else if 0 <= number < old @stroke_count() {
+    succeeds and @erased() == (old self).erased().with_item_at(number, false)
+  } else {
+    fails :no_such_stroke
+  }
+
+  claim @has_only_edited(old self, output, old output)
+
   @set_erased(number, false, edit output)
 }
 
@@ -221,6 +299,21 @@ fn Encoder.set_erased(edit self, number: Int, is_erased: Bool, edit output: List
 
   @tracer.send_edit(Edit { stroke: number, is_erased })
   @tracer.emit(edit output)
+}
+
+// Whether it has the same strokes as before, and has appended its new bytes to the output. Unless
+// it has erased or restored one, nothing at all has changed.
+internal spec fn Encoder.has_only_edited(
+  self,
+  before: Encoder,
+  output: [u8],
+  old_output: [u8],
+) -> Bool {
+  identical(@drawn, before.drawn)
+    and @held_samples() == before.held_samples()
+    and old_output.is_prefix_of(output)
+    and @emitted() == before.emitted() + output[old_output.size..]
+    and (@erased() != before.erased() or identical(self, before))
 }
 
 // How many strokes have been begun, erased or not. They're numbered from 0, in that order.

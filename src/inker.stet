@@ -57,6 +57,8 @@ spec fn keeps(track: Thinner, place: Size, value: F64, later: Int) -> Bool {
 }
 
 pub fn Inker.new(take sender: Sender, patience: Patience) -> Inker {
+  proved require not sender.is_pen_down()
+
   claim identical(result.sender, sender) and result.patience == patience
 
   track = Thinner.new(0, patience)

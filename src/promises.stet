@@ -10,23 +10,38 @@ import ./transcript { Transcript }
 import ./units { Reading, Sample, Tolerances, max_level, step }
 
 // ## Streaming
-// These are about any encoder, after any calls. Every decoder is faithful, by its own claims.
+// These are about any sound encoder, after any calls. A new one is sound, and every decoder is
+// faithful, by their own claims.
+
+// An encoder that's opened on any beginning of a sound one's bytes is sound too.
+pub proof fn reopening_stays_sound(earlier: Encoder, later: Encoder) {
+  require earlier.is_sound(), later.saved().is_prefix_of(earlier.emitted())
+
+  claim later.is_sound()
+}
 
 // However few of an encoder's bytes have arrived, and in whatever chunks, they aren't refused.
 pub proof fn any_prefix_is_accepted(encoder: Encoder, decoder: Decoder) {
-  require decoder.is_faithful(), decoder.pushed.is_prefix_of(encoder.emitted())
+  require encoder.is_sound(), decoder.is_faithful()
+  require decoder.pushed.is_prefix_of(encoder.emitted())
 
   claim not decoder.is_damaged()
 }
 
 // Once they all have, the decoder has each stroke that was drawn, in order, and any that's still
-// being drawn.
+// being drawn. Those that it has as erased are just the ones that the encoder does.
 pub proof fn every_stroke_arrives(encoder: Encoder, decoder: Decoder) {
-  require decoder.is_faithful(), decoder.pushed == encoder.emitted()
+  require encoder.is_sound(), decoder.is_faithful()
+  require decoder.pushed == encoder.emitted()
 
-  claim decoder.strokes.size == encoder.drawn.size + Int(encoder.held_samples() > 0)
+  spec first = encoder.inherited.size
+
+  claim decoder.strokes.size == first + encoder.drawn.size + Int(encoder.held_samples() > 0)
+  claim decoder.strokes.size == encoder.stroke_count()
+  claim decoder.strokes.map(stroke => stroke.is_erased) == encoder.erased()
+  claim every i, ink in encoder.inherited { identical(decoder.strokes[i].ink(), ink) }
   claim every i, trace in encoder.drawn {
-    ink = decoder.strokes[i].ink()
+    ink = decoder.strokes[first + i].ink()
     is_true_to(ink, trace) and identical(ink.tolerances, encoder.options.tolerances)
   }
 
@@ -36,7 +51,8 @@ pub proof fn every_stroke_arrives(encoder: Encoder, decoder: Decoder) {
 // The curves that have arrived of an unfinished stroke pass all of its samples but the window's.
 // Their pressures and times are at most one more window behind.
 pub proof fn only_the_window_is_held_back(encoder: Encoder, decoder: Decoder) {
-  require decoder.is_faithful(), decoder.pushed == encoder.emitted(), encoder.held_samples() > 0
+  require encoder.is_sound(), decoder.is_faithful()
+  require decoder.pushed == encoder.emitted(), encoder.held_samples() > 0
 
   spec inked = encoder.inked()
 
@@ -99,6 +115,9 @@ pub spec fn has_taken(
   samples: [Sample],
 ) -> Bool {
   identical(encoder.options, options)
+    and encoder.is_sound()
+    and encoder.saved() == []
+    and encoder.inherited.is_empty()
     and encoder.emitted() == bytes
     and are_in_steps(encoder.stroke(), samples, options.tolerances)
     and encoder.drawn.size == strokes.size

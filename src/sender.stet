@@ -1,11 +1,11 @@
 // Writes a drawing's packets in order, and keeps their bytes until they're wanted.
 
 import ./bits { Writer }
-import ./decoder { Decoder }
+import ./decoder { Decoder, reads_whole_packets }
 import ./format { Edit, Piece, Start }
 import ./geometry { Offset }
 import ./ink { Ink }
-import ./transcript { Drawing, Entry, Packet, Sent, is_undamaged }
+import ./transcript { Drawing, Entry, Packet, Sent, Transcript, is_undamaged }
 import ./units { Tolerances }
 
 pub type Sender {
@@ -49,6 +49,7 @@ pub spec fn Sender.ink(self) -> Ink { @strokes().last() else Ink.new(Start {}, @
 // Whether it has emitted nothing since, and has only written to the stroke after `earlier`.
 pub spec fn Sender.has_written_after(self, earlier: [Ink], before: Sender) -> Bool {
   identical(@tolerances, before.tolerances)
+    and @saved == before.saved
     and @emitted == before.emitted
     and @strokes().size == earlier.size + 1
     and identical(@strokes()[..earlier.size], earlier)
@@ -63,14 +64,26 @@ pub spec fn Sender.is_in_same_stroke(self, before: Sender) -> Bool {
 
 pub fn Sender.new(tolerances: Tolerances) -> Sender {
   claim result.strokes().is_empty() and result.emitted == [] and result.ready == []
-  claim result.saved == []
+  claim result.saved == [] and is_undamaged(result.saved)
 
+  proof transcript.nothing_is_valid(Transcript {}, Sent {})
   Sender { tolerances }
 }
 
 // Carries on from the bytes that a decoder has read. If they stop with the pen down, it first ends
 // that stroke, with a piece that adds nothing.
 pub fn Sender.after(decoder: Decoder, tolerances: Tolerances) -> Sender {
+  proved require decoder.is_faithful(), decoder.decoded_size() == decoder.received > 0
+  proved require decoder.tolerances is some(written) and identical(written, tolerances)
+
+  claim never panics
+  claim identical(result.tolerances, tolerances) and not result.is_pen_down()
+  claim result.saved == decoder.pushed and result.emitted == decoder.pushed
+  claim identical(result.strokes(), decoder.drawing().lifted().strokes)
+  claim result.erased == decoder.drawing().erased
+  claim decoder.drawing().is_pen_down() or result.ready == []
+
+  proof reads_whole_packets(decoder)
   var sender = Sender {
     tolerances,
     heading: decoder.heading,
@@ -169,5 +182,6 @@ fn end_packet(
   writer.drain(edit ready)
   entry: ProofOnly<Entry> = proof_only(Entry { packet, bytes: ready[start..], drawing })
   prove entry.can_follow(sent.drawing)
+  proof transcript.entry_keeps_valid(sent, entry)
   sent = proof_only(Sent { bytes: sent.bytes + entry.bytes, drawing })
 }

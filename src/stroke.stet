@@ -27,6 +27,7 @@ pub type Stroke {
   pub readonly is_erased: Bool = false,
 }
   claim @ticks == @segments.sum(segment => segment.shape.ticks())
+  claim @pressure.profile().ends_by(@ticks) and @time.profile().ends_by(@ticks)
 
   // Each curve ends where the next starts.
   claim every i, segment in @segments {
@@ -130,7 +131,7 @@ fn Stroke.curve(self, segment: Segment) -> Curve {
 }
 
 internal fn Stroke.new(start: Start, tolerances: Tolerances) -> Stroke {
-  claim identical(result.ink(), Ink.new(start, tolerances))
+  claim identical(result.ink(), Ink.new(start, tolerances)) and not result.is_erased
 
   Stroke {
     tolerances,
@@ -173,6 +174,7 @@ internal fn Stroke.set_erased(edit self, is_erased: Bool) { @is_erased = is_eras
 // Stops and returns false at the first knot that's out of range.
 fn Track.extend(edit self, ramps: [Ramp], last_place: Size) -> Bool {
   claim (old self).is_start_of(self)
+  claim if (old self).profile().ends_by(last_place) { @profile().ends_by(last_place) }
   claim every later: Profile {
     if (old self).profile().climbs(ramps, later) and later.ends_by(last_place) {
       result and @profile() == later

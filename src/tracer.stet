@@ -81,6 +81,8 @@ pub spec fn Tracer.has_traced_more(self, before: Tracer) -> Bool {
 }
 
 pub fn Tracer.new(take sender: Sender, patience: Patience) -> Tracer {
+  proved require not sender.is_pen_down()
+
   claim result.readings.is_empty() and identical(result.inker.sender, sender)
   claim result.inker.patience == patience
 

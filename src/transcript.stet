@@ -1,6 +1,8 @@
 // What a drawing's bytes mean. Only proofs use this file, and it's where the two halves meet: the
 // encoder is proved to emit a transcript, and the decoder to follow any transcript that it's given.
 
+part proofs/transcript
+
 import ./bits { bits_of, padding }
 import ./format { Edit, Piece, Start, edit_code, header_code, piece_code, start_code }
 import ./geometry { Offset }
@@ -74,6 +76,12 @@ pub spec fn Drawing.with_edit(self, change: Edit) -> Drawing {
   require change.stroke < @erased.size
 
   Drawing { ..self, erased: @erased.with_item_at(change.stroke, change.is_erased) }
+}
+
+// The same drawing, with any unfinished stroke finished as it stands.
+pub spec fn Drawing.lifted(self) -> Drawing {
+  if not @is_pen_down() { return self }
+  @with_last_stroke(Ink { ..@strokes[@strokes.size - 1], is_finished: true }, Offset {})
 }
 
 // Whether the bytes have this code, and then only its padding.

@@ -25,13 +25,29 @@ proof fn packet_is_seen(bytes: [u8], packet: [u8], code: [Bool]) {
   }
 }
 
+internal proof fn reads_whole_packets(decoder: Decoder) {
+  require decoder.is_faithful(), decoder.decoded_size() == decoder.received
+
+  spec sent = Sent { bytes: decoder.pushed, drawing: decoder.drawing() }
+
+  claim if is_undamaged(decoder.pushed) { sent.is_valid() }
+
+  prove every whole: Transcript {
+    if whole.is_valid() and decoder.pushed.is_prefix_of(whole.bytes()) { sent.is_valid() }
+  } by {
+    transcript.first_entries_are_valid(whole, decoder.packets.value)
+  }
+}
+
 internal proof fn has_all_of(decoder: Decoder, sent: Sent) {
   require decoder.is_faithful(), sent.is_valid(), decoder.pushed == sent.bytes
 
-  claim identical(decoder.drawing(), sent.drawing)
+  claim identical(decoder.drawing(), sent.drawing) and decoder.decoded_size() == sent.bytes.size
 
   prove every packets: Transcript {
-    if packets.gives(sent) { identical(decoder.drawing(), sent.drawing) }
+    if packets.gives(sent) {
+      identical(decoder.drawing(), sent.drawing) and decoder.pending == []
+    }
   } by {
     has_caught_up(decoder, packets)
   }
