@@ -1,7 +1,7 @@
 // The promises that join the encoder to the decoder. Only proofs use this file. The words that they
 // use for "within the tolerance" are in ink.stet.
 
-import ./decoder { Decoder, has_all_of }
+import ./decoder { Damaged, Decoder, has_all_of }
 import ./encoder { Encoder, Options, is_true_to }
 import ./ink { Ink, Trace }
 import ./stroke { Stroke }
@@ -18,6 +18,22 @@ pub proof fn reopening_stays_sound(earlier: Encoder, later: Encoder) {
   require earlier.is_sound(), later.saved().is_prefix_of(earlier.emitted())
 
   claim later.is_sound()
+}
+
+// Whatever the options, the next sitting loses no stroke, adds none, and brings none back.
+pub fn reopened(earlier: Encoder, saved: [u8], options: Options) -> Encoder fails Damaged {
+  spec first = earlier.inherited.size
+
+  claim if earlier.is_sound() and saved == earlier.emitted() {
+    succeeds
+      and result.erased() == earlier.erased()
+      and result.inherited.size == earlier.stroke_count()
+      and (every i, ink in earlier.inherited { identical(result.inherited[i], ink) })
+      and every i, trace in earlier.drawn { is_true_to(result.inherited[first + i], trace) }
+  }
+
+  var output = List<u8>()
+  Encoder.open(saved, edit output, options)
 }
 
 // However few of an encoder's bytes have arrived, and in whatever chunks, they aren't refused.
