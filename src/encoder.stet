@@ -262,6 +262,7 @@ pub fn Encoder.lift(edit self, edit output: List<u8>) {
 // Erases a stroke, and appends the bytes that say so, unless it's erased already.
 pub fn Encoder.erase(edit self, number: Int, edit output: List<u8>) fails BadEdit {
   claim never panics
+  claim terminates
   claim if old @held_samples() > 0 {
     fails :pen_is_down
   } else if 0 <= number < old @stroke_count() {
@@ -278,6 +279,7 @@ pub fn Encoder.erase(edit self, number: Int, edit output: List<u8>) fails BadEdi
 // Brings an erased stroke back, and appends the bytes that say so. Any other is left as it is.
 pub fn Encoder.restore(edit self, number: Int, edit output: List<u8>) fails BadEdit {
   claim never panics
+  claim terminates
   claim if old @held_samples() > 0 {
     fails :pen_is_down
   } else if 0 <= number < old @stroke_count() {
