@@ -1,5 +1,5 @@
 # penstroke
-A Stet package that turns tablet handwriting into a few cubic curves while it's being written. It keeps corners, pressure and timing, emits compact bytes as the pen moves, and replays strokes at any zoom.
+A Stet package that turns tablet handwriting into a few cubic curves while it's being written. It keeps corners, pressure and timing, emits compact bytes as the pen moves, and replays strokes at any zoom. A sketch can be reopened, and its strokes erased and restored.
 
 Add it to a project with `stet add PATH/TO/THIS/FOLDER ink/penstroke`.
 
@@ -35,8 +35,49 @@ The demo syncs a sketch over a connection that keeps dropping, and draws what ar
 
     stet build demo/main.stet -o tmp/demo && tmp/demo > tmp/sketch.svg
 
+## Reopening and erasing
+Edits travel in the same growing bytes, so the far end just goes on decoding.
+
+```stet
+import vectors { vec2 }
+
+import ink/penstroke { Damaged, Encoder, Sample, decode, encode, touched_strokes }
+
+fn tap(x: F64) -> Sample { Sample { x, y: 20.0, pressure: 0.6, time: 0.0 } }
+
+fn main() {
+  // Yesterday's sketch, whose last byte was never saved.
+  var bytes = encode([[tap(10.0)], [tap(50.0)]])
+  bytes.truncate(bytes.size - 1)
+
+  // If the bytes are cut short, the refusal says how many to keep. Cut your saved copy too.
+  var encoder = Encoder.open(bytes, edit bytes) catch Damaged.truncated(size) {
+    bytes.truncate(size)
+    Encoder.open(bytes, edit bytes)
+  }
+
+  encoder.add(tap(90.0), edit bytes)
+  encoder.lift(edit bytes)
+
+  // An eraser of radius 3 passes over strokes 1 and 2. Then the last one is brought back.
+  for number in touched_strokes(decode(bytes), vec2(40.0, 22.0), vec2(95.0, 22.0), 3.0) {
+    encoder.erase(number, edit bytes)
+  }
+
+  encoder.restore(encoder.stroke_count() - 1, edit bytes)
+  Console.print("{decode(bytes).map(stroke => stroke.is_erased)}")  // [false, true, false]
+}
+```
+
+Strokes are numbered from 0 as they were begun, across all sittings. `open` finishes a stroke that was left with the pen down, as it stands. `erase` and `restore` fail with `:pen_is_down` or `:no_such_stroke`. An erased stroke keeps its place and its curves, and its replay has no points, so test `is_erased` if you draw from `curves()`. An app should keep a `Decoder` of its own bytes for the eraser, and not decode them at each move.
+
+- **Send only bytes that are safely saved,** and save all that a call appended before you send any of it. Otherwise a crash can leave the far end with bytes that the reopened drawing doesn't have, and it would misread what follows. If that happens, or you cut off bytes that were sent, start it again with a new `Decoder`.
+- **Erased ink stays in the bytes,** where anyone who has them can read it. An edit adds 8 to 12 bytes, in a drawing of up to a million strokes.
+- **An older decoder refuses the first erasure** as invalid, and everything after it. It keeps the strokes from before, and goes on showing the erased one. It can read a drawing that was only reopened.
+- **The eraser takes any finite numbers.** The one limit is on precision: with a radius of over 2^43 position tolerances, it may also find strokes that are beyond the radius by one part in 10^13 of it. It still misses none.
+
 ## Options
-`Encoder.new` and `encode` take `Options`, such as `Options { tolerances: Tolerances { position: 0.1 } }`. Samples can be in any units. The defaults suit pixels, pressures from 0 to 1, and milliseconds.
+`Encoder.new` and `encode` take `Options`, such as `Options { tolerances: Tolerances { position: 0.1 } }`. So does `Encoder.open`, but a drawing that has any bytes keeps its own tolerances. Samples can be in any units. The defaults suit pixels, pressures from 0 to 1, and milliseconds.
 
 | Option | Default | Meaning |
 |-|-|-|
@@ -60,6 +101,8 @@ bench/main.stet runs a million samples of each kind. These are for one sample, o
 | A pen that trembles by more than the tolerance | 0.94 | 1,600 ns | 35 ns |
 | Random points | 5.0 | 230 ns | 75 ns |
 
+A move of the eraser takes 0.2 to 0.4 ms on a page of 5,000 handwritten strokes (test/eraser_speed.stet). The slowest single curve known takes about as long. It spans the whole range, and hugs an eraser whose radius is billions of tolerances.
+
 ## What's proved
 Positions, pressures and times are stored in *steps* of half their tolerance, and the proofs measure in those. src/ink.stet says exactly what "within the tolerance" means. src/promises.stet and proved.stet join the encoder to the decoder.
 
@@ -72,18 +115,28 @@ Positions, pressures and times are stored in *steps* of half their tolerance, an
 - `add` and `lift` only append to your bytes. Between calls, fewer samples than `window` are held back, and the bytes so far have curves for all the others. They have the pressures and times of all but `window` more.
 - `decode` accepts whatever `encode` returns, and gives the same strokes in the same order, within the same tolerances.
 
+**Edits arrive, and outlast a sitting.** These and the promises above hold for a new encoder, and for one that's opened on any beginning of such an encoder's bytes, through any number of sittings:
+- Once all the bytes have arrived, in whatever chunks, the far end has every stroke in order, and just those that you left erased are erased.
+- `erase` and `restore` change only whether that one stroke is erased, and drawing erases and restores nothing. They're refused just when the pen is down or there's no such stroke. If one is refused, or has nothing to do, it changes and emits nothing.
+- An erased stroke's replay has no points.
+- Bytes that end with a whole packet open, with their own tolerances, strokes and erasures. Opening emits nothing unless the pen was down, and then only finishes that stroke. Other beginnings are never called invalid, and a refusal emits nothing.
+
+**The eraser lists only finished strokes that aren't erased,** in rising order, and none for a negative radius or a number that isn't finite. Which of them it touches is only tested.
+
 **Valid input is accepted.**
 - `add` refuses a sample only if it's out of range, is earlier than the last, or follows at least 2^22 others in its stroke. A sample that's refused changes nothing.
 - `encode` accepts any strokes that each have from 1 to 2^22 samples, in range and in order of time.
 
 **Nothing crashes or hangs,** short of running out of memory.
-- Encoding, decoding any bytes, and calling `curves` or `replay` on whatever they decode to, all end without a panic. The one exception is pushing more than 2^56 bytes into a decoder. For `replay`, it's proved with a closure that collects the points.
-- Pushing more bytes, even damaged ones, never removes or alters a finished stroke, and never moves the curves of an unfinished one. After a failure, every push fails in the same way and changes nothing.
+- Encoding, erasing, restoring, decoding or opening any bytes, and calling `curves`, `replay` or `touched_strokes` on whatever they decode to, all end without a panic. The one exception is pushing more than 2^56 bytes into a decoder. For `replay`, it's proved with a closure that collects the points.
+- Pushing more bytes, even damaged ones, never removes a stroke, changes nothing about a finished one but whether it's erased, and never moves the curves of an unfinished one. After a failure, every push fails in the same way and changes nothing.
 
 ### Where the proofs stop
 - They start once a sample has been divided into steps, and found to be in range. That division, and the range's limits, are only tested.
 - They end at the decoded curves and knots. `curves` is proved to return those curves multiplied by the step, but the rounding of that product isn't counted, and the points that `replay` gives are only tested.
 - Which samples are corners is only tested.
+- A stroke that's finished by opening has lost the samples, pressures and times that weren't saved.
+- Some damaged bytes open. That the far end can then follow what's added to them is only tested.
 - They say nothing of the ink between two samples. Where the pen rests, they don't say in what order its pressures come, or which goes with which time.
 - They show that a call ends, and not how soon.
 
@@ -93,7 +146,10 @@ The fitter measures each rounded curve that it tries, and takes it only if it pa
 ## What's only tested
 - In your own units, a replay passes every sample within the tolerances, even at the limits of each range. Pressure and time are checked one at a time, since in a rest they may not be right together.
 - A replay has no pressure or time that's beyond the tolerance of those that the pen went through.
-- `decode` and `finish` refuse bytes that stop in the middle of a stroke.
+- `decode` and `finish` refuse bytes that stop in the middle of a stroke or an edit. `open` refuses those that stop inside a packet, with the longest length that opens, and refuses invalid ones as a decoder does.
+- Reopening between strokes gives the same bytes as never closing.
+- An edit takes at most 16 bytes, for each of a million strokes.
+- The eraser finds every visible, finished stroke within its radius, and none that's half a tolerance further. It's compared with a plain version on scribbles, and tried on curves, tolerances, moves and radii of all sizes.
 - The ink stays near the line between each two samples: within two tolerances, or one plus a quarter of their distance if that's more.
 - Decoded curves share a direction where they meet away from a corner, whenever the fitter finds such a curve.
 - The corner detector agrees with a plain version.
