@@ -10,8 +10,6 @@ pub proof fn nothing_is_valid(packets: Transcript, sent: Sent) {
   require packets.entries.is_empty(), identical(sent, Sent {})
 
   claim sent.is_valid() and is_undamaged(sent.bytes)
-
-  transcript_is_witness(packets, sent)
 }
 
 pub proof fn entry_keeps_valid(sent: Sent, entry: Entry) {
