@@ -15,6 +15,8 @@ None.
 9. Closing and reopening between strokes, with the same options, gives the same bytes as never closing.
 10. The eraser never misses a visible, finished stroke that it touches.
 11. Later bytes change nothing about a finished stroke but whether it's erased.
+12. Once a flush's bytes have arrived, the far end has everywhere that my pen has been, with its pressure and its time.
+13. However often I flush, a stroke is still one stroke.
 
 ## Other rules that a user would notice
 - "Rounded" means both snapped and smooth. Control points are rounded to a grid before a curve is measured, and curves share a direction where they meet away from a corner, whenever the fitter finds such a curve.
@@ -28,10 +30,14 @@ None.
 - A curve keeps the direction of the one before only if that one's last handle, or its line, is at least three steps long. A straight line may join at an angle of 1 in 20.
 - Lifting a pen that's already up does nothing, but `encode` refuses a stroke with no samples.
 - Times may repeat within a stroke, and may go back between strokes.
-- Until a stroke is finished, the pressure and time of its last `window` samples that have curves may just be the last that arrived. Later bytes correct those, and may adjust earlier ones within their tolerances. The curves themselves never move. Before the first one arrives, the stroke is a dot at its start.
+- Until a stroke is finished, the pressure and time of its last `window` samples that have curves may just be the last that arrived, unless they've been flushed. Later bytes correct those, and may adjust earlier ones within their tolerances. The curves themselves never move. Before the first one arrives, the stroke is a dot at its start.
 - A replay may be more than a tenth of a pixel out in two cases: by one part in 10^7 if both the view and the curve are over a million pixels, and by the precision of an F64 once a position times the zoom is over about 10^14.
 - After damaged bytes, a decoder keeps what it had and refuses everything more.
-- A stroke that's finished by reopening keeps just what its saved bytes had. The samples, pressures and times that were still held back are lost, so rules 1, 3 and 4 don't cover those.
+- A stroke that's finished by reopening keeps just what its saved bytes had. The samples, pressures and times that were still held back are lost, so rules 1, 3 and 4 don't cover those. Just after a flush, there are none.
+- A flush is never refused, and leaves the pen down. It emits and changes nothing if the pen is up, or if no sample has been accepted since the last flush. Nor does it after a stroke's first sample, which `add` emits at once.
+- A flush doesn't change which samples are corners, or whether a stroke is a tap. It ends a curve at each of the last few samples that may yet turn out to be a corner.
+- `held_samples` is 1 after a flush with the pen down. That sample has been sent, and is kept for the next curve to start from.
+- A flush changes no refusal but one. The limit on a stroke's length is the format's, and counts the curves that have been emitted, so a flushed stroke may reach it at another sample (rule 8).
 - Bytes that stop right after the header open as a drawing with no strokes, and with the header's tolerances. `decode` calls them cut short until a stroke follows.
 - A negative number is no stroke's number.
 - A decoder refuses an erasure or a restoration of a stroke that hasn't begun. It accepts one that changes nothing, though no encoder emits that.
