@@ -228,6 +228,20 @@ pub fn Encoder.add(edit self, sample: Sample, edit output: List<u8>) fails BadSa
   @tracer.emit(edit output)
 }
 
+// Appends the bytes for all that's held back, and leaves the pen down. It does nothing if the pen
+// is up, or if no sample has been accepted since the last flush.
+pub fn Encoder.flush(edit self, edit output: List<u8>) {
+  if @tracer.unsent() == 0 { return }
+
+  // Bytes can't be taken back, so a curve has to end at each sample that may yet be a corner.
+  while @detector.first_undecided_after(@tracer.first_number) is some(sample) {
+    @tracer.write_toward(sample, then: :flush)
+  }
+
+  @tracer.write_all(then: :flush)
+  @tracer.emit(edit output)
+}
+
 // Ends the stroke, and appends the rest of its bytes. It does nothing if the pen is already up.
 pub fn Encoder.lift(edit self, edit output: List<u8>) {
   claim never panics
@@ -250,7 +264,7 @@ pub fn Encoder.lift(edit self, edit output: List<u8>) {
   if @tracer.readings.is_empty() { return }
   @detector.end_stroke()
   write_up_to_corners(edit @detector, edit @tracer)
-  @tracer.finish()
+  @tracer.write_all(then: :lift)
 
   spec trace = Trace { ..@tracer.inker.trace, ends: @detector.found }
   proof follows_with_fewer_ends(@tracer.inker.sender.ink(), @tracer.inker.trace, @detector.found)
@@ -322,6 +336,7 @@ internal spec fn Encoder.has_only_edited(
 pub fn Encoder.stroke_count(self) -> Size { @tracer.inker.sender.erased.size }
 
 // How many samples are in the window. The bytes so far cover the positions of all earlier ones.
+// A flush leaves one there, which it has sent, for the next curve to start from.
 pub fn Encoder.held_samples(self) -> Size { @tracer.readings.size }
 
 inline fn write_up_to_corners(edit detector: Detector, edit tracer: Tracer) {
@@ -371,7 +386,7 @@ fn make_room(detector: Detector, edit tracer: Tracer) {
   claim keeps_corners(detector, tracer) and tracer.has_traced_more(old tracer)
   claim 0 < tracer.readings.size < old tracer.readings.size
 
-  if tracer.is_tap { return tracer.write_rest(is_ending: false) }
+  if tracer.is_tap { return tracer.write_rest(then: :more_samples) }
   undecided = detector.first_undecided_after(tracer.first_number)
   tracer.write_toward(undecided else (detector.samples - 1))
 }

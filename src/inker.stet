@@ -11,6 +11,9 @@ import ./sender { Sender }
 import ./track { Patience, Thinner, level_of, levels_keep_order }
 import ./units { Point, Reading }
 
+// What comes after a piece. Only before more samples may pressures and times be left waiting.
+pub type Next = more_samples | flush | lift
+
 pub type Inker {
   pub readonly sender: Sender,
   pub readonly patience: Patience,
@@ -65,6 +68,9 @@ pub fn Inker.new(take sender: Sender, patience: Patience) -> Inker {
   Inker { sender, patience, pressure: track, time: track }
 }
 
+// How many of the newest samples may have a pressure or a time that hasn't been sent.
+pub fn Inker.waiting(self) -> Size { max(@pressure.waiting, @time.waiting) }
+
 pub fn Inker.start(edit self, reading: Reading) {
   proved require not @sender.is_pen_down(), reading.is_in_range()
 
@@ -112,14 +118,14 @@ pub spec fn is_in_time_order(readings: [Reading]) -> Bool {
 }
 
 // Takes a curve, the samples after the one that it starts at, and the tick at which it passes each.
-pub fn Inker.add_curve(edit self, shape: Shape, readings: [Reading], ticks: [Int], is_last: Bool) {
+pub fn Inker.add_curve(edit self, shape: Shape, readings: [Reading], ticks: [Int], then: Next) {
   proved require @sender.is_pen_down(), @place + shape.ticks() <= max_stroke_ticks
   proved require readings.size < max_ramps
   proved require can_ink(@sender.ink().path.end, shape, readings, ticks)
   proved require is_in_time_order(@trace.readings[@trace.readings.size - 1..] + readings)
 
   claim never panics
-  claim @sender.is_in_same_stroke(old @sender) and @sender.is_pen_down() == not is_last
+  claim @sender.is_in_same_stroke(old @sender) and @sender.is_pen_down() == (then != :lift)
   claim @place == old @place + shape.ticks() and @sender.heading == shape.heading()
   claim if shape.ticks() == 0 {
     @sender.ink().path.segments == (old @sender).ink().path.segments
@@ -129,7 +135,7 @@ pub fn Inker.add_curve(edit self, shape: Shape, readings: [Reading], ticks: [Int
   claim (old @trace.ends).is_prefix_of(@trace.ends)
   claim (old @sender).ink().path.end.moved(shape.chord) == @sender.ink().path.end
   claim if is_end_of(@sender.ink().path.end, readings) { @trace.ends.has(@trace.readings.size - 1) }
-  claim if is_last { @sender.ink().follows(@trace) }
+  claim if then == :lift { @sender.ink().follows(@trace) }
 
   spec ink = @sender.ink()
   spec end = ink.path.end.moved(shape.chord) else ink.path.end
@@ -137,20 +143,20 @@ pub fn Inker.add_curve(edit self, shape: Shape, readings: [Reading], ticks: [Int
   proof path_follows_more(ink.path, @trace, shape, readings, ticks)
 
   thin(edit @pressure, edit @time, edit @piece, readings, ticks, @trace)
-  if is_last {
+  if then != :more_samples {
     @pressure.settle(edit @piece.pressure)
     @time.settle(edit @piece.time)
   }
 
   @piece.shape = shape
-  @piece.is_last = is_last
+  @piece.is_last = then == :lift
   next: ProofOnly<Ink> = proof_only(
     Ink {
       ..ink,
       path: ink.path.extended(shape, end),
       pressure: @pressure.made,
       time: @time.made,
-      is_finished: is_last,
+      is_finished: then == :lift,
     }
   )
 

@@ -7,7 +7,7 @@ import ./fit { Fit, Fitter }
 import ./format { Edit, max_stroke_ticks }
 import ./geometry { Offset, Position, Shape, is_within_tolerance, max_curve_ticks }
 import ./ink { is_resting_at, is_resting_on_first }
-import ./inker { Inker, can_ink, is_in_time_order }
+import ./inker { Inker, Next, can_ink, is_in_time_order }
 import ./sender { Sender }
 import ./solver { max_samples }
 import ./track { Patience }
@@ -98,6 +98,11 @@ pub fn Tracer.is_full(self) -> Bool {
       or @first_number + @readings.size >= max_stroke_samples)
 }
 
+// How many of the newest samples may have a position, a pressure or a time that hasn't been sent.
+pub fn Tracer.unsent(self) -> Int {
+  if @readings.is_empty() { 0 } else { @readings.size - 1 + @inker.waiting() }
+}
+
 // Adds a sample to the window, and starts a stroke if the pen was up.
 pub inline fn Tracer.hold(edit self, reading: Reading) {
   proved require reading.is_in_range(), @readings.size < max_samples, not @is_full()
@@ -129,8 +134,8 @@ pub inline fn Tracer.hold(edit self, reading: Reading) {
 }
 
 // Writes one curve, which ends at the sample with this number if it can, and otherwise earlier.
-pub fn Tracer.write_toward(edit self, sample: Size) {
-  proved require 0 < sample - @first_number < @readings.size, not @is_tap
+pub fn Tracer.write_toward(edit self, sample: Size, then: Next = :more_samples) {
+  proved require 0 < sample - @first_number < @readings.size, not @is_tap, then != :lift
 
   claim never panics
   claim terminates
@@ -138,19 +143,19 @@ pub fn Tracer.write_toward(edit self, sample: Size) {
   claim @has_traced_more(old self) and @first_number <= sample and @has_end_at(@first_number)
   claim @first_number + @readings.size == old @first_number + old @readings.size
 
-  @write_curve(sample - @first_number, is_ending: false)
+  @write_curve(sample - @first_number, then)
 }
 
 // Lets the next curve start in any direction.
 pub fn Tracer.turn_corner(edit self) { @is_at_corner = true }
 
-// Writes the whole window, and ends the stroke.
-pub fn Tracer.finish(edit self) {
-  proved require not @readings.is_empty()
+// Writes all that's held back, and ends the stroke if the pen has been lifted.
+pub fn Tracer.write_all(edit self, then: Next) {
+  proved require not @readings.is_empty(), then != :more_samples
 
   claim never panics
   claim terminates
-  claim @has_traced_more(old self) and @readings.is_empty()
+  claim @has_traced_more(old self) and @readings.size == Int(then != :lift)
   claim if is_resting_on_first((old self).stroke()) { @inker.sender.ink().path.segments == [] }
 
   while not @is_resting() {
@@ -158,30 +163,30 @@ pub fn Tracer.finish(edit self) {
 
     decreases @readings.size
 
-    @write_curve(@readings.size - 1, is_ending: true)
+    @write_curve(@readings.size - 1, then)
     if @readings.is_empty() { return }
   }
 
-  @write_rest(is_ending: true)
+  if then == :lift or @unsent() > 0 { @write_rest(then) }
 }
 
 // Writes the whole window as a curve that never moves, which ends the stroke if the pen has been
 // lifted.
-pub fn Tracer.write_rest(edit self, is_ending: Bool) {
+pub fn Tracer.write_rest(edit self, then: Next) {
   proved require not @readings.is_empty()
   proved require @is_tap or @is_resting()
 
   claim never panics
   claim terminates
-  claim @has_traced_more(old self) and @readings.size == Int(not is_ending)
+  claim @has_traced_more(old self) and @readings.size == Int(then != :lift)
   claim @first_number == old @first_number + old @readings.size - 1
   claim @inker.sender.ink().path.segments == (old @inker.sender).ink().path.segments
 
   count = @readings.size - 1
   proof rest_can_be_inked(@reached, @readings, resting_ticks[..count])
-  @inker.add_curve(Shape {}, @readings[1..], resting_ticks[..count], is_last: is_ending)
+  @inker.add_curve(Shape {}, @readings[1..], resting_ticks[..count], then)
 
-  done = if is_ending { @readings.size } else { count }
+  done = if then == :lift { @readings.size } else { count }
   @points.remove_range(0, done)
   @readings.remove_range(0, done)
   @first_number += count
@@ -214,9 +219,9 @@ fn is_covered_by(position: Position, point: Point) -> Bool {
   (point - position.point()).length_squared() <= allowed_error * allowed_error
 }
 
-// Writes a curve that ends no later than this index of the window, and removes its samples. If the
-// pen has been lifted, a curve that reaches the last sample ends the stroke.
-fn Tracer.write_curve(edit self, limit: Int, is_ending: Bool) {
+// Writes a curve that ends no later than this index of the window, and removes its samples. `then`
+// only applies to a curve that reaches the last sample.
+fn Tracer.write_curve(edit self, limit: Int, then: Next) {
   proved require 0 < limit < @readings.size, not @is_tap
 
   claim never panics
@@ -224,7 +229,7 @@ fn Tracer.write_curve(edit self, limit: Int, is_ending: Bool) {
   claim @first_number > old @first_number
   claim @readings.size < old @readings.size
   claim @has_traced_more(old self)
-  claim if not is_ending {
+  claim if then != :lift {
     0 < @first_number - old @first_number <= limit
       and @has_end_at(@first_number)
       and @first_number + @readings.size == old @first_number + old @readings.size
@@ -232,7 +237,7 @@ fn Tracer.write_curve(edit self, limit: Int, is_ending: Bool) {
 
   heading = if @is_at_corner { Offset {} } else { @inker.sender.heading }
   Fit { shape, end } = @fitter.next_curve(@reached, @points[..limit + 1], heading)
-  is_last = is_ending and end == @readings.size - 1
+  next = if end == @readings.size - 1 { then } else { :more_samples }
   proof fit_can_be_inked(
     Fit { shape, end },
     @reached,
@@ -240,10 +245,10 @@ fn Tracer.write_curve(edit self, limit: Int, is_ending: Bool) {
     @readings,
     @fitter.ticks,
   )
-  @inker.add_curve(shape, @readings[1..end + 1], @fitter.ticks, is_last)
+  @inker.add_curve(shape, @readings[1..end + 1], @fitter.ticks, next)
 
   @reached = Position.nearest(@points[end])
-  done = if is_last { @readings.size } else { end }
+  done = if next == :lift { @readings.size } else { end }
   @points.remove_range(0, done)
   @readings.remove_range(0, done)
   @first_number += end

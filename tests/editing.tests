@@ -3,7 +3,7 @@ import vectors { vec2 }
 
 import penstroke { Decoder, Encoder, Options, Sample, Tolerances, View, decode, encode }
 
-import ./helpers { from_hex, page, replayed }
+import ./helpers { from_hex, page, replayed, stroke_a, stroke_b, stroke_c }
 
 const view = View { width: 200.0, height: 200.0 }
 
@@ -12,15 +12,6 @@ const coarse = Options { tolerances: Tolerances { position: 5.0 } }
 // Worked by hand: 24 zeros, a one, and 130 or 129 in 31 bits. Then a one, and 1 in seven bits.
 const erase_1 = "0000000501000003"
 const restore_1 = "0000000301000003"
-
-fn line(y: F64, start: F64) -> List<Sample> {
-  List.filled_by(101, i => Sample { x: F64(i), y, pressure: 0.5, time: start + 4.0 * F64(i) })
-}
-
-// The strokes of the page.
-const stroke_a = line(0.0, 0.0)
-const stroke_b: List<Sample> = [Sample { x: 50.0, y: 20.0, pressure: 0.5, time: 1000.0 }]
-const stroke_c = line(40.0, 2000.0)
 
 fn draw(edit encoder: Encoder, strokes: [List<Sample>], edit bytes: List<u8>) {
   for samples in strokes {

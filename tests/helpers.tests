@@ -17,6 +17,15 @@ pub fn page() -> List<u8> {
   from_hex(header + "010194020025900168425300" + "84200825f500010a" + "7c200825f50025900168425300")
 }
 
+fn line(y: F64, start: F64) -> List<Sample> {
+  List.filled_by(101, i => Sample { x: F64(i), y, pressure: 0.5, time: start + 4.0 * F64(i) })
+}
+
+// The strokes of the page.
+pub const stroke_a = line(0.0, 0.0)
+pub const stroke_b: List<Sample> = [Sample { x: 50.0, y: 20.0, pressure: 0.5, time: 1000.0 }]
+pub const stroke_c = line(40.0, 2000.0)
+
 pub fn point_of(sample: Sample) -> Point { vec2(sample.x, sample.y) }
 
 pub fn replayed(stroke: Stroke, view: View, until: F64 = F64.infinity()) -> List<Sample> {
