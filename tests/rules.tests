@@ -1,8 +1,9 @@
 // Checks the rules in NOTES.md from outside, by comparing what's replayed with what was drawn.
+import math { tau }
 import random
 import vectors { vec2 }
 
-import penstroke { Options, Sample, Stroke, Tolerances, View }
+import penstroke { Decoder, Encoder, Options, Sample, Stroke, Tolerances, View, decode }
 
 import ./helpers { corners_of, distance_to_line, point_of, replayed, scribble }
 
@@ -91,32 +92,66 @@ fn keeps_corners(stroke: Stroke, samples: [Sample], options: Options) -> Bool {
   true
 }
 
-fn check_rules(drawing: [List<Sample>], options: Options = Options {}) {
-  Tolerances { position, pressure, time } = options.tolerances
-  strokes = penstroke.decode(penstroke.encode(drawing, options))
-  expect strokes.size == drawing.size
-
+fn ink_of(stroke: Stroke, options: Options) -> List<Sample> {
   // At this zoom, the lines are within a thousandth of the tolerance of the curves.
-  view = View { width: F64.infinity(), height: F64.infinity(), zoom: 100.0 / position }
-  for index, samples in drawing {
-    ink = replayed(strokes[index], view).map(spot => {
-      Sample { ..spot, x: spot.x / view.zoom, y: spot.y / view.zoom }
-    })
+  zoom = 100.0 / options.tolerances.position
+  view = View { width: F64.infinity(), height: F64.infinity(), zoom }
+  replayed(stroke, view).map(spot => Sample { ..spot, x: spot.x / zoom, y: spot.y / zoom })
+}
 
-    expect passes_all(ink, samples, position, pressure, sample => sample.pressure)
-    expect passes_all(ink, samples, position, time, sample => sample.time)
-    expect stays_close(ink, samples, position)
-    expect invents_nothing(ink, samples, pressure, sample => sample.pressure)
-    expect invents_nothing(ink, samples, time, sample => sample.time)
-    expect keeps_corners(strokes[index], samples, options)
-    expect (ink.size - 1).all_below(i => ink[i].time <= ink[i + 1].time)
+fn check_stroke(stroke: Stroke, samples: [Sample], options: Options) {
+  Tolerances { position, pressure, time } = options.tolerances
+  ink = ink_of(stroke, options)
+  expect passes_all(ink, samples, position, pressure, sample => sample.pressure)
+  expect passes_all(ink, samples, position, time, sample => sample.time)
+  expect stays_close(ink, samples, position)
+  expect invents_nothing(ink, samples, pressure, sample => sample.pressure)
+  expect invents_nothing(ink, samples, time, sample => sample.time)
+  expect keeps_corners(stroke, samples, options)
+  expect (ink.size - 1).all_below(i => ink[i].time <= ink[i + 1].time)
+}
+
+// Flushes after each `period` samples and after the last. Each time, the rules have to hold for all
+// the samples so far, at the far end and in a drawing that's reopened there.
+fn check_flushed(samples: [Sample], period: Int, options: Options) -> Stroke {
+  var encoder = Encoder.new(options), far_end = Decoder.new(), bytes = List<u8>(), count = 0
+  for batch in samples.chunks(period) {
+    for sample in batch { encoder.add(sample, edit bytes) }
+    count += batch.size
+    encoder.flush(edit bytes)
+    far_end.push(bytes[far_end.received..])
+    expect far_end.strokes.size == 1 and not far_end.strokes[0].is_finished
+    check_stroke(far_end.strokes[0], samples[..count], options)
+
+    encoder.flush(edit bytes)
+    expect bytes.size == far_end.received
+
+    var ending = List<u8>()
+    _ = Encoder.open(bytes, edit ending)
+    expect decode(bytes + ending).map(stroke => ink_of(stroke, options))
+      == [ink_of(far_end.strokes[0], options)]
+  }
+
+  encoder.lift(edit bytes)
+  strokes = decode(bytes)
+  expect strokes.size == 1
+  check_stroke(strokes[0], samples, options)
+  strokes[0]
+}
+
+// Checks each stroke as it is, and flushed one, two and five times.
+fn check_rules(drawing: [List<Sample>], options: Options = Options {}) {
+  strokes = decode(penstroke.encode(drawing, options))
+  expect strokes.size == drawing.size
+  for index, samples in drawing {
+    check_stroke(strokes[index], samples, options)
+    for flushes in [1, 2, 5] {
+      _ = check_flushed(samples, samples.size.ceil_div(flushes), options)
+    }
   }
 }
 
-test "the rules hold for scribbles" (seed: Int) {
-  set_time_limit(120s)
-  var rng = random.new(seed)
-  drawing = List.filled_by(3, _ => scribble(edit rng, rng.between(1, [3, 40, 400][rng.below(3)])))
+fn any_options(edit rng: random.Rng) -> Options {
   tolerances = [
     Tolerances {},
     Tolerances { position: 0.03, pressure: 0.001, time: 1.0 },
@@ -124,7 +159,43 @@ test "the rules hold for scribbles" (seed: Int) {
   ][rng.below(3)]
 
   window = [2, 5, 24, 128, 256][rng.below(5)]
-  check_rules(drawing, Options { tolerances, window, corner_degrees: F64(rng.between(10, 180)) })
+  Options { tolerances, window, corner_degrees: F64(rng.between(10, 180)) }
+}
+
+test "the rules hold for scribbles" (seed: Int) {
+  set_time_limit(120s)
+  var rng = random.new(seed)
+  drawing = List.filled_by(3, _ => scribble(edit rng, rng.between(1, [3, 40, 400][rng.below(3)])))
+  check_rules(drawing, any_options(edit rng))
+}
+
+test "the rules hold for a scribble that's flushed every few samples" (seed: Int) {
+  set_time_limit(120s)
+  var rng = random.new(seed)
+  samples = scribble(edit rng, 50)
+  period = rng.between(1, 5)
+  _ = check_flushed(samples, period, any_options(edit rng))
+}
+
+test "the rules hold for a circle that's flushed after every 24th sample" {
+  circle = List.filled_by(480, i => {
+    angle = tau * F64(i) / 480.0
+    (x, y) = (200.0 + 80.0 * angle.cos(), 200.0 + 80.0 * angle.sin())
+    Sample { x, y, pressure: 0.5, time: 4.0 * F64(i) }
+  })
+
+  expect check_flushed(circle, 24, Options {}).curves().size <= 120
+}
+
+test "a corner is kept when a flush comes before it's known" {
+  speed = each(0.25, 1.0, 5.0)
+  samples = List.filled_by(60, i => {
+    (x, y) = (F64(min(i, 30)) * speed, F64(max(i - 30, 0)) * speed)
+    Sample { x, y, pressure: 0.5, time: 4.0 * F64(i) }
+  })
+
+  curves = check_flushed(samples, each(28..50), Options {}).curves()
+  expect curves.any(curve => curve.end == vec2(30.0 * speed, 0.0))
 }
 
 test "the rules hold when the pen rests in a corner for longer than the window" {
@@ -152,6 +223,7 @@ test "a pen that trembles on its start makes a dot, and the rules hold if it the
   })
 
   expect penstroke.decode(penstroke.encode([tap], options))[0].is_dot()
+  expect check_flushed(tap, tap.size.ceil_div(4), options).is_dot()
   check_rules([tap, tap + onward[1..]], options)
 }
 
