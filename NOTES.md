@@ -35,7 +35,8 @@ None.
 - After damaged bytes, a decoder keeps what it had and refuses everything more.
 - A stroke that's finished by reopening keeps just what its saved bytes had. The samples, pressures and times that were still held back are lost, so rules 1, 3 and 4 don't cover those. Just after a flush, there are none.
 - A flush is never refused, and leaves the pen down. It emits and changes nothing if the pen is up, or if no sample has been accepted since the last flush. Nor does it after a stroke's first sample, which `add` emits at once.
-- A flush doesn't change which samples are corners, or whether a stroke is a tap. It ends a curve at each of the last few samples that may yet turn out to be a corner.
+- A flush doesn't change which samples are corners, or whether a stroke is a tap. It ends a curve at each of the last few samples that may yet turn out to be a corner. Those curves are short, so they may meet at an angle.
+- Flushing a pen that has stayed within the tolerance of the ink's end adds only pressure and time, unless a sample may be a corner.
 - `held_samples` is 1 after a flush with the pen down. That sample has been sent, and is kept for the next curve to start from.
 - A flush changes no refusal but one. The limit on a stroke's length is the format's, and counts the curves that have been emitted, so a flushed stroke may reach it at another sample (rule 8).
 - Bytes that stop right after the header open as a drawing with no strokes, and with the header's tolerances. `decode` calls them cut short until a stroke follows.

@@ -352,10 +352,9 @@ inline fn write_up_to_corners(edit detector: Detector, edit tracer: Tracer) {
     invariant 0 < tracer.readings.size <= old tracer.readings.size
     decreases max_stroke_samples - detector.judged
 
-    // make_room ended a curve there while it was undecided.
-    if corner < tracer.first_number { continue }
-    write_up_to(edit tracer, corner)
-    tracer.turn_corner()
+    // If it has left the window, make_room or a flush ended a curve there while it was undecided.
+    if corner >= tracer.first_number { write_up_to(edit tracer, corner) }
+    tracer.turn_corner(corner)
   }
 }
 

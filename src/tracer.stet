@@ -24,12 +24,16 @@ pub type Tracer {
   pub readonly inker: Inker,
 
   // The window, which is empty while the pen is up. Its first sample is the one at which the last
-  // curve ended, and the three fields after the lists describe that sample.
+  // curve ended, and the two fields after the lists describe that sample.
   pub readonly readings: List<Reading> = [],
   points: List<Point> = [],  // Those of the readings, side by side for the fitter.
   pub readonly first_number: Size = 0,
-  is_at_corner: Bool = false,
   reached: Position = Position {},  // Where the ink is.
+
+  // The direction that the next curve should keep, or zero, and the number of the sample at which
+  // the ink took it. The sender's heading won't do, since a flush in a rest makes that zero.
+  heading: Offset = Offset {},
+  heading_number: Size = 0,
 
   // Whether the pen has yet to leave the stroke's start.
   pub readonly is_tap: Bool = false,
@@ -125,6 +129,7 @@ pub inline fn Tracer.hold(edit self, reading: Reading) {
     @inker.start(reading)
     @first_number = 0
     @reached = Position.nearest(reading.point)
+    @heading = Offset {}
     @is_tap = true
   }
 
@@ -146,8 +151,10 @@ pub fn Tracer.write_toward(edit self, sample: Size, then: Next = :more_samples) 
   @write_curve(sample - @first_number, then)
 }
 
-// Lets the next curve start in any direction.
-pub fn Tracer.turn_corner(edit self) { @is_at_corner = true }
+// Lets the next curve start in any direction, unless the ink has moved on from this sample.
+pub fn Tracer.turn_corner(edit self, sample: Size) {
+  if sample == @heading_number { @heading = Offset {} }
+}
 
 // Writes all that's held back, and ends the stroke if the pen has been lifted.
 pub fn Tracer.write_all(edit self, then: Next) {
@@ -235,8 +242,7 @@ fn Tracer.write_curve(edit self, limit: Int, then: Next) {
       and @first_number + @readings.size == old @first_number + old @readings.size
   }
 
-  heading = if @is_at_corner { Offset {} } else { @inker.sender.heading }
-  Fit { shape, end } = @fitter.next_curve(@reached, @points[..limit + 1], heading)
+  Fit { shape, end } = @fitter.next_curve(@reached, @points[..limit + 1], @heading)
   next = if end == @readings.size - 1 { then } else { :more_samples }
   proof fit_can_be_inked(
     Fit { shape, end },
@@ -252,5 +258,6 @@ fn Tracer.write_curve(edit self, limit: Int, then: Next) {
   @points.remove_range(0, done)
   @readings.remove_range(0, done)
   @first_number += end
-  @is_at_corner = false
+  @heading = shape.heading()
+  @heading_number = @first_number
 }

@@ -3,7 +3,7 @@ import math { pi }
 import random
 import vectors { vec2 }
 
-import penstroke { Curve, Options, Sample }
+import penstroke { Curve, Encoder, Options, Sample }
 
 import ../demo/sketch
 import ./helpers { Point, corners_of }
@@ -12,6 +12,18 @@ const step = 0.25
 
 fn curves_of(samples: List<Sample>, options: Options = Options {}) -> List<Curve> {
   penstroke.decode(penstroke.encode([samples], options))[0].curves()
+}
+
+// The curves of one stroke that's flushed after each batch of its samples.
+fn flushed_curves(batches: [[Sample]], options: Options = Options {}) -> List<Curve> {
+  var encoder = Encoder.new(options), bytes = List<u8>()
+  for batch in batches {
+    for sample in batch { encoder.add(sample, edit bytes) }
+    encoder.flush(edit bytes)
+  }
+
+  encoder.lift(edit bytes)
+  penstroke.decode(bytes)[0].curves()
 }
 
 // A cubic's control point may be half a step to one side, and a line may turn by 1 in 20.
@@ -68,4 +80,29 @@ test "handwriting has kinks only at its corners" {
     corners = corners_of(samples, Options {})
     expect kinks(curves_of(samples)).all(kink => corners.has(kink))
   }
+}
+
+test "flushing a circle keeps its heading, even when the window has just been emptied" {
+  (window, speed, period) = (each(2, 24, 128), each(3.0, 10.0), each(1, 7, 23, 24))
+  circle = stroke_along(100, i => vec2((i * speed / 60.0).cos(), (i * speed / 60.0).sin()) * 60.0)
+  curves = flushed_curves(circle.chunks(period).list(), Options { window })
+
+  // Flushed or not, the fitter can't always keep the heading when each sample ends a curve.
+  if window == 2 or period == 1 {
+    expect curves == curves_of(circle, Options { window: 2 })
+  } else {
+    expect kinks(curves) == []
+  }
+}
+
+test "a rest that's flushed adds no curve, and frees the next only if it's in a corner" {
+  // The pen trembles at (10, 0), and then turns by 12 degrees.
+  samples = [(0.0, 0.0), (10.0, 0.0), (10.0, 0.15), (9.85, 0.0), (20.0, 2.0)].map(((x, y)) => {
+    Sample { x, y, pressure: 0.5, time: 0.0 }
+  })
+
+  batches = [samples[..2], samples[2..3], samples[3..4], samples[4..]]
+  curves = flushed_curves(batches)
+  expect curves.size == 2 and kinks(curves) == []
+  expect kinks(flushed_curves(batches, Options { corner_degrees: 10.0 })) == [vec2(10.0, 0.0)]
 }
