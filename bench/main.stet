@@ -2,7 +2,7 @@
 
 import random
 
-import penstroke { Sample, View }
+import penstroke { Encoder, Sample, View }
 
 import ../demo/sketch
 
@@ -12,10 +12,31 @@ fn nanoseconds_each(elapsed: Duration, count: Int) -> Text {
   (elapsed.float_seconds() * 1e9 / F64(count)).to_fixed(1).pad_start(10)
 }
 
-fn report(name: Str, drawing: [List<Sample>]) {
+// Flushes after each `period` samples. Like a timer, it doesn't start again with each stroke.
+fn encode_with_flushes(drawing: [List<Sample>], period: Int) -> List<u8> {
+  var encoder = Encoder.new(), bytes = List<u8>(), count = 0
+  for samples in drawing {
+    for sample in samples {
+      encoder.add(sample, edit bytes)
+      count += 1
+      if count % period == 0 { encoder.flush(edit bytes) }
+    }
+
+    encoder.lift(edit bytes)
+  }
+
+  bytes
+}
+
+fn report(name: Str, drawing: [List<Sample>], flush_period: Int? = none) {
   count = drawing.sum(samples => samples.size)
   started = Clock.monotonic()
-  bytes = penstroke.encode(drawing)
+  bytes = if flush_period is some(period) {
+    encode_with_flushes(drawing, period)
+  } else {
+    penstroke.encode(drawing)
+  }
+
   encoded = Clock.monotonic()
   strokes = penstroke.decode(bytes)
   decoded = Clock.monotonic()
@@ -54,6 +75,8 @@ fn main() {
 
   Console.print("each sample     curves   bytes encode ns decode ns replay ns")
   report("hand, 240 Hz", handwriting)
+  report(" 10 flushes/s", handwriting, flush_period: 24)
+  report(" 240 flushes/s", handwriting, flush_period: 1)
   report("hand, 1000 Hz", dense)
   report("loops", one_stroke(i => (0.3 * i + 20.0 * (i / 12.0).cos(), 30.0 * (i / 12.0).sin())))
   report("resting", one_stroke(_ => (0.05 * rng.normal(), 0.05 * rng.normal())))

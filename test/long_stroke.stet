@@ -1,4 +1,5 @@
-// Streams one stroke of a million samples, which is over an hour without lifting the pen.
+// Streams one stroke of a million samples, which is over an hour without lifting the pen. It
+// does so with no flushes, with ten a second, and with one after every sample.
 
 import penstroke { Decoder, Encoder, Sample, View }
 
@@ -12,9 +13,16 @@ fn pen_at(time: F64) -> Sample {
 }
 
 fn main() {
+  stream(flush_period: none, max_bytes: sample_count / 2)
+  stream(flush_period: 25, max_bytes: sample_count)
+  stream(flush_period: 1, max_bytes: 6 * sample_count)
+}
+
+fn stream(flush_period: Int?, max_bytes: Int) {
   var encoder = Encoder.new(), receiver = Decoder.new(), bytes = List<u8>()
   for i in 0..sample_count {
     encoder.add(pen_at(4.0 * F64(i)), edit bytes)
+    if flush_period is some(period) and i % period == 0 { encoder.flush(edit bytes) }
     receiver.push(bytes)
     bytes.clear()
   }
@@ -22,7 +30,7 @@ fn main() {
   encoder.lift(edit bytes)
   if bytes.size > 100 { panic("{bytes.size} bytes were held back until the end") }
   receiver.push(bytes)
-  if receiver.received > sample_count / 2 { panic("the stroke took {receiver.received} bytes") }
+  if receiver.received > max_bytes { panic("the stroke took {receiver.received} bytes") }
   [stroke] = receiver.finish() else panic("there should be one stroke")
 
   // Errors mustn't build up along the way. Each point may be out by half a pixel and 16 ms.

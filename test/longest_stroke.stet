@@ -25,6 +25,12 @@ fn main() {
     panic("the stroke was refused after only {accepted} samples")
   }
 
+  // A flush makes no room for it.
+  encoder.flush(edit bytes)
+  var is_refused = false
+  encoder.add(corner(accepted), edit bytes) catch BadSample.stroke_too_long { is_refused = true }
+  if not is_refused { panic("a flush let the stroke grow") }
+
   // The refused sample can start the next stroke.
   encoder.lift(edit bytes)
   encoder.add(corner(accepted), edit bytes)
