@@ -182,7 +182,7 @@ pub fn Detector.next_corner(edit self) -> Size? {
 // Returns the first sample after this one that has been added, and may yet turn out to be a corner.
 pub fn Detector.first_undecided_after(self, sample: Size) -> Size? {
   claim never panics
-  claim if result is some(first) { sample < first < @samples }
+  claim if result is some(first) { sample < first < @samples and @is_undecided(first) }
   claim every between in sample + 1..(result else @samples) { not @is_undecided(between) }
 
   for number in @judged..@added {

@@ -115,6 +115,9 @@ internal spec fn Encoder.is_sound(self) -> Bool { is_undamaged(@saved()) }
 // The first samples of the stroke, which the packets so far cover.
 internal spec fn Encoder.inked(self) -> Trace { @tracer.inker.trace }
 
+// The packets so far have the positions, pressures and times of all but this many samples.
+internal spec fn Encoder.unsent(self) -> Int { @tracer.unsent() }
+
 pub fn Encoder.new(options: Options = Options {}) -> Encoder {
   claim never panics
   claim identical(result.options, options) and result.held_samples() == 0
@@ -204,6 +207,7 @@ pub fn Encoder.add(edit self, sample: Sample, edit output: List<u8>) fails BadSa
 
   claim if fails { identical(self, old self) and output == old output }
   claim if succeeds { identical(@stroke(), (old self).stroke() + [steps]) }
+  claim @unsent() <= (old self).unsent() + 1
   claim identical(@drawn, old @drawn)
   claim @erased()
     == if succeeds and (old self).stroke().is_empty() {
@@ -231,10 +235,29 @@ pub fn Encoder.add(edit self, sample: Sample, edit output: List<u8>) fails BadSa
 // Appends the bytes for all that's held back, and leaves the pen down. It does nothing if the pen
 // is up, or if no sample has been accepted since the last flush.
 pub fn Encoder.flush(edit self, edit output: List<u8>) {
+  claim never panics
+  claim terminates
+  claim @unsent() == 0
+  claim if (old self).stroke().is_empty() or (old self).unsent() == 0 {
+    identical(self, old self) and output == old output
+  }
+
+  // It's still the same stroke, with the same samples and corners.
+  claim identical(@stroke(), (old self).stroke()) and identical(@detector, old @detector)
+  claim @held_samples() == min(old @held_samples(), 1)
+  claim identical(@drawn, old @drawn) and @erased() == (old self).erased()
+
+  claim output.starts_with(old output)
+  claim @emitted() == (old self).emitted() + output[(old output).size..]
+
   if @tracer.unsent() == 0 { return }
 
   // Bytes can't be taken back, so a curve has to end at each sample that may yet be a corner.
   while @detector.first_undecided_after(@tracer.first_number) is some(sample) {
+    invariant keeps_corners(@detector, @tracer) and @tracer.has_traced_more(old @tracer)
+    invariant @tracer.readings.size > 0
+    decreases @tracer.readings.size
+
     @tracer.write_toward(sample, then: :flush)
   }
 

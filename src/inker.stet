@@ -77,7 +77,7 @@ pub fn Inker.start(edit self, reading: Reading) {
   claim never panics
   claim @sender.has_written_after((old @sender).strokes(), old @sender)
   claim @sender.is_pen_down() and @place == 0 and @sender.ink().path.segments == []
-  claim identical(@trace.readings, [reading]) and @trace.ends == [0]
+  claim identical(@trace.readings, [reading]) and @trace.ends == [0] and @waiting() == 0
   claim @sender.ink().path.end == Position.nearest(reading.point)
 
   start = Start {
@@ -136,6 +136,7 @@ pub fn Inker.add_curve(edit self, shape: Shape, readings: [Reading], ticks: [Int
   claim (old @sender).ink().path.end.moved(shape.chord) == @sender.ink().path.end
   claim if is_end_of(@sender.ink().path.end, readings) { @trace.ends.has(@trace.readings.size - 1) }
   claim if then == :lift { @sender.ink().follows(@trace) }
+  claim @waiting() <= if then == :more_samples { old @waiting() + readings.size } else { 0 }
 
   spec ink = @sender.ink()
   spec end = ink.path.end.moved(shape.chord) else ink.path.end
@@ -192,6 +193,8 @@ fn thin(
   claim pressure.patience == old pressure.patience and time.patience == old time.patience
   claim time.newest.level == level_of(all[readings.size].time) and time.is_rising(piece.time)
   claim piece.pressure.size <= readings.size and piece.time.size <= readings.size
+  claim pressure.waiting <= old pressure.waiting + readings.size
+  claim time.waiting <= old time.waiting + readings.size
   claim (old pressure.made).climbs(piece.pressure, pressure.made)
   claim (old time.made).climbs(piece.time, time.made)
 
@@ -212,6 +215,7 @@ fn thin(
     invariant time.newest.place == pressure.newest.place
     invariant time.newest.level == level_of(all[i].time) and time.is_rising(piece.time)
     invariant piece.pressure.size <= i and piece.time.size <= i
+    invariant pressure.waiting <= old pressure.waiting + i and time.waiting <= old time.waiting + i
 
     proof levels_keep_order(all[i].time, reading.time)
     pressure.add(place + ticks[i], reading.pressure, edit piece.pressure)

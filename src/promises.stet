@@ -32,6 +32,11 @@ pub fn reopened(earlier: Encoder, saved: [u8], options: Options) -> Encoder fail
       and every i, trace in earlier.drawn { is_true_to(result.inherited[first + i], trace) }
   }
 
+  // Just after a flush, the stroke that it finishes has all of its samples.
+  claim if earlier.is_sound() and saved == earlier.emitted() and is_flushed(earlier) {
+    succeeds and result.inherited.last() is some(ink) and has_whole_stroke(ink, earlier)
+  }
+
   var output = List<u8>()
   Encoder.open(saved, edit output, options)
 }
@@ -81,6 +86,48 @@ pub proof fn only_the_window_is_held_back(encoder: Encoder, decoder: Decoder) {
       stroke.ink().pressure.passes(inked.places[i], inked.readings[i].pressure)
         and stroke.ink().time.passes(inked.places[i], inked.readings[i].time)
     }
+
+  has_all_of(decoder, encoder.sent())
+}
+
+// ## Flushing
+// A flush leaves no sample unsent, and each `add` leaves at most one more, by their own claims.
+
+spec fn is_flushed(encoder: Encoder) -> Bool {
+  encoder.held_samples() > 0 and encoder.unsent() == 0
+}
+
+// Whether the ink is true to every sample since the pen went down, just as if it had been lifted.
+spec fn has_whole_stroke(ink: Ink, encoder: Encoder) -> Bool {
+  identical(encoder.inked().readings, encoder.stroke()) and is_true_to(ink, encoder.inked())
+}
+
+// Once a flush's bytes have arrived, the stroke lacks nothing but being finished.
+pub proof fn a_flush_sends_everything(encoder: Encoder, decoder: Decoder) {
+  require encoder.is_sound(), decoder.is_faithful()
+  require decoder.pushed == encoder.emitted(), is_flushed(encoder)
+
+  claim decoder.strokes.last() is some(stroke)
+    and not stroke.is_finished
+    and has_whole_stroke(Ink { ..stroke.ink(), is_finished: true }, encoder)
+
+  has_all_of(decoder, encoder.sent())
+}
+
+// As the stroke goes on, the far end lacks only samples that came after the last flush.
+pub proof fn flushed_samples_stay(encoder: Encoder, decoder: Decoder) {
+  require encoder.is_sound(), decoder.is_faithful()
+  require decoder.pushed == encoder.emitted(), encoder.held_samples() > 0
+
+  spec places = encoder.inked().places
+
+  claim decoder.strokes.last() is some(stroke) and every i, reading in encoder.stroke() {
+    if i < encoder.stroke().size - encoder.unsent() {
+      stroke.ink().path.passes(places[i], reading.point)
+        and stroke.ink().pressure.passes(places[i], reading.pressure)
+        and stroke.ink().time.passes(places[i], reading.time)
+    }
+  }
 
   has_all_of(decoder, encoder.sent())
 }

@@ -76,6 +76,7 @@ pub spec fn Tracer.has_end_at(self, sample: Int) -> Bool { @inker.trace.ends.has
 pub spec fn Tracer.has_traced_more(self, before: Tracer) -> Bool {
   @inker.sender.is_in_same_stroke(before.inker.sender)
     and @is_tap == before.is_tap
+    and @unsent() <= before.unsent()
     and before.inker.trace.ends.is_prefix_of(@inker.trace.ends)
     and identical(
       if @readings.is_empty() { @inker.trace.readings } else { @stroke() },
@@ -114,7 +115,7 @@ pub inline fn Tracer.hold(edit self, reading: Reading) {
 
   claim never panics
   claim identical(@stroke(), (old self).stroke() + [reading])
-  claim @readings.size == old @readings.size + 1
+  claim @readings.size == old @readings.size + 1 and @unsent() <= old @unsent() + 1
   claim if (old @readings).is_empty() {
     @first_number == 0
       and @has_end_at(0)
@@ -163,6 +164,7 @@ pub fn Tracer.write_all(edit self, then: Next) {
   claim never panics
   claim terminates
   claim @has_traced_more(old self) and @readings.size == Int(then != :lift)
+  claim @unsent() == 0
   claim if is_resting_on_first((old self).stroke()) { @inker.sender.ink().path.segments == [] }
 
   while not @is_resting() {
@@ -187,6 +189,7 @@ pub fn Tracer.write_rest(edit self, then: Next) {
   claim terminates
   claim @has_traced_more(old self) and @readings.size == Int(then != :lift)
   claim @first_number == old @first_number + old @readings.size - 1
+  claim if then == :flush { @unsent() == 0 }
   claim @inker.sender.ink().path.segments == (old @inker.sender).ink().path.segments
 
   count = @readings.size - 1

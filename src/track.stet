@@ -175,7 +175,7 @@ pub fn Thinner.settle(edit self, edit ramps: List<Ramp>) {
   claim never panics
   claim every at: Size {
     every value: F64 {
-      if (old self).covers(at, value) { @made.passes(at, value) }
+      if (old self).covers(at, value) { @made.passes(at, value) and @covers(at, value) }
     }
   }
 
