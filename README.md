@@ -35,6 +35,22 @@ The demo syncs a sketch over a connection that keeps dropping, and draws what ar
 
     stet build demo/main.stet -o tmp/demo && tmp/demo > tmp/sketch.svg
 
+## Flushing
+`add` holds samples back so that it can fit long curves, and a straight line may be just a dot at the far end until the pen is lifted. `encoder.flush(edit bytes)` appends all that's held back, with its pressures and times, and leaves the pen down. It's never refused, and does nothing if there's nothing new. A decoder from before there were flushes reads the bytes.
+
+Flush whenever the far end, or your saved copy, has to catch up:
+- **On a timer,** if someone is watching. Ten times a second leaves the bytes at most 100 ms behind the pen.
+- **When the pen pauses,** or before the connection goes, as in a tunnel.
+- **As the app goes to sleep,** and then save the bytes. If it never wakes, `open` finishes the stroke with none of its samples lost.
+
+A flush cuts a curve short, and may add a few tiny ones where it's too soon to tell if there's a corner. So it costs bytes:
+
+| Handwriting at 240 Hz | Bytes per sample |
+|-|-:|
+| Never flushed | 0.36 |
+| Flushed ten times a second | 0.81 |
+| Flushed after every sample | 4.27 |
+
 ## Reopening and erasing
 Edits travel in the same growing bytes, so the far end just goes on decoding.
 
@@ -92,7 +108,7 @@ A sample is refused if it's earlier than the last one in its stroke, isn't finit
 The format is described in src/format.stet. It has no checksum and no end marker, so a flipped bit can give a wrong drawing, and bytes that stop between two strokes are a valid, shorter one.
 
 ## Size and speed
-bench/main.stet runs a million samples of each kind. These are for one sample, on one core of a shared x86-64 machine. The handwriting is simulated, and a real tablet's may differ.
+bench/main.stet runs a million samples of each kind, and measures the cost of flushing too. These are for one sample, on one core of a shared x86-64 machine. The handwriting is simulated, and a real tablet's may differ.
 
 | Input | Bytes | Encode | Decode |
 |-|-:|-:|-:|
@@ -106,14 +122,20 @@ A move of the eraser takes 0.2 to 0.4 ms on a page of 5,000 handwritten strokes 
 ## What's proved
 Positions, pressures and times are stored in *steps* of half their tolerance, and the proofs measure in those. src/ink.stet says exactly what "within the tolerance" means. src/promises.stet and proved.stet join the encoder to the decoder.
 
-**What you draw comes back.** These hold for any calls of `add` and `lift`, however their bytes are cut into chunks:
+**What you draw comes back.** These hold for any calls of `add`, `flush` and `lift`, however their bytes are cut into chunks:
 - No prefix of the bytes is refused. Once they have all arrived, there's one stroke for each that was drawn, in order.
 - Each sample has a place on its finished stroke where the position, the pressure and the time are all within their tolerances. Those places never turn back, and run from the stroke's start to its end. Where a pressure or a time changes without the pen moving, that one place has every value on the way.
 - A light touch is never erased. If a sample's pressure is above zero, so is the control point of pressure before it, or the one after.
 - A stroke of one sample is a dot. So is any that stays within 63/64 of the tolerance of its rounded start, however long it lasts and however it shakes.
 - Each corner that the detector reports, rounded to the grid, is a curve's endpoint.
-- `add` and `lift` only append to your bytes. Between calls, fewer samples than `window` are held back, and the bytes so far have curves for all the others. They have the pressures and times of all but `window` more.
+- `add`, `flush` and `lift` only append to your bytes. Between calls, fewer samples than `window` are held back, and the bytes so far have curves for all the others. They have the pressures and times of all but `window` more.
 - `decode` accepts whatever `encode` returns, and gives the same strokes in the same order, within the same tolerances.
+
+**A flush sends everything, and the stroke goes on.**
+- Once its bytes have arrived, the unfinished stroke has a place for every sample so far, in order, within all three tolerances. After later calls, it lacks only samples that came since.
+- Opening the bytes just after a flush finishes the stroke with all of those samples.
+- A flush leaves the pen down, in the same stroke with the same samples, and erases and restores nothing.
+- It can't be refused. If the pen is up, or no sample has been accepted since the last flush, it emits and changes nothing.
 
 **Edits arrive, and outlast a sitting.** These and the promises above hold for a new encoder, and for one that's opened on any beginning of such an encoder's bytes, through any number of sittings:
 - Once all the bytes have arrived, in whatever chunks, the far end has every stroke in order, and just those that you left erased are erased.
@@ -128,7 +150,7 @@ Positions, pressures and times are stored in *steps* of half their tolerance, an
 - `encode` accepts any strokes that each have from 1 to 2^22 samples, in range and in order of time.
 
 **Nothing crashes or hangs,** short of running out of memory.
-- Encoding, erasing, restoring, decoding or opening any bytes, and calling `curves`, `replay` or `touched_strokes` on whatever they decode to, all end without a panic. The one exception is pushing more than 2^56 bytes into a decoder. For `replay`, it's proved with a closure that collects the points.
+- Encoding, flushing, erasing, restoring, decoding or opening any bytes, and calling `curves`, `replay` or `touched_strokes` on whatever they decode to, all end without a panic. The one exception is pushing more than 2^56 bytes into a decoder. For `replay`, it's proved with a closure that collects the points.
 - Pushing more bytes, even damaged ones, never removes a stroke, changes nothing about a finished one but whether it's erased, and never moves the curves of an unfinished one. After a failure, every push fails in the same way and changes nothing.
 
 ### Where the proofs stop
@@ -144,9 +166,10 @@ Positions, pressures and times are stored in *steps* of half their tolerance, an
 The fitter measures each rounded curve that it tries, and takes it only if it passes its samples within the tolerance and doesn't swing wide between them. If none does, it takes a straight line to the next sample, so the proof of the tolerance doesn't depend on a search that succeeds.
 
 ## What's only tested
-- In your own units, a replay passes every sample within the tolerances, even at the limits of each range. Pressure and time are checked one at a time, since in a rest they may not be right together.
+- In your own units, a replay passes every sample within the tolerances, even at the limits of each range, and just after a flush. Pressure and time are checked one at a time, since in a rest they may not be right together.
 - A replay has no pressure or time that's beyond the tolerance of those that the pen went through.
 - `decode` and `finish` refuse bytes that stop in the middle of a stroke or an edit. `open` refuses those that stop inside a packet, with the longest length that opens, and refuses invalid ones as a decoder does.
+- A drawing that's never flushed has the bytes that it had before there were flushes.
 - Reopening between strokes gives the same bytes as never closing.
 - An edit takes at most 16 bytes, for each of a million strokes.
 - The eraser finds every visible, finished stroke within its radius, and none that's half a tolerance further. It's compared with a plain version on scribbles, and tried on curves, tolerances, moves and radii of all sizes.
