@@ -52,8 +52,6 @@ pub fn encode(strokes: [List<Sample>], options: Options = Options {}) -> List<u8
 
   var pen = Encoder.new(options), bytes = List<u8>()
   for index, samples in strokes {
-    invariant has_taken(pen, options, bytes, strokes[..index], [])
-
     if samples.is_empty() { fail EmptyStroke { index } }
     for i, sample in samples {
       invariant has_taken(pen, options, bytes, strokes[..index], samples[..i])

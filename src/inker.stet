@@ -215,7 +215,6 @@ fn thin(
     invariant time.newest.place == pressure.newest.place
     invariant time.newest.level == level_of(all[i].time) and time.is_rising(piece.time)
     invariant piece.pressure.size <= i and piece.time.size <= i
-    invariant pressure.waiting <= old pressure.waiting + i and time.waiting <= old time.waiting + i
 
     proof levels_keep_order(all[i].time, reading.time)
     pressure.add(place + ticks[i], reading.pressure, edit piece.pressure)
