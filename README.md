@@ -120,15 +120,15 @@ bench/main.stet runs a million samples of each kind, and measures the cost of fl
 A move of the eraser takes 0.2 to 0.4 ms on a page of 5,000 handwritten strokes (test/eraser_speed.stet). The slowest single curve known takes about as long. It spans the whole range, and hugs an eraser whose radius is billions of tolerances.
 
 ## What's proved
-Positions, pressures and times are stored in *steps* of half their tolerance, and the proofs measure in those. src/ink.stet says exactly what "within the tolerance" means. src/promises.stet and proved.stet join the encoder to the decoder.
+Positions, pressures and times are stored in *steps* of half their tolerance, and the proofs measure in those. The bytes come in *packets*, each of which holds the header, a stroke's start, a piece of a stroke or an edit. src/ink.stet says exactly what "within the tolerance" means. src/promises.stet and proved.stet join the encoder to the decoder.
 
 **What you draw comes back.** These hold for any calls of `add`, `flush` and `lift`, however their bytes are cut into chunks:
 - No prefix of the bytes is refused. Once they have all arrived, there's one stroke for each that was drawn, in order.
 - Each sample has a place on its finished stroke where the position, the pressure and the time are all within their tolerances. Those places never turn back, and run from the stroke's start to its end. Where a pressure or a time changes without the pen moving, that one place has every value on the way.
 - A light touch is never erased. If a sample's pressure is above zero, so is the control point of pressure before it, or the one after.
 - A stroke of one sample is a dot. So is any that stays within 63/64 of the tolerance of its rounded start, however long it lasts and however it shakes.
-- Each corner that the detector reports, rounded to the grid, is a curve's endpoint.
-- `add`, `flush` and `lift` only append to your bytes. Between calls, fewer samples than `window` are held back, and the bytes so far have curves for all the others. They have the pressures and times of all but `window` more.
+- Each corner that's detected, rounded to the nearest step, is a curve's endpoint. Detecting them is only tested, and some are missed (see REVIEWS.md).
+- `add`, `flush` and `lift` only append to your bytes. Between calls, fewer samples than `window` are held back, and the bytes so far have curves for all the others. Pressures and times may be up to `window` samples further behind.
 - `decode` accepts whatever `encode` returns, and gives the same strokes in the same order, within the same tolerances.
 
 **A flush sends everything, and the stroke goes on.**
@@ -137,11 +137,11 @@ Positions, pressures and times are stored in *steps* of half their tolerance, an
 - A flush leaves the pen down, in the same stroke with the same samples, and erases and restores nothing.
 - It can't be refused. If the pen is up, or no sample has been accepted since the last flush, it emits and changes nothing.
 
-**Edits arrive, and outlast a sitting.** These and the promises above hold for a new encoder, and for one that's opened on any beginning of such an encoder's bytes, through any number of sittings:
-- Once all the bytes have arrived, in whatever chunks, the far end has every stroke in order, and just those that you left erased are erased.
-- `erase` and `restore` change only whether that one stroke is erased, and drawing erases and restores nothing. They're refused just when the pen is down or there's no such stroke. If one is refused, or has nothing to do, it changes and emits nothing.
+**Edits arrive, and outlast a sitting.** These and the promises above hold for a new encoder, and for one that's opened on its bytes, whole or cut short, through any number of sittings:
+- Once all the bytes have arrived, in whatever chunks, the far end's `Decoder` has every stroke in order, and just those that you left erased are erased.
+- `erase` and `restore` change only whether that one stroke is erased, and drawing erases and restores nothing. They're refused just when the pen is down or there's no such stroke. One that has nothing to do changes and emits nothing. That a refused one does the same is only tested.
 - An erased stroke's replay has no points.
-- Bytes that end with a whole packet open, with their own tolerances, strokes and erasures. Opening emits nothing unless the pen was down, and then only finishes that stroke. Other beginnings are never called invalid, and a refusal emits nothing.
+- `open` accepts bytes that end with a whole packet, and keeps their tolerances, strokes and erasures. It emits nothing unless the pen was down, and then only finishes that stroke. It never calls bytes invalid for being cut short, and emits nothing when it refuses.
 
 **The eraser lists only finished strokes that aren't erased,** in rising order, and none for a negative radius or a number that isn't finite. Which of them it touches is only tested.
 
@@ -155,11 +155,11 @@ Positions, pressures and times are stored in *steps* of half their tolerance, an
 
 ### Where the proofs stop
 - They start once a sample has been divided into steps, and found to be in range. That division, and the range's limits, are only tested.
-- They end at the decoded curves and knots. `curves` is proved to return those curves multiplied by the step, but the rounding of that product isn't counted, and the points that `replay` gives are only tested.
-- Which samples are corners is only tested.
+- They end at the decoded curves, and the control points of pressure and time. `curves` is proved to return those curves multiplied by the step, but the rounding of that product isn't counted, and the points that `replay` gives are only tested.
+- Which strokes are erased is proved for a `Decoder`, and only tested for `decode`.
 - A stroke that's finished by opening has lost the samples, pressures and times that weren't saved.
-- Some damaged bytes open. That the far end can then follow what's added to them is only tested.
-- They say nothing of the ink between two samples. Where the pen rests, they don't say in what order its pressures come, or which goes with which time.
+- `open` accepts some damaged bytes. That the far end can then follow what's added to them is only tested.
+- They say nothing of the ink between two samples. Where the pen rests, they don't say in what order its pressures come, or which goes with which time, so an animation may show a press at any time in the rest.
 - They show that a call ends, and not how soon.
 
 ## What's checked as it runs
