@@ -40,3 +40,37 @@ README.md or NOTES.md names each of these, but each could hurt a user.
 Two slips were made in a scratch copy, and all 393 claims were still proved. The committed code has neither, and tests cover both. README.md is corrected in the next commit.
 - An `erase` or a `restore` that's refused with `:no_such_stroke` first erases stroke 0, and emits that.
 - `decode` marks the first stroke of every drawing as erased.
+
+## 2027-01-07, a second review, at d80d9b6
+This one looked where the first didn't. The code is the same, so the first one's bugs still stand. The defaults are as above.
+
+### What was tried
+- Building, testing and releasing programs that import the package. Up to 800,000 samples, with flushes, edits and a decoder that's fed a byte at a time, the time grows in proportion, even unoptimized.
+- The 125 tests as JavaScript and as Wasm. All passed.
+- 20,000 scribbles against the checks of tests/rules.tests, with tolerances from about 10^-95 to 10^95, corner angles from 0 to 180 degrees, and negative pressures and times. None broke a rule.
+- Earlier versions, built from the history, on 2,000 drawings. Three old decoders read flushed and reopened drawings just as today's does, and unflushed bytes are the same as at ce22178.
+- The joints of some 35,000 lines, arcs and waves that were never flushed, tremors inside the tolerance, whole-pixel input, and clean turns at nine values of `corner_degrees`.
+- The edge of wide ink, at zooms from 100 to 10,000.
+
+### Bugs
+**1. A program that calls `View.replay` can't be released, and that includes README.md's first example.** Run `stet new app tool`, and in it `stet add PATH/TO/THIS/FOLDER ink/penstroke`. Make that example src/main.stet, remove the starter's other sources and tests, and run `stet accept` and `stet release`.
+
+It should be released, since SPEC.md asks for a package that other programs import, and `replay` is their only way to get pressure and time. It builds and runs, but the release fails:
+
+    deps/ink.penstroke/src/replay.stet:61:17: error: unproved: This value may not satisfy its `where`
+    clause, and `must only panic explicitly` covers it. This is in package `ink/penstroke`. Its author
+    needs to fix it.
+
+It still fails after `stet prove deps`, and if the app calls `replay` from a function that claims `never panics`. The example is released if it calls `curves()` instead, or uses the package as it was at 3d98f58. Nothing in this project shows the failure: `stet release` passes here, for the package and for the demo.
+
+**2. At a deep zoom, ink that should fill the screen isn't there.** This one is slight, since it takes ink that's over two screens wide. Draw (50 cos(i / 20), 50 sin(i / 20)) for i from 0 to 125, and replay it on `View { width: 800.0, height: 600.0, zoom: 4000.0, left: 0.0, top: 50.25 }`. At the demo's width, the ink reaches 2,600 pixels to each side of its middle.
+
+The decoded curve is 1,935 to 2,543 pixels from the screen's corners, so the whole screen is ink. The replay's lines are at least 4,949 away, so it's blank. At a zoom of 1,000 it's right, and at 2,000 the edge is some 60 pixels out. SPEC.md says "at any zoom", README.md says that a replay is within a tenth of a pixel of the curves, and neither of NOTES.md's two exceptions applies. Only the comment on `replay` says that parts more than a screen out of sight get few points.
+
+### Known gaps, for the owner to decide
+README.md or NOTES.md allows each of these, but each could hurt a user.
+
+1. **The saved part of a stroke can have no pressure at all.** Add (i / 2, 0) with the pressure 0.004i, for i from 0 to 199, and open the bytes with no flush, as after a crash. The stroke runs to (62, 0), where the pressure was 0.5, but its pressure and time are 0 all along, for good. An app whose width follows pressure shows nothing. A flush before the crash prevents it.
+2. **A perfectly straight line can get a hook, with no flush.** For (0.3i, 0.2i), with i from 0 to 128, the second curve ends at (37, 24.5) heading across the line, and the third turns back by 79 degrees. It's within the tolerance, but would show when zoomed. Of 28,000 clean straight lines, about 70 had a joint of over 15 degrees.
+3. **Reopening with a finer tolerance is ignored, and the app can't ask which one it got.** Open `page()` with a position tolerance of 0.01, and draw (10.1, 10.1), (10.2, 10.4), (10.4, 10.1). That's a dot at (10, 10). In a new drawing it's the two lines.
+4. **Erasing hides nothing from whoever gets the file.** Erase stroke 0 of `page()`. The 69 bytes begin with the old 61, so dropping the last 8 brings it back, and no call writes a copy without it. A decoder from before there were edits goes on showing it, and gets no later stroke.
