@@ -24,3 +24,5 @@ release() (
 )
 
 example 1 | release first_example
+example 2 | release second_example
+sed 's|^import penstroke|import ink/penstroke|' test/apps/every_call.stet | release every_call
