@@ -2,6 +2,7 @@
 
 import vectors { vec2 }
 
+import ./format { max_stroke_ticks }
 import ./geometry { Cubic, Shape }
 import ./stroke { Segment, Stroke, Track }
 import ./track { Knot }
@@ -48,17 +49,13 @@ pub fn View.replay(self, stroke: Stroke, visit: fn(Sample), until: F64 = F64.inf
 
   dot = [Segment { start: stroke.last_position, shape: Shape {} }]
   segments = if stroke.is_dot() { dot[..] } else { stroke.segments[..] }
-  var start = 0
-  for index, segment in segments {
-    invariant start == segments[..index].sum(done => done.shape.ticks())
+  var route = Route { ahead: segments }
+  while not route.ahead.is_empty() {
+    decreases route.ahead.size
 
-    // So `end` is no more than the stroke's ticks, and can't overflow.
-    prove segments[..index + 1].sum(done => done.shape.ticks())
-      <= segments.sum(done => done.shape.ticks())
-
+    (start, segment, end) = route.advance()
     curve = @project(segment, stroke.tolerances)
     if start == 0 { visit(curve.sample(from)) }
-    end: Size = start + segment.shape.ticks()
     from = Stop { ..from, t: 0.0 }
     loop {
       decreases pressure.ahead.size + time.ahead.size
@@ -79,8 +76,6 @@ pub fn View.replay(self, stroke: Stroke, visit: fn(Sample), until: F64 = F64.inf
       from = to
       if place == end and min(pressure.next_place(), time.next_place()) > end { break }
     }
-
-    start = end
   }
 }
 
@@ -174,6 +169,23 @@ fn Projected.sag(self, from: F64, to: F64) -> F64 {
 fn Projected.sample(self, stop: Stop) -> Sample {
   point = @at(stop.t)
   Sample { x: point.x, y: point.y, pressure: stop.pressure, time: stop.time }
+}
+
+// Reads a stroke's curves from start to end. `replay` can't add up their ticks itself, since each
+// app's release proves its guards again, and fails on one that needs a fact about a sum.
+type Route { place: Size = 0, ahead: [Segment] }
+  claim @place + @ahead.sum(segment => segment.shape.ticks()) <= max_stroke_ticks
+
+// Returns the next curve, between the places at which it starts and ends.
+fn Route.advance(edit self) -> (Size, Segment, Size) {
+  require not @ahead.is_empty()
+
+  claim @ahead.size < old @ahead.size
+
+  (start, segment) = (@place, @ahead[0])
+  @place += segment.shape.ticks()
+  @ahead = @ahead[1..]
+  (start, segment, @place)
 }
 
 // Reads a track from start to end.

@@ -146,6 +146,7 @@ pub fn Tracer.write_toward(edit self, sample: Size, then: Next = :more_samples) 
   claim never panics
   claim terminates
   claim @first_number > old @first_number
+  claim @readings.size < old @readings.size
   claim @has_traced_more(old self) and @first_number <= sample and @has_end_at(@first_number)
   claim @first_number + @readings.size == old @first_number + old @readings.size
 
