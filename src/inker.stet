@@ -45,6 +45,14 @@ pub type Inker {
       and covers(@pressure, @time, @trace)
   }
 
+  // The bytes may stop after any piece, so none may leave a pressure or a time for the next.
+  claim if @sender.is_pen_down() {
+    every i, reading in @trace.readings {
+      @sender.ink().pressure.passes(@trace.places[i], reading.pressure)
+        and @sender.ink().time.passes(@trace.places[i], reading.time)
+    }
+  }
+
 spec fn covers(pressure: Thinner, time: Thinner, trace: Trace) -> Bool {
   trace.places.size == trace.readings.size and every i, reading in trace.readings {
     later = trace.readings.size - 1 - i

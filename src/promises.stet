@@ -32,6 +32,11 @@ pub fn reopened(earlier: Encoder, saved: [u8], options: Options) -> Encoder fail
       and every i, trace in earlier.drawn { is_true_to(result.inherited[first + i], trace) }
   }
 
+  // The stroke that it finishes is true to each sample that had a curve.
+  claim if earlier.is_sound() and saved == earlier.emitted() and earlier.held_samples() > 0 {
+    succeeds and result.inherited.last() is some(ink) and ink.follows(earlier.inked())
+  }
+
   // Just after a flush, the stroke that it finishes has all of its samples.
   claim if earlier.is_sound() and saved == earlier.emitted() and is_flushed(earlier) {
     succeeds and result.inherited.last() is some(ink) and has_whole_stroke(ink, earlier)
@@ -69,8 +74,8 @@ pub proof fn every_stroke_arrives(encoder: Encoder, decoder: Decoder) {
   has_all_of(decoder, encoder.sent())
 }
 
-// The curves that have arrived of an unfinished stroke pass all of its samples but the window's.
-// Their pressures and times are at most one more window behind.
+// The curves that have arrived of an unfinished stroke pass all of its samples but the window's,
+// with their pressures and times.
 pub proof fn only_the_window_is_held_back(encoder: Encoder, decoder: Decoder) {
   require encoder.is_sound(), decoder.is_faithful()
   require decoder.pushed == encoder.emitted(), encoder.held_samples() > 0
@@ -81,11 +86,7 @@ pub proof fn only_the_window_is_held_back(encoder: Encoder, decoder: Decoder) {
   claim identical(inked.readings, encoder.stroke()[..inked.readings.size])
   claim decoder.strokes.last() is some(stroke)
     and not stroke.is_finished
-    and stroke.ink().path.follows(inked)
-    and every i in 0..inked.readings.size - encoder.options.window {
-      stroke.ink().pressure.passes(inked.places[i], inked.readings[i].pressure)
-        and stroke.ink().time.passes(inked.places[i], inked.readings[i].time)
-    }
+    and Ink { ..stroke.ink(), is_finished: true }.follows(inked)
 
   has_all_of(decoder, encoder.sent())
 }

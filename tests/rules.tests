@@ -177,6 +177,27 @@ test "the rules hold for a scribble that's flushed every few samples" (seed: Int
   _ = check_flushed(samples, period, any_options(edit rng))
 }
 
+test "wherever the bytes stop, the ink has the pressures and times of its samples" (seed: Int) {
+  set_time_limit(120s)
+  var rng = random.new(seed), far_end = Decoder.new(), checked = List<Stroke>()
+  (samples, options) = (scribble(edit rng, 60), any_options(edit rng))
+  Tolerances { position, pressure, time } = options.tolerances
+  for byte in penstroke.encode([samples], options) {
+    far_end.push([byte])
+    if far_end.strokes == checked { continue }
+    checked = far_end.strokes
+
+    // The ink is that of some first samples, and goes no further than they do.
+    ink = ink_of(checked[0], options)
+    expect samples.size.any_below(last => {
+      (point_of(samples[last]) - point_of(ink[ink.size - 1])).length() <= position
+        and passes_all(ink, samples[..last + 1], position, pressure, sample => sample.pressure)
+        and passes_all(ink, samples[..last + 1], position, time, sample => sample.time)
+        and stays_close(ink, samples[..last + 1], position)
+    })
+  }
+}
+
 test "the rules hold for a circle that's flushed after every 24th sample" {
   circle = List.filled_by(480, i => {
     angle = tau * F64(i) / 480.0
