@@ -17,6 +17,8 @@ None.
 11. Later bytes change nothing about a finished stroke but whether it's erased.
 12. Once a flush's bytes have arrived, the far end has everywhere that my pen has been, with its pressure and its time.
 13. However often I flush, a stroke is still one stroke.
+14. Any ink that has arrived has the pressure and the time that my pen had there, wherever the bytes stop.
+15. Saved drawings open and mean the same as before, and any decoder that knows of erasing reads new ones.
 
 ## Other rules that a user would notice
 - "Rounded" means both snapped and smooth. Control points are rounded to a grid before a curve is measured, and curves share a direction where they meet away from a corner, whenever the fitter finds such a curve.
@@ -30,10 +32,10 @@ None.
 - A curve keeps the direction of the one before only if that one's last handle, or its line, is at least three steps long. A straight line may join at an angle of 1 in 20.
 - Lifting a pen that's already up does nothing, but `encode` refuses a stroke with no samples.
 - Times may repeat within a stroke, and may go back between strokes.
-- Until a stroke is finished, the pressure and time of its last `window` samples that have curves may just be the last that arrived, unless they've been flushed. Later bytes correct those, and may adjust earlier ones within their tolerances. The curves themselves never move. Before the first one arrives, the stroke is a dot at its start.
+- Until a stroke is finished, later bytes may adjust its pressures and times, which stay within their tolerances. The curves themselves never move. Before the first one arrives, the stroke is a dot at its start.
 - A replay may be more than a tenth of a pixel out in two cases: by one part in 10^7 if both the view and the curve are over a million pixels, and by the precision of an F64 once a position times the zoom is over about 10^14.
 - After damaged bytes, a decoder keeps what it had and refuses everything more.
-- A stroke that's finished by reopening keeps just what its saved bytes had. The samples, pressures and times that were still held back are lost, so rules 1, 3 and 4 don't cover those. Just after a flush, there are none.
+- A stroke that's finished by reopening keeps just what its saved bytes had. The samples that had no curve yet are lost, so rules 1, 3 and 4 don't cover those. Just after a flush, there are none.
 - A flush is never refused, and leaves the pen down. It emits and changes nothing if the pen is up, or if no sample has been accepted since the last flush. Nor does it after a stroke's first sample, which `add` emits at once.
 - A flush doesn't change which samples are corners, or whether a stroke is a tap. It ends a curve at each of the last few samples that may yet turn out to be a corner. Those curves are short, so they may meet at an angle.
 - Flushing a pen that has stayed within the tolerance of the ink's end adds only pressure and time, unless a sample may be a corner.

@@ -128,7 +128,7 @@ Positions, pressures and times are stored in *steps* of half their tolerance, an
 - A light touch is never erased. If a sample's pressure is above zero, so is the control point of pressure before it, or the one after.
 - A stroke of one sample is a dot. So is any that stays within 63/64 of the tolerance of its rounded start, however long it lasts and however it shakes.
 - Each corner that's detected, rounded to the nearest step, is a curve's endpoint. Detecting them is only tested, and some are missed (see REVIEWS.md).
-- `add`, `flush` and `lift` only append to your bytes. Between calls, fewer samples than `window` are held back, and the bytes so far have curves for all the others. Pressures and times may be up to `window` samples further behind.
+- `add`, `flush` and `lift` only append to your bytes. Between calls, fewer samples than `window` are held back, and the bytes so far have curves for all the others, with their pressures and times. Opening those bytes keeps them all.
 - `decode` accepts whatever `encode` returns, and gives the same strokes in the same order, within the same tolerances.
 
 **A flush sends everything, and the stroke goes on.**
@@ -157,7 +157,7 @@ Positions, pressures and times are stored in *steps* of half their tolerance, an
 - They start once a sample has been divided into steps, and found to be in range. That division, and the range's limits, are only tested.
 - They end at the decoded curves, and the control points of pressure and time. `curves` is proved to return those curves multiplied by the step, but the rounding of that product isn't counted, and the points that `replay` gives are only tested.
 - Which strokes are erased is proved for a `Decoder`, and only tested for `decode`.
-- A stroke that's finished by opening has lost the samples, pressures and times that weren't saved.
+- A stroke that's finished by opening has lost the samples whose curves weren't saved.
 - `open` accepts some damaged bytes. That the far end can then follow what's added to them is only tested.
 - They say nothing of the ink between two samples. Where the pen rests, they don't say in what order its pressures come, or which goes with which time, so an animation may show a press at any time in the rest.
 - They show that a call ends, and not how soon.
@@ -169,7 +169,7 @@ The fitter measures each rounded curve that it tries, and takes it only if it pa
 - In your own units, a replay passes every sample within the tolerances, even at the limits of each range, and just after a flush. Pressure and time are checked one at a time, since in a rest they may not be right together.
 - A replay has no pressure or time that's beyond the tolerance of those that the pen went through.
 - `decode` and `finish` refuse bytes that stop in the middle of a stroke or an edit. `open` refuses those that stop inside a packet, with the longest length that opens, and refuses invalid ones as a decoder does.
-- A drawing that's never flushed has the bytes that it had before there were flushes.
+- Bytes that stop partway through what one call appended also give ink with its samples' pressures and times.
 - Reopening between strokes gives the same bytes as never closing.
 - An edit takes at most 16 bytes, for each of a million strokes.
 - The eraser finds every visible, finished stroke within its radius, and none that's half a tolerance further. It's compared with a plain version on scribbles, and tried on curves, tolerances, moves and radii of all sizes.

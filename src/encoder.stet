@@ -63,7 +63,6 @@ pub type Encoder {
   // Between calls, the window is never full, and no bytes are held back.
   claim @tracer.readings.size < @options.window and @tracer.inker.sender.ready == []
   claim identical(@tracer.inker.sender.tolerances, @options.tolerances)
-  claim @tracer.inker.patience == @options.window
 
   // Each stroke that was drawn has been sent, in order, and then only the one that's being drawn.
   claim @tracer.inker.sender.strokes().size
@@ -185,7 +184,7 @@ fn Encoder.with_sender(take sender: Sender, options: Options) -> Encoder {
     options,
     detector: Detector.new(options.corner_degrees),
     inherited: proof_only(sender.strokes()),
-    tracer: Tracer.new(sender, patience: options.window),
+    tracer: Tracer.new(sender),
   }
 }
 
@@ -258,10 +257,10 @@ pub fn Encoder.flush(edit self, edit output: List<u8>) {
     invariant @tracer.readings.size > 0
     decreases @tracer.readings.size
 
-    @tracer.write_toward(sample, then: :flush)
+    @tracer.write_toward(sample)
   }
 
-  @tracer.write_all(then: :flush)
+  @tracer.write_all(is_lifted: false)
   @tracer.emit(edit output)
 }
 
@@ -287,7 +286,7 @@ pub fn Encoder.lift(edit self, edit output: List<u8>) {
   if @tracer.readings.is_empty() { return }
   @detector.end_stroke()
   write_up_to_corners(edit @detector, edit @tracer)
-  @tracer.write_all(then: :lift)
+  @tracer.write_all(is_lifted: true)
 
   spec trace = Trace { ..@tracer.inker.trace, ends: @detector.found }
   proof follows_with_fewer_ends(@tracer.inker.sender.ink(), @tracer.inker.trace, @detector.found)
@@ -358,7 +357,7 @@ internal spec fn Encoder.has_only_edited(
 // How many strokes have been begun, erased or not. They're numbered from 0, in that order.
 pub fn Encoder.stroke_count(self) -> Size { @tracer.inker.sender.erased.size }
 
-// How many samples are in the window. The bytes so far cover the positions of all earlier ones.
+// How many samples are in the window. The bytes so far cover all earlier ones.
 // A flush leaves one there, which it has sent, for the next curve to start from.
 pub fn Encoder.held_samples(self) -> Size { @tracer.readings.size }
 
@@ -408,7 +407,7 @@ fn make_room(detector: Detector, edit tracer: Tracer) {
   claim keeps_corners(detector, tracer) and tracer.has_traced_more(old tracer)
   claim 0 < tracer.readings.size < old tracer.readings.size
 
-  if tracer.is_tap { return tracer.write_rest(then: :more_samples) }
+  if tracer.is_tap { return tracer.write_rest(is_lifted: false) }
   undecided = detector.first_undecided_after(tracer.first_number)
   tracer.write_toward(undecided else (detector.samples - 1))
 }

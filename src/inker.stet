@@ -8,15 +8,11 @@ import ./format { Edit, Piece, Start, max_ramps, max_stroke_ticks }
 import ./geometry { Offset, Position, Shape, is_within_tolerance, max_curve_ticks }
 import ./ink { Ink, Path, Profile, Trace }
 import ./sender { Sender }
-import ./track { Patience, Thinner, level_of, levels_keep_order }
+import ./track { Thinner, level_of, levels_keep_order }
 import ./units { Point, Reading }
-
-// What comes after a piece. Only before more samples may pressures and times be left waiting.
-pub type Next = more_samples | flush | lift
 
 pub type Inker {
   pub readonly sender: Sender,
-  pub readonly patience: Patience,
 
   // The ticks in the stroke so far.
   pub readonly place: Size = 0,
@@ -29,7 +25,6 @@ pub type Inker {
   pub readonly trace: ProofOnly<Trace> = proof_only(Trace {}),
 }
   claim @piece.pressure == [] and @piece.time == []
-  claim @pressure.patience == @patience and @time.patience == @patience
   claim if @sender.is_pen_down() {
     ink = @sender.ink()
     ink.path.follows(@trace)
@@ -55,29 +50,19 @@ pub type Inker {
 
 spec fn covers(pressure: Thinner, time: Thinner, trace: Trace) -> Bool {
   trace.places.size == trace.readings.size and every i, reading in trace.readings {
-    later = trace.readings.size - 1 - i
-    keeps(pressure, trace.places[i], reading.pressure, later)
-      and keeps(time, trace.places[i], reading.time, later)
+    pressure.covers(trace.places[i], reading.pressure)
+      and time.covers(trace.places[i], reading.time)
   }
 }
 
-// Whether the track will pass a sample that has this many after it, and already does unless the
-// sample is waiting.
-spec fn keeps(track: Thinner, place: Size, value: F64, later: Int) -> Bool {
-  track.covers(place, value) and (later < track.waiting or track.made.passes(place, value))
-}
-
-pub fn Inker.new(take sender: Sender, patience: Patience) -> Inker {
+pub fn Inker.new(take sender: Sender) -> Inker {
   proved require not sender.is_pen_down()
 
-  claim identical(result.sender, sender) and result.patience == patience
+  claim identical(result.sender, sender)
 
-  track = Thinner.new(0, patience)
-  Inker { sender, patience, pressure: track, time: track }
+  track = Thinner.new(0)
+  Inker { sender, pressure: track, time: track }
 }
-
-// How many of the newest samples may have a pressure or a time that hasn't been sent.
-pub fn Inker.waiting(self) -> Size { max(@pressure.waiting, @time.waiting) }
 
 pub fn Inker.start(edit self, reading: Reading) {
   proved require not @sender.is_pen_down(), reading.is_in_range()
@@ -85,7 +70,7 @@ pub fn Inker.start(edit self, reading: Reading) {
   claim never panics
   claim @sender.has_written_after((old @sender).strokes(), old @sender)
   claim @sender.is_pen_down() and @place == 0 and @sender.ink().path.segments == []
-  claim identical(@trace.readings, [reading]) and @trace.ends == [0] and @waiting() == 0
+  claim identical(@trace.readings, [reading]) and @trace.ends == [0]
   claim @sender.ink().path.end == Position.nearest(reading.point)
 
   start = Start {
@@ -96,8 +81,8 @@ pub fn Inker.start(edit self, reading: Reading) {
 
   @sender.send_start(start)
   @place = 0
-  @pressure = Thinner.new(start.pressure, @patience)
-  @time = Thinner.new(start.time, @patience)
+  @pressure = Thinner.new(start.pressure)
+  @time = Thinner.new(start.time)
   @trace = proof_only(Trace { readings: [reading], places: [0], ends: [0] })
   proof path_starts(reading)
 }
@@ -126,14 +111,14 @@ pub spec fn is_in_time_order(readings: [Reading]) -> Bool {
 }
 
 // Takes a curve, the samples after the one that it starts at, and the tick at which it passes each.
-pub fn Inker.add_curve(edit self, shape: Shape, readings: [Reading], ticks: [Int], then: Next) {
+pub fn Inker.add_curve(edit self, shape: Shape, readings: [Reading], ticks: [Int], is_last: Bool) {
   proved require @sender.is_pen_down(), @place + shape.ticks() <= max_stroke_ticks
   proved require readings.size < max_ramps
   proved require can_ink(@sender.ink().path.end, shape, readings, ticks)
   proved require is_in_time_order(@trace.readings[@trace.readings.size - 1..] + readings)
 
   claim never panics
-  claim @sender.is_in_same_stroke(old @sender) and @sender.is_pen_down() == (then != :lift)
+  claim @sender.is_in_same_stroke(old @sender) and @sender.is_pen_down() != is_last
   claim @place == old @place + shape.ticks() and @sender.heading == shape.heading()
   claim if shape.ticks() == 0 {
     @sender.ink().path.segments == (old @sender).ink().path.segments
@@ -143,8 +128,7 @@ pub fn Inker.add_curve(edit self, shape: Shape, readings: [Reading], ticks: [Int
   claim (old @trace.ends).is_prefix_of(@trace.ends)
   claim (old @sender).ink().path.end.moved(shape.chord) == @sender.ink().path.end
   claim if is_end_of(@sender.ink().path.end, readings) { @trace.ends.has(@trace.readings.size - 1) }
-  claim if then == :lift { @sender.ink().follows(@trace) }
-  claim @waiting() <= if then == :more_samples { old @waiting() + readings.size } else { 0 }
+  claim if is_last { @sender.ink().follows(@trace) }
 
   spec ink = @sender.ink()
   spec end = ink.path.end.moved(shape.chord) else ink.path.end
@@ -152,20 +136,18 @@ pub fn Inker.add_curve(edit self, shape: Shape, readings: [Reading], ticks: [Int
   proof path_follows_more(ink.path, @trace, shape, readings, ticks)
 
   thin(edit @pressure, edit @time, edit @piece, readings, ticks, @trace)
-  if then != :more_samples {
-    @pressure.settle(edit @piece.pressure)
-    @time.settle(edit @piece.time)
-  }
+  @pressure.settle(edit @piece.pressure)
+  @time.settle(edit @piece.time)
 
   @piece.shape = shape
-  @piece.is_last = then == :lift
+  @piece.is_last = is_last
   next: ProofOnly<Ink> = proof_only(
     Ink {
       ..ink,
       path: ink.path.extended(shape, end),
       pressure: @pressure.made,
       time: @time.made,
-      is_finished: then == :lift,
+      is_finished: is_last,
     }
   )
 
@@ -198,25 +180,21 @@ fn thin(
   claim covers(pressure, time, extended(trace, readings, places_of(ticks, start), false))
   claim pressure.newest.place == start + (ticks.last() else 0)
   claim time.newest.place == pressure.newest.place
-  claim pressure.patience == old pressure.patience and time.patience == old time.patience
   claim time.newest.level == level_of(all[readings.size].time) and time.is_rising(piece.time)
   claim piece.pressure.size <= readings.size and piece.time.size <= readings.size
-  claim pressure.waiting <= old pressure.waiting + readings.size
-  claim time.waiting <= old time.waiting + readings.size
   claim (old pressure.made).climbs(piece.pressure, pressure.made)
   claim (old time.made).climbs(piece.time, time.made)
 
   place = pressure.newest.place
   for i, reading in readings {
     invariant every j, earlier in trace.readings {
-      later = trace.readings.size - 1 - j + i
-      keeps(pressure, trace.places[j], earlier.pressure, later)
-        and keeps(time, trace.places[j], earlier.time, later)
+      pressure.covers(trace.places[j], earlier.pressure)
+        and time.covers(trace.places[j], earlier.time)
     }
 
     invariant every j in 0..i {
-      keeps(pressure, Size(start + ticks[j]), readings[j].pressure, i - 1 - j)
-        and keeps(time, Size(start + ticks[j]), readings[j].time, i - 1 - j)
+      pressure.covers(Size(start + ticks[j]), readings[j].pressure)
+        and time.covers(Size(start + ticks[j]), readings[j].time)
     }
 
     invariant pressure.newest.place == start + (ticks[..i].last() else 0)

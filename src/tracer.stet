@@ -7,10 +7,9 @@ import ./fit { Fit, Fitter }
 import ./format { Edit, max_stroke_ticks }
 import ./geometry { Offset, Position, Shape, is_within_tolerance, max_curve_ticks }
 import ./ink { is_resting_at, is_resting_on_first }
-import ./inker { Inker, Next, can_ink, is_in_time_order }
+import ./inker { Inker, can_ink, is_in_time_order }
 import ./sender { Sender }
 import ./solver { max_samples }
-import ./track { Patience }
 import ./units { Point, Reading, allowed_error }
 
 // A stroke can have at least this many samples, even if each needs the longest curve there is.
@@ -85,13 +84,12 @@ pub spec fn Tracer.has_traced_more(self, before: Tracer) -> Bool {
     and (not @readings.is_empty() or @inker.sender.ink().follows(@inker.trace))
 }
 
-pub fn Tracer.new(take sender: Sender, patience: Patience) -> Tracer {
+pub fn Tracer.new(take sender: Sender) -> Tracer {
   proved require not sender.is_pen_down()
 
   claim result.readings.is_empty() and identical(result.inker.sender, sender)
-  claim result.inker.patience == patience
 
-  Tracer { inker: Inker.new(sender, patience) }
+  Tracer { inker: Inker.new(sender) }
 }
 
 // Whether one more sample might make the stroke longer than the format allows.
@@ -103,10 +101,8 @@ pub fn Tracer.is_full(self) -> Bool {
       or @first_number + @readings.size >= max_stroke_samples)
 }
 
-// How many of the newest samples may have a position, a pressure or a time that hasn't been sent.
-pub fn Tracer.unsent(self) -> Int {
-  if @readings.is_empty() { 0 } else { @readings.size - 1 + @inker.waiting() }
-}
+// How many of the newest samples haven't been sent.
+pub fn Tracer.unsent(self) -> Int { max(@readings.size - 1, 0) }
 
 // Adds a sample to the window, and starts a stroke if the pen was up.
 pub inline fn Tracer.hold(edit self, reading: Reading) {
@@ -140,8 +136,8 @@ pub inline fn Tracer.hold(edit self, reading: Reading) {
 }
 
 // Writes one curve, which ends at the sample with this number if it can, and otherwise earlier.
-pub fn Tracer.write_toward(edit self, sample: Size, then: Next = :more_samples) {
-  proved require 0 < sample - @first_number < @readings.size, not @is_tap, then != :lift
+pub fn Tracer.write_toward(edit self, sample: Size) {
+  proved require 0 < sample - @first_number < @readings.size, not @is_tap
 
   claim never panics
   claim terminates
@@ -150,7 +146,7 @@ pub fn Tracer.write_toward(edit self, sample: Size, then: Next = :more_samples) 
   claim @has_traced_more(old self) and @first_number <= sample and @has_end_at(@first_number)
   claim @first_number + @readings.size == old @first_number + old @readings.size
 
-  @write_curve(sample - @first_number, then)
+  @write_curve(sample - @first_number, is_lifted: false)
 }
 
 // Lets the next curve start in any direction, unless the ink has moved on from this sample.
@@ -159,12 +155,12 @@ pub fn Tracer.turn_corner(edit self, sample: Size) {
 }
 
 // Writes all that's held back, and ends the stroke if the pen has been lifted.
-pub fn Tracer.write_all(edit self, then: Next) {
-  proved require not @readings.is_empty(), then != :more_samples
+pub fn Tracer.write_all(edit self, is_lifted: Bool) {
+  proved require not @readings.is_empty()
 
   claim never panics
   claim terminates
-  claim @has_traced_more(old self) and @readings.size == Int(then != :lift)
+  claim @has_traced_more(old self) and @readings.size == Int(not is_lifted)
   claim @unsent() == 0
   claim if is_resting_on_first((old self).stroke()) { @inker.sender.ink().path.segments == [] }
 
@@ -173,31 +169,31 @@ pub fn Tracer.write_all(edit self, then: Next) {
 
     decreases @readings.size
 
-    @write_curve(@readings.size - 1, then)
+    @write_curve(@readings.size - 1, is_lifted)
     if @readings.is_empty() { return }
   }
 
-  if then == :lift or @unsent() > 0 { @write_rest(then) }
+  if is_lifted or @unsent() > 0 { @write_rest(is_lifted) }
 }
 
 // Writes the whole window as a curve that never moves, which ends the stroke if the pen has been
 // lifted.
-pub fn Tracer.write_rest(edit self, then: Next) {
+pub fn Tracer.write_rest(edit self, is_lifted: Bool) {
   proved require not @readings.is_empty()
   proved require @is_tap or @is_resting()
 
   claim never panics
   claim terminates
-  claim @has_traced_more(old self) and @readings.size == Int(then != :lift)
+  claim @has_traced_more(old self) and @readings.size == Int(not is_lifted)
   claim @first_number == old @first_number + old @readings.size - 1
-  claim if then == :flush { @unsent() == 0 }
+  claim @unsent() == 0
   claim @inker.sender.ink().path.segments == (old @inker.sender).ink().path.segments
 
   count = @readings.size - 1
   proof rest_can_be_inked(@reached, @readings, resting_ticks[..count])
-  @inker.add_curve(Shape {}, @readings[1..], resting_ticks[..count], then)
+  @inker.add_curve(Shape {}, @readings[1..], resting_ticks[..count], is_last: is_lifted)
 
-  done = if then == :lift { @readings.size } else { count }
+  done = if is_lifted { @readings.size } else { count }
   @points.remove_range(0, done)
   @readings.remove_range(0, done)
   @first_number += count
@@ -230,9 +226,9 @@ fn is_covered_by(position: Position, point: Point) -> Bool {
   (point - position.point()).length_squared() <= allowed_error * allowed_error
 }
 
-// Writes a curve that ends no later than this index of the window, and removes its samples. `then`
-// only applies to a curve that reaches the last sample.
-fn Tracer.write_curve(edit self, limit: Int, then: Next) {
+// Writes a curve that ends no later than this index of the window, and removes its samples. If the
+// pen has been lifted, a curve that reaches the last sample ends the stroke.
+fn Tracer.write_curve(edit self, limit: Int, is_lifted: Bool) {
   proved require 0 < limit < @readings.size, not @is_tap
 
   claim never panics
@@ -240,14 +236,14 @@ fn Tracer.write_curve(edit self, limit: Int, then: Next) {
   claim @first_number > old @first_number
   claim @readings.size < old @readings.size
   claim @has_traced_more(old self)
-  claim if then != :lift {
+  claim if not is_lifted {
     0 < @first_number - old @first_number <= limit
       and @has_end_at(@first_number)
       and @first_number + @readings.size == old @first_number + old @readings.size
   }
 
   Fit { shape, end } = @fitter.next_curve(@reached, @points[..limit + 1], @heading)
-  next = if end == @readings.size - 1 { then } else { :more_samples }
+  is_last = is_lifted and end == @readings.size - 1
   proof fit_can_be_inked(
     Fit { shape, end },
     @reached,
@@ -255,10 +251,10 @@ fn Tracer.write_curve(edit self, limit: Int, then: Next) {
     @readings,
     @fitter.ticks,
   )
-  @inker.add_curve(shape, @readings[1..end + 1], @fitter.ticks, next)
+  @inker.add_curve(shape, @readings[1..end + 1], @fitter.ticks, is_last)
 
   @reached = Position.nearest(@points[end])
-  done = if next == :lift { @readings.size } else { end }
+  done = if is_last { @readings.size } else { end }
   @points.remove_range(0, done)
   @readings.remove_range(0, done)
   @first_number += end

@@ -3,8 +3,7 @@
 // quantity passes through every level between them.
 //
 // No samples are kept. Each one narrows the slopes that a line from the last knot may have, and a
-// knot is made when the line to the newest sample falls outside them, or when too many samples
-// have been waiting for one.
+// knot is made when the line to the newest sample falls outside them, or when it's told to settle.
 
 part proofs/track
 
@@ -24,15 +23,7 @@ pub data Ramp { run: Run, rise: Rise }
 pub type Run = Int where 0 <= it <= max_gap
 pub type Rise = Int where -2 * max_level <= it <= 2 * max_level
 
-// How many samples may wait for a knot.
-pub type Patience = Size where it > 0
-
 pub type Thinner {
-  pub readonly patience: Patience,
-
-  // The knots so far pass all but this many of the newest samples.
-  pub readonly waiting: Size = 0,
-
   anchor: Knot,  // The last knot that was made.
 
   // The newest sample, rounded. A line to it passes all those since the anchor.
@@ -48,7 +39,7 @@ pub type Thinner {
   pub readonly made: ProofOnly<Profile>,
 }
   claim @made.knots.last() == @anchor and @made.ends_by(@anchor.place)
-  claim 0 <= @newest.place - @anchor.place <= max_gap and @waiting <= @patience
+  claim 0 <= @newest.place - @anchor.place <= max_gap
   claim not (@min_slope.is_nan() or @max_slope.is_nan() or @lowest.is_nan() or @highest.is_nan())
 
 // Whether the track will pass this sample, whichever samples come after it.
@@ -96,9 +87,9 @@ pub fn level_of(value: F64) -> Level {
   if 0.0 < value < 1.0 { 1 } else { nearest_step(value) }
 }
 
-pub fn Thinner.new(first: Level, patience: Patience) -> Thinner {
+pub fn Thinner.new(first: Level) -> Thinner {
   claim result.made == Profile.new(first) and result.newest == Knot { place: 0, level: first }
-  claim result.is_rising([]) and result.patience == patience
+  claim result.is_rising([])
   claim every value: F64 {
     if (F64(first) - value).abs() <= 1.0 and (first > 0 or value <= 0.0) {
       result.covers(0, value) and result.made.passes(0, value)
@@ -106,7 +97,7 @@ pub fn Thinner.new(first: Level, patience: Patience) -> Thinner {
   }
 
   anchor = Knot { place: 0, level: first }
-  Thinner { patience, anchor, newest: anchor, made: proof_only(Profile.new(first)) }
+  Thinner { anchor, newest: anchor, made: proof_only(Profile.new(first)) }
 }
 
 // Takes the next sample, and appends a ramp if that settles one.
@@ -121,16 +112,7 @@ pub fn Thinner.add(edit self, place: Size, value: F64, edit ramps: List<Ramp>) {
     }
   }
 
-  // The sample waits with the others, unless they've all been settled.
-  claim if @waiting != old @waiting + 1 or @made != old @made {
-    @waiting == 1 and every at: Size {
-      every earlier: F64 {
-        if (old self).covers(at, earlier) { @made.passes(at, earlier) }
-      }
-    }
-  }
-
-  claim @newest == Knot { place, level: level_of(value) } and @patience == old @patience
+  claim @newest == Knot { place, level: level_of(value) }
   claim @continues(ramps, old self, old ramps)
   claim if (old self).is_rising(old ramps) and old @newest.level <= @newest.level {
     @is_rising(ramps)
@@ -145,15 +127,10 @@ pub fn Thinner.add(edit self, place: Size, value: F64, edit ramps: List<Ramp>) {
     reachable_line_passes(self, knot, at, earlier)
   }
 
-  if not @can_reach(knot) {
-    @make_knot(edit ramps)
-  } else if @waiting == @patience {
-    @settle(edit ramps)
-  }
+  if not @can_reach(knot) { @make_knot(edit ramps) }
 
   proof line_passes_its_end(@anchor, knot, value)
   @newest = knot
-  @waiting += 1
 
   rise = value - F64(@anchor.level)
   if place == @anchor.place {
@@ -179,13 +156,11 @@ pub fn Thinner.settle(edit self, edit ramps: List<Ramp>) {
     }
   }
 
-  claim @waiting == 0 and @patience == old @patience
-  claim identical(self, Thinner { ..old self, waiting: 0 }) or @has_made_knot(old self)
+  claim identical(self, old self) or @has_made_knot(old self)
   claim @newest == old @newest and @continues(ramps, old self, old ramps)
   claim if (old self).is_rising(old ramps) { @is_rising(ramps) }
 
   if @newest.level != @anchor.level { return @make_knot(edit ramps) }
-  @waiting = 0
   prove every at: Size {
     every value: F64 {
       if line_passes(@anchor, @newest, at, value) { is_near(F64(@anchor.level), value) }
@@ -212,8 +187,8 @@ fn Thinner.rest_is_within(self, low: F64, high: F64) -> Bool {
 
 // Whether it has started afresh from the newest sample, with knots that pass all those so far.
 spec fn Thinner.has_made_knot(self, before: Thinner) -> Bool {
-  Thinner { patience, newest, .. } = before
-  identical(self, Thinner { patience, anchor: newest, newest, made: @made }) and every at: Size {
+  newest = before.newest
+  identical(self, Thinner { anchor: newest, newest, made: @made }) and every at: Size {
     every value: F64 {
       if before.covers(at, value) { @made.passes_between_knots(at, value) }
     }
@@ -227,5 +202,5 @@ fn Thinner.make_knot(edit self, edit ramps: List<Ramp>) {
 
   ramps.push(Ramp { run: @newest.place - @anchor.place, rise: @newest.level - @anchor.level })
   made: ProofOnly<Profile> = proof_only(Profile { knots: @made.knots + [@newest] })
-  self = Thinner { patience: @patience, anchor: @newest, newest: @newest, made }
+  self = Thinner { anchor: @newest, newest: @newest, made }
 }

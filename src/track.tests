@@ -1,10 +1,13 @@
 import random
 
-// Each sample is a place and a value.
-fn thinned(samples: [(Int, F64)], first: Level = 0, patience: Patience = 128) -> List<Ramp> {
-  var thinner = Thinner.new(first, patience), ramps = List<Ramp>()
-  for (place, value) in samples { thinner.add(place, value, edit ramps) }
-  thinner.settle(edit ramps)
+// Each sample is a place and a value. The track is settled after each `period` of them.
+fn thinned(samples: [(Int, F64)], first: Level = 0, period: Int = 128) -> List<Ramp> {
+  var thinner = Thinner.new(first), ramps = List<Ramp>()
+  for batch in samples.chunks(period) {
+    for (place, value) in batch { thinner.add(place, value, edit ramps) }
+    thinner.settle(edit ramps)
+  }
+
   ramps
 }
 
@@ -34,10 +37,10 @@ test "a steady rise and fall take one ramp each, and a level track takes none" {
   expect thinned([(1, 10.4), (5, 9.1), (9, 10.0)], first: 10) == []
 }
 
-test "a steady rise gets a knot when enough samples have waited, but a level track doesn't" {
+test "a steady rise gets a knot whenever it's settled, but a level track doesn't" {
   rise = List.filled_by(10, i => (i + 1, F64(i + 1)))
-  expect thinned(rise, patience: 4).map(ramp => ramp.run) == [4, 4, 2]
-  expect thinned(List.filled_by(10, i => (i, 0.0)), patience: 4) == []
+  expect thinned(rise, period: 4).map(ramp => ramp.run) == [4, 4, 2]
+  expect thinned(List.filled_by(10, i => (i, 0.0)), period: 4) == []
 }
 
 test "a press that doesn't move keeps its peak" {
@@ -64,6 +67,6 @@ test "the track passes within two steps of every sample" (seed: Int) {
     (place, value)
   })
 
-  ramps = thinned(samples, patience: each(2, 128))
+  ramps = thinned(samples, period: each(2, 128))
   for (at, sampled) in samples { expect passes(ramps, at, sampled) }
 }

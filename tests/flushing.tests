@@ -1,12 +1,9 @@
 // Checks flushing from outside.
-import codec
-import random
-import sha256 { sha256 }
 import vectors { vec2 }
 
-import penstroke { Decoder, Encoder, Options, Sample, Stroke, View, decode, encode }
+import penstroke { Decoder, Encoder, Options, Sample, Stroke, View, decode }
 
-import ./helpers { page, point_of, replayed, scribble, stroke_a, stroke_b, stroke_c }
+import ./helpers { page, point_of, replayed, stroke_a, stroke_b, stroke_c }
 
 const view = View { width: 200.0, height: 200.0 }
 
@@ -115,12 +112,4 @@ test "a flush does nothing while the pen is up, or has only just come down" {
   }
 
   expect flushed == [] and bytes == page()
-}
-
-test "drawings that are never flushed have the bytes that they had before there were flushes" {
-  var rng = random.new(1)
-  drawing = List.filled_by(90, i => scribble(edit rng, [2, 40, 400][i % 3]))
-  var bytes = List<u8>()
-  for window in [2, 5, 128] { bytes.append(encode(drawing, Options { window })) }
-  expect codec.hex(sha256(bytes)[..8]) == "efdba8552da767bb"
 }
