@@ -2,7 +2,7 @@ import vectors { vec2 }
 
 import penstroke { Decoder, Encoder, Sample, Stroke, View }
 
-import ./helpers { distance_to_line, point_of, point_on, replayed }
+import ./helpers { Point, distance_to_line, point_of, point_on, replayed }
 
 const screen = View { width: 800.0, height: 600.0 }
 
@@ -131,4 +131,39 @@ test "a damaged tolerance doesn't stall a replay on an endless view" {
     count += 1
     expect count < 400
   })
+}
+
+// The nearest of many points on each curve, and then of ever closer ones around that.
+fn distance_to_curves(point: Point, stroke: Stroke) -> F64 {
+  var nearest = F64.infinity()
+  for curve in stroke.curves() {
+    var best = 0.5
+    for spacing in [1e-2, 2e-4, 4e-6, 8e-8, 2e-9] {
+      tries = List.filled_by(101, i => (best + spacing * F64(i - 50)).clamp(0.0, 1.0))
+      best = tries.min_by(t => (point_on(curve, t) - point).length()) else never
+    }
+
+    nearest = min(nearest, (point_on(curve, best) - point).length())
+  }
+
+  nearest
+}
+
+// Checks that the edge of the ink is in the right place, as seen from each corner of the screen.
+fn check_wide_ink(stroke: Stroke, view: View, ink_reach: F64) {
+  points = replayed(stroke, view)
+  for x in [0.0, view.width] {
+    for y in [0.0, view.height] {
+      pixel = vec2(x, y)
+      exact = distance_to_curves(vec2(view.left, view.top) + pixel / view.zoom, stroke) * view.zoom
+      lines =
+        List.filled_by(points.size - 1, i => distance_to_line(pixel, points[i], points[i + 1]))
+      expect exact <= ink_reach
+      expect lines.min() is some(nearest) and nearest.is_near(exact, 0.1)
+    }
+  }
+}
+
+test "ink that's several screens wide reaches the screen at a deep zoom" {
+  check_wide_ink(circle(), View { ..screen, zoom: 4000.0, top: 50.25 }, ink_reach: 4000.0)
 }
