@@ -1,3 +1,5 @@
+import math { tau }
+import random
 import vectors { vec2 }
 
 import penstroke { Decoder, Encoder, Sample, Stroke, View }
@@ -166,4 +168,17 @@ fn check_wide_ink(stroke: Stroke, view: View, ink_reach: F64) {
 
 test "ink that's several screens wide reaches the screen at a deep zoom" {
   check_wide_ink(circle(), View { ..screen, zoom: 4000.0, top: 50.25 }, ink_reach: 4000.0)
+}
+
+test "ink of any width has its edge in the right place, on any side of the screen" (seed: Int) {
+  var rng = random.new(seed)
+  (zoom, ink_reach) = (F64(10).pow(2.0 + 4.0 * rng.float()), F64(10).pow(3.1 + 2.5 * rng.float()))
+  stroke = circle()
+  curves = stroke.curves()
+  angle = tau * rng.float()
+
+  // The screen's diagonal is 1,000 pixels, so all of it is within reach of this point of the curve.
+  corner = point_on(curves[rng.below(curves.size)], rng.float())
+    + vec2(angle.cos(), angle.sin()) * ((ink_reach - 1000.0) / zoom)
+  check_wide_ink(stroke, View { ..screen, zoom, left: corner.x, top: corner.y }, ink_reach)
 }
