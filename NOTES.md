@@ -33,7 +33,7 @@ None.
 - Lifting a pen that's already up does nothing, but `encode` refuses a stroke with no samples.
 - Times may repeat within a stroke, and may go back between strokes.
 - Until a stroke is finished, later bytes may adjust its pressures and times, which stay within their tolerances. The curves themselves never move. Before the first one arrives, the stroke is a dot at its start.
-- A replay may be more than a tenth of a pixel out in two cases: by one part in 10^7 if both the view and the curve are over a million pixels, and by the precision of an F64 once a position times the zoom is over about 10^14.
+- A replay may be more than a tenth of a pixel out in two cases: by one part in 10^7 if both the view, with `ink_reach` added on each side, and the curve are over a million pixels, and by the precision of an F64 once a position times the zoom is over about 10^14.
 - After damaged bytes, a decoder keeps what it had and refuses everything more.
 - A stroke that's finished by reopening keeps just what its saved bytes had. The samples that had no curve yet are lost, so rules 1, 3 and 4 don't cover those. Just after a flush, there are none.
 - A flush is never refused, and leaves the pen down. It emits and changes nothing if the pen is up, or if no sample has been accepted since the last flush. Nor does it after a stroke's first sample, which `add` emits at once.

@@ -35,6 +35,9 @@ The demo syncs a sketch over a connection that keeps dropping, and draws what ar
 
     stet build demo/main.stet -o tmp/demo && tmp/demo > tmp/sketch.svg
 
+## Wide ink
+A replay follows the curves closely on the screen, and as far beyond it as the screen's longer side. Further out it takes short cuts, so that a deep zoom stays cheap. Ink that reaches further than that from its middle could then be misplaced, or vanish. If yours does, say how many pixels it reaches, as in `view.replay(stroke, visit, ink_reach: 2600.0)`. Within that distance of the screen, the replay is then as exact as on a view that's so much larger, and may take as many points. A number that isn't above zero changes nothing.
+
 ## Flushing
 `add` holds samples back so that it can fit long curves, and a straight line may be just a dot at the far end until the pen is lifted. `encoder.flush(edit bytes)` appends all that's held back, with its pressures and times, and leaves the pen down. It's never refused, and does nothing if there's nothing new. A decoder from before there were flushes reads the bytes.
 
@@ -176,6 +179,6 @@ The fitter measures each rounded curve that it tries, and takes it only if it pa
 - The ink stays near the line between each two samples: within two tolerances, or one plus a quarter of their distance if that's more.
 - Decoded curves share a direction where they meet away from a corner, whenever the fitter finds such a curve.
 - The corner detector agrees with a plain version.
-- A replay is within a tenth of a pixel of the curves, at zooms from 10^-6 to 10^11 near zero, and at 10^6 near the edge of the range. It stops at the time that it's given. Its numbers are finite, even for damaged bytes.
+- A replay is within a tenth of a pixel of the curves, at zooms from 10^-6 to 10^11 near zero, and at 10^6 near the edge of the range. So is what's within `ink_reach` of the screen. It stops at the time that it's given. Its numbers are finite, even for damaged bytes.
 - Whatever the zoom and the tolerance, a curve's shape takes fewer than 2,000 points on an ordinary screen, and 20,000 on a `View` of any size.
 - Handwriting sheds most of its samples, and bytes from the first release still mean the same.

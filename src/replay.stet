@@ -37,9 +37,18 @@ pub data View { width: F64, height: F64, zoom: Zoom = 1.0, left: F64 = 0.0, top:
 // too. An erased stroke has no points.
 //
 // It stops where the pen was at the time `until`, and visits nothing if that's before the stroke.
-// Parts that are more than a screen out of sight get few points, so a deep zoom stays cheap. No
-// view makes a curve take more than 20,000, besides those for its pressure and time.
-pub fn View.replay(self, stroke: Stroke, visit: fn(Sample), until: F64 = F64.infinity()) {
+//
+// Parts that are more than a screen out of sight get few points, so a deep zoom stays cheap. If the
+// ink reaches further than that from its middle, give that many pixels as `ink_reach`, and all
+// within that distance of the screen is as exact as on a view that's so much larger. No view makes
+// a curve take more than 20,000 points, besides those for its pressure and time.
+pub fn View.replay(
+  self,
+  stroke: Stroke,
+  visit: fn(Sample),
+  until: F64 = F64.infinity(),
+  ink_reach: F64 = 0.0,
+) {
   if stroke.is_erased { return }
 
   var pressure = Cursor.new(stroke.pressure, step(stroke.tolerances.pressure))
@@ -54,7 +63,7 @@ pub fn View.replay(self, stroke: Stroke, visit: fn(Sample), until: F64 = F64.inf
     decreases route.ahead.size
 
     (start, segment, end) = route.advance()
-    curve = @project(segment, stroke.tolerances)
+    curve = @project(segment, stroke.tolerances, ink_reach)
     if start == 0 { visit(curve.sample(from)) }
     from = Stop { ..from, t: 0.0 }
     loop {
@@ -91,7 +100,7 @@ fn View.flatten(self, curve: Projected, from: Stop, to: Stop, visit: fn(Sample))
     sag = curve.sag(first.t, last.t)
     var lines = (sag / curve.flatness).sqrt().ceil().to_int_clamped(1, max_lines + 1)
     if lines > max_lines {
-      if span > min_span and @is_near(curve.at(first.t), curve.at(last.t), sag) {
+      if span > min_span and @is_near(curve.at(first.t), curve.at(last.t), curve.margin + sag) {
         span /= 2
         continue
       }
@@ -112,10 +121,8 @@ fn View.flatten(self, curve: Projected, from: Stop, to: Stop, visit: fn(Sample))
 
 fn share_of_way(units: Int) -> F64 { F64(units) / F64(whole_way) }
 
-// Whether a curve that stays within `sag` of this chord might come near the screen. The margin is
-// for wide ink, which can show when its middle doesn't.
-fn View.is_near(self, a: Point, b: Point, sag: F64) -> Bool {
-  margin = max(@width, @height) + sag
+// Whether the line between two points might come within this many pixels of the screen.
+fn View.is_near(self, a: Point, b: Point, margin: F64) -> Bool {
   (low, high) = (a.min(b), a.max(b))
   high.x >= -margin and high.y >= -margin and low.x <= @width + margin and low.y <= @height + margin
 }
@@ -137,10 +144,13 @@ type Projected {
   corner: Point,
   zoom: F64,
   flatness: F64,
+  margin: F64,  // How many pixels off the screen it's still followed closely, for wide ink.
   pressure_per_line: F64,
 }
 
-fn View.project(self, segment: Segment, tolerances: Tolerances) -> Projected {
+fn View.project(self, segment: Segment, tolerances: Tolerances, ink_reach: F64) -> Projected {
+  size = max(@width, @height)
+  border = if ink_reach > 0.0 { ink_reach } else { 0.0 }  // NaN counts as none too.
   scale = step(tolerances.position)
   cubic = segment.shape.cubic()
   sag = cubic.sag() * scale * @zoom
@@ -154,7 +164,8 @@ fn View.project(self, segment: Segment, tolerances: Tolerances) -> Projected {
     scale,
     corner: vec2(@left, @top),
     zoom: @zoom,
-    flatness: max(max(flatness, blur), min(max(@width, @height), sag) * flatness_share),
+    flatness: max(max(flatness, blur), min(size + 2.0 * border, sag) * flatness_share),
+    margin: max(size, border),
     pressure_per_line: tolerances.pressure,
   }
 }

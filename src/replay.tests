@@ -4,13 +4,19 @@ import ./format { Piece, Start }
 import ./geometry { Handles, Offset, Position }
 
 // Replays one curve, and stops the test as soon as it has too many points.
-fn expect_fewer_points(limit: Size, view: View, segment: Segment, tolerances: Tolerances) {
+fn expect_fewer_points(
+  limit: Size,
+  view: View,
+  segment: Segment,
+  tolerances: Tolerances,
+  ink_reach: F64 = 0.0,
+) {
   var stroke = Stroke.new(Start { position: segment.start }, tolerances), count = 0
   expect stroke.add_piece(Piece { shape: segment.shape })
   view.replay(stroke, _ => {
     count += 1
     expect count < limit
-  })
+  }, ink_reach: ink_reach)
 }
 
 test "a deep zoom stays cheap where a slow curve starts far from zero" {
@@ -41,7 +47,7 @@ fn any_offset(edit rng: random.Rng) -> Offset {
   Offset { x: rng.between(-reach, reach), y: rng.between(-reach, reach) }
 }
 
-test "no curve takes many points, whatever the tolerance and the view" (seed: Int) {
+test "no curve takes many points, whatever the tolerance, the view and the ink" (seed: Int) {
   var rng = random.new(seed)
   (size, limit) = each((800.0, 2000), (1e6, 10_000), (1e15, 10_000), (F64.infinity(), 10_000))
 
@@ -63,4 +69,7 @@ test "no curve takes many points, whatever the tolerance and the view" (seed: In
   corner = (way.point() + segment.shape.cubic().at(t)) * step(tolerances.position)
   view = View { width: size, height: size, zoom, left: corner.x, top: corner.y }
   expect_fewer_points(limit, view, segment, tolerances)
+
+  screen = View { ..view, width: 800.0, height: 600.0 }
+  expect_fewer_points(limit, screen, segment, tolerances, ink_reach: size)
 }

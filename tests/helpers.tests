@@ -28,9 +28,14 @@ pub const stroke_c = line(40.0, 2000.0)
 
 pub fn point_of(sample: Sample) -> Point { vec2(sample.x, sample.y) }
 
-pub fn replayed(stroke: Stroke, view: View, until: F64 = F64.infinity()) -> List<Sample> {
+pub fn replayed(
+  stroke: Stroke,
+  view: View,
+  until: F64 = F64.infinity(),
+  ink_reach: F64 = 0.0,
+) -> List<Sample> {
   var samples = List<Sample>()
-  view.replay(stroke, sample => samples.push(sample), until)
+  view.replay(stroke, sample => samples.push(sample), until, ink_reach)
   samples
 }
 

@@ -153,7 +153,7 @@ fn distance_to_curves(point: Point, stroke: Stroke) -> F64 {
 
 // Checks that the edge of the ink is in the right place, as seen from each corner of the screen.
 fn check_wide_ink(stroke: Stroke, view: View, ink_reach: F64) {
-  points = replayed(stroke, view)
+  points = replayed(stroke, view, ink_reach: ink_reach)
   for x in [0.0, view.width] {
     for y in [0.0, view.height] {
       pixel = vec2(x, y)
@@ -181,4 +181,12 @@ test "ink of any width has its edge in the right place, on any side of the scree
   corner = point_on(curves[rng.below(curves.size)], rng.float())
     + vec2(angle.cos(), angle.sin()) * ((ink_reach - 1000.0) / zoom)
   check_wide_ink(stroke, View { ..screen, zoom, left: corner.x, top: corner.y }, ink_reach)
+}
+
+test "a reach that isn't above zero changes nothing" {
+  view = View { ..screen, zoom: each(1.0, 4000.0, 1e9), top: 50.25 }
+  var points = List<Sample>()
+  view.replay(circle(), point => points.push(point))
+  expect replayed(circle(), view, ink_reach: each(0.0, -500.0, -F64.infinity(), F64.nan()))
+    == points
 }

@@ -37,7 +37,7 @@ fn show(strokes: [Stroke]) {
     view.replay(stroke, point => Console.print("{point.x}"))
 
     var points = List<Sample>()
-    view.replay(stroke, point => points.push(point), until: 100.0)
+    view.replay(stroke, point => points.push(point), until: 100.0, ink_reach: 2000.0)
     Console.print("{points.size}")
   }
 
