@@ -2,7 +2,7 @@ import codec
 import random
 import vectors { Vec2, vec2 }
 
-import penstroke { Curve, Options, Sample, Stroke, View }
+import penstroke { Curve, Encoder, Options, Sample, Stroke, View }
 
 import ../src/corners { Detector }
 
@@ -37,6 +37,29 @@ pub fn replayed(
   var samples = List<Sample>()
   view.replay(stroke, sample => samples.push(sample), until, ink_reach)
   samples
+}
+
+pub fn stroke_along(count: Size, path: fn(F64) -> Point) -> List<Sample> {
+  List.filled_by(count, i => {
+    Point { x, y } = path(F64(i))
+    Sample { x, y, pressure: 0.5, time: 4.0 * F64(i) }
+  })
+}
+
+pub fn curves_of(samples: List<Sample>, options: Options = Options {}) -> List<Curve> {
+  penstroke.decode(penstroke.encode([samples], options))[0].curves()
+}
+
+// The curves of one stroke that's flushed after each batch of its samples.
+pub fn flushed_curves(batches: [[Sample]], options: Options = Options {}) -> List<Curve> {
+  var encoder = Encoder.new(options), bytes = List<u8>()
+  for batch in batches {
+    for sample in batch { encoder.add(sample, edit bytes) }
+    encoder.flush(edit bytes)
+  }
+
+  encoder.lift(edit bytes)
+  penstroke.decode(bytes)[0].curves()
 }
 
 // De Casteljau's construction, which the package doesn't use.

@@ -3,28 +3,12 @@ import math { pi }
 import random
 import vectors { vec2 }
 
-import penstroke { Curve, Encoder, Options, Sample }
+import penstroke { Curve, Options, Sample }
 
 import ../demo/sketch
-import ./helpers { Point, corners_of }
+import ./helpers { Point, corners_of, curves_of, flushed_curves, stroke_along }
 
 const step = 0.25
-
-fn curves_of(samples: List<Sample>, options: Options = Options {}) -> List<Curve> {
-  penstroke.decode(penstroke.encode([samples], options))[0].curves()
-}
-
-// The curves of one stroke that's flushed after each batch of its samples.
-fn flushed_curves(batches: [[Sample]], options: Options = Options {}) -> List<Curve> {
-  var encoder = Encoder.new(options), bytes = List<u8>()
-  for batch in batches {
-    for sample in batch { encoder.add(sample, edit bytes) }
-    encoder.flush(edit bytes)
-  }
-
-  encoder.lift(edit bytes)
-  penstroke.decode(bytes)[0].curves()
-}
 
 // A cubic's control point may be half a step to one side, and a line may turn by 1 in 20.
 fn is_smooth(before: Curve, after: Curve) -> Bool {
@@ -41,13 +25,6 @@ fn kinks(curves: [Curve]) -> List<Point> {
   }
 
   found
-}
-
-fn stroke_along(count: Size, path: fn(F64) -> Point) -> List<Sample> {
-  List.filled_by(count, i => {
-    Point { x, y } = path(F64(i))
-    Sample { x, y, pressure: 0.5, time: 4.0 * F64(i) }
-  })
 }
 
 test "a circle and a wave have no kinks, whether the window or the tolerance ends their curves" {
