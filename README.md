@@ -35,6 +35,19 @@ The demo syncs a sketch over a connection that keeps dropping, and draws what ar
 
     stet build demo/main.stet -o tmp/demo && tmp/demo > tmp/sketch.svg
 
+## Corners
+A turn of more than `corner_degrees`, within four tolerances of a point, is a corner. The point may be between two samples, and then a curve ends at a sample beside it. Samples can't always tell a corner from a tight bend, so the rule has limits. These are for the default options, and the distances scale with the position tolerance.
+
+| Tremor, from the pen's path | Kept as a corner | Not a corner |
+|-|-|-|
+| None | 52 degrees or more | 48 or less |
+| Up to 0.15 pixels | 70 or more | 30 or less |
+| Up to 0.25 pixels | 90 or more | 15 or less |
+
+- **Speed.** That holds up to 4 pixels a sample. A faster pen's corner may be found only if one sample turns by enough alone.
+- **Tight bends.** One may count as a corner if its radius is under 5 pixels, or under 3.5 times the distance between samples.
+- **Ends.** Each leg has to run on for 2 pixels past the sample that's beside the tip.
+
 ## Wide ink
 A replay follows the curves closely on the screen, and as far beyond it as the screen's longer side. Further out it takes short cuts, so that a deep zoom stays cheap. Ink that reaches further than that from its middle could then be misplaced, or vanish. If yours does, say how many pixels it reaches, as in `view.replay(stroke, visit, ink_reach: 2600.0)`. Within that distance of the screen, the replay is then as exact as on a view that's so much larger, and may take as many points. A number that isn't above zero changes nothing.
 
@@ -130,7 +143,7 @@ Positions, pressures and times are stored in *steps* of half their tolerance, an
 - Each sample has a place on its finished stroke where the position, the pressure and the time are all within their tolerances. Those places never turn back, and run from the stroke's start to its end. Where a pressure or a time changes without the pen moving, that one place has every value on the way.
 - A light touch is never erased. If a sample's pressure is above zero, so is the control point of pressure before it, or the one after.
 - A stroke of one sample is a dot. So is any that stays within 63/64 of the tolerance of its rounded start, however long it lasts and however it shakes.
-- Each corner that's detected, rounded to the nearest step, is a curve's endpoint. Detecting them is only tested, and some are missed (see REVIEWS.md).
+- Each corner that's detected, rounded to the nearest step, is a curve's endpoint. Detecting them is only tested, within the limits under Corners.
 - `add`, `flush` and `lift` only append to your bytes. Between calls, fewer samples than `window` are held back, and the bytes so far have curves for all the others, with their pressures and times. Opening those bytes keeps them all.
 - `decode` accepts whatever `encode` returns, and gives the same strokes in the same order, within the same tolerances.
 
@@ -178,7 +191,7 @@ The fitter measures each rounded curve that it tries, and takes it only if it pa
 - The eraser finds every visible, finished stroke within its radius, and none that's half a tolerance further. It's compared with a plain version on scribbles, and tried on curves, tolerances, moves and radii of all sizes.
 - The ink stays near the line between each two samples: within two tolerances, or one plus a quarter of their distance if that's more.
 - Decoded curves share a direction where they meet away from a corner, whenever the fitter finds such a curve.
-- The corner detector agrees with a plain version.
+- The corner detector agrees with a plain version, and keeps to the limits under Corners on random turns and bends.
 - A replay is within a tenth of a pixel of the curves, at zooms from 10^-6 to 10^11 near zero, and at 10^6 near the edge of the range. So is what's within `ink_reach` of the screen. It stops at the time that it's given. Its numbers are finite, even for damaged bytes.
 - Whatever the zoom and the tolerance, a curve's shape takes fewer than 2,000 points on an ordinary screen, and 20,000 on a `View` of any size.
 - Handwriting sheds most of its samples, and bytes from the first release still mean the same.

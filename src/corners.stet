@@ -1,11 +1,18 @@
 // Finds the corners of a stroke as its samples arrive.
 //
-// Samples are first thinned to marks that are at least a step apart, so that a pen that slows down
-// or rests in a corner looks like one that doesn't. A mark has two arms, which follow the path back
-// and forward to the first marks that are arm_length along it. An arm's direction is the way from
-// one of its ends to the other, divided by the length of its path, and the mark's sharpness is how
-// much the two directions differ. An arm that folds over a tip has a short direction, so where the
-// pen turns straight back, the tip itself is the sharpest mark.
+// Samples are first thinned to marks. The pen drags a point behind it on a leash, and a sample is a
+// mark if it pulls that point by a step or more. So a pen that slows down, rests or trembles looks
+// like one that doesn't.
+//
+// A mark has two arms, which follow the path back and forward to the first marks that are
+// arm_length along it. An arm's direction is the way from one of its ends to the other, divided by
+// the length of its path, and the mark's sharpness is how much the two directions differ. An arm
+// that folds over a tip has a short direction, so where the pen turns straight back, the tip itself
+// is the sharpest mark.
+//
+// A tip that falls between two marks splits its turn between them. So two neighbors are measured as
+// one too, by the first's backward arm and the second's forward arm, if they're at most two arms
+// apart. That turn counts for the sharper of them, if it has at least half of what's needed itself.
 //
 // A corner is a mark that's sharp enough, and the sharpest of those inside its arms. The first one
 // wins a tie. A mark that's too near an end of the stroke to have both arms isn't a corner, and
@@ -18,6 +25,7 @@ import vectors { vec2 }
 import ./units { Point, steps_per_tolerance }
 
 const mark_spacing = 1.0
+const leash = steps_per_tolerance
 
 // A shorter arm would take noise for a corner, and a longer one the loop of a small letter.
 const arm_length = 4.0 * steps_per_tolerance
@@ -31,11 +39,14 @@ const ring_size = 32
 
 pub const max_stroke_samples = 1 << 56
 
+// Whether a mark is sharp enough. Once it's measured, it can only be open until the next one is.
+type Verdict = ruled_out | open | sharp
+
 type Mark {
   point: Point = vec2(0.0, 0.0),
-  sample: Size = 0,            // Its sample's number in the stroke.
-  along: F64 = 0.0,            // The length of the path up to here.
-  is_candidate: Bool = false,  // It has a backward arm, and the caller hasn't ruled it out.
+  sample: Size = 0,  // Its sample's number in the stroke.
+  along: F64 = 0.0,  // The length of the path up to here.
+  verdict: Verdict = :ruled_out,
   // The square of the difference, which is 2 - 2 cos(turn) for straight arms.
   sharpness: F64 = 0.0,
   arm_start: Size = 0,  // The numbers of the marks at the ends of its arms.
@@ -48,10 +59,12 @@ pub type Detector {
   min_sharpness: F64,
   ring: [Mark; ring_size] = [Mark {}; ring_size],
   pub readonly samples: Size = 0,
+  dragged: Point = vec2(0.0, 0.0),
   added: Size = 0,
   measured: Size = 0,
   pub readonly judged: Size = 0,
   arm_start: Size = 0,
+  last_arriving: Point? = none,  // The backward arm of the last mark that was measured.
   pub readonly has_ended: Bool = false,
 
   // The corners that have been reported in this stroke.
@@ -84,7 +97,7 @@ pub spec fn Detector.has_narrowed(self, before: Detector) -> Bool {
 
 // Whether every corner that's known has been reported.
 pub spec fn Detector.has_reported_all(self) -> Bool {
-  @judged == @measured or (not @has_ended and @ring[slot(@judged)].arm_end > @measured)
+  @judged == @measured or (not @has_ended and @is_waiting(@judged))
 }
 
 pub spec fn Detector.has_short_arms(self) -> Bool { @added - @measured <= max_arm_marks }
@@ -110,14 +123,17 @@ pub fn Detector.add(edit self, point: Point, is_ruled_out: Bool) {
   @samples += 1
   var along = 0.0
   if @added > 0 {
+    pull = point - @dragged
+    if pull.length_squared() < (leash + mark_spacing) * (leash + mark_spacing) { return }
+    @dragged = point - pull / pull.length_squared().sqrt() * leash
     last = @ring[slot(@added - 1)]
-    gap_squared = (point - last.point).length_squared()
-    if gap_squared < mark_spacing * mark_spacing { return }
-    along = last.along + gap_squared.sqrt()
+    along = last.along + (point - last.point).length_squared().sqrt()
+  } else {
+    @dragged = point
   }
 
-  is_candidate = along >= arm_length and not is_ruled_out
-  @ring[slot(@added)] = Mark { point, sample, along, is_candidate }
+  verdict: Verdict = if along >= arm_length and not is_ruled_out { :open } else { :ruled_out }
+  @ring[slot(@added)] = Mark { point, sample, along, verdict }
   @added += 1
   while @is_next_arm_complete(along) {
     decreases @added - @measured
@@ -167,10 +183,9 @@ pub fn Detector.next_corner(edit self) -> Size? {
   while @judged < @measured {
     number = @judged
     mark = @ring[slot(number)]
-    is_sharp = @may_be_corner(number)
-    if is_sharp and mark.arm_end > @measured and not @has_ended { return none }
+    if not @has_ended and @is_waiting(number) { return none }
     @judged += 1
-    if is_sharp and @is_sharpest(number) {
+    if mark.verdict == :sharp and @is_sharpest(number) {
       @found = proof_only(@found + [mark.sample])
       return mark.sample
     }
@@ -193,9 +208,16 @@ pub fn Detector.first_undecided_after(self, sample: Size) -> Size? {
   none
 }
 
-fn Detector.may_be_corner(self, number: Int) -> Bool {
+fn Detector.may_be_corner(self, number: Int) -> Bool { @ring[slot(number)].verdict != :ruled_out }
+
+// Whether a measured mark can't be judged until more have been measured.
+fn Detector.is_waiting(self, number: Size) -> Bool {
   mark = @ring[slot(number)]
-  mark.is_candidate and (number >= @measured or mark.sharpness > @min_sharpness)
+  match mark.verdict {
+    :ruled_out => false
+    :open => number + 1 == @measured
+    :sharp => mark.arm_end > @measured
+  }
 }
 
 // The newest mark is the end of this one's forward arm.
@@ -207,12 +229,13 @@ fn Detector.measure_next(edit self) {
 
   number = @measured
   @measured += 1
-  Mark { point, along, is_candidate, .. } = @ring[slot(number)]
+  Mark { point, along, verdict, .. } = @ring[slot(number)]
   while @arm_start < number and along - @ring[slot(@arm_start + 1)].along >= arm_length {
     @arm_start += 1
   }
 
-  if not is_candidate { return }
+  last_arriving = @last_arriving.take()
+  if verdict == :ruled_out { return }
   before = @ring[slot(@arm_start)]
   after = @ring[slot(@added - 1)]
   arriving = (point - before.point) / (along - before.along)
@@ -221,6 +244,25 @@ fn Detector.measure_next(edit self) {
   mark.sharpness = (leaving - arriving).length_squared()
   mark.arm_start = @arm_start
   mark.arm_end = @added - 1
+  if mark.sharpness > @min_sharpness {
+    mark.verdict = :sharp
+  } else if mark.sharpness <= @min_sharpness / 4.0 {
+    mark.verdict = :ruled_out
+  }
+
+  @last_arriving = arriving
+  if last_arriving is some(way) { @measure_pair(number, (leaving - way).length_squared()) }
+}
+
+// Takes the sharpness of a mark and the one before it together, which settles the earlier one.
+inline fn Detector.measure_pair(edit self, number: Size, sharpness: F64) {
+  (first, second) = (slot(number - 1), slot(number))
+  if sharpness > @min_sharpness and @ring[second].along - @ring[first].along <= 2.0 * arm_length {
+    sharper = if @ring[second].sharpness > @ring[first].sharpness { second } else { first }
+    if @ring[sharper].verdict == :open { @ring[sharper].verdict = :sharp }
+  }
+
+  if @ring[first].verdict == :open { @ring[first].verdict = :ruled_out }
 }
 
 fn Detector.is_sharpest(self, number: Int) -> Bool {

@@ -21,32 +21,48 @@ fn corners_of(points: [Point], min_degrees: F64 = 50.0, ruled_out: Size = 0) -> 
   corners
 }
 
+// How much one mark's backward arm differs from another's forward arm, if both have arms.
+fn turn_between(arms: [(Point, Point)?], first: Int, last: Int) -> F64 {
+  if first < 0 or last >= arms.size { return 0.0 }
+  (arriving, _) = arms[first] else return 0.0
+  (_, leaving) = arms[last] else return 0.0
+  (leaving - arriving).length()
+}
+
 // Follows the description at the top of corners.stet, with the whole stroke at hand.
 fn plain_corners(points: [Point], ruled_out: Size) -> List<Int> {
-  var marks: List<Int> = [0], along: List<F64> = [0.0]
+  var marks: List<Int> = [0], along: List<F64> = [0.0], dragged = points[0]
   for number, point in points {
-    gap = (point - points[marks[marks.size - 1]]).length_squared().sqrt()
-    if gap < 1.0 { continue }
+    distance = (point - dragged).length()
+    if distance < 3.0 { continue }
+    dragged = point.mix(dragged, 2.0 / distance)
+    along.push(along[along.size - 1] + (point - points[marks[marks.size - 1]]).length())
     marks.push(number)
-    along.push(along[along.size - 1] + gap)
   }
 
-  sharpness = List.filled_by(marks.size, i => {
-    if marks[i] < ruled_out { return 0.0 }
-    a = along.find_last_where(there => along[i] - there >= 8.0) else return 0.0
-    b = along.find_where(there => there - along[i] >= 8.0) else return 0.0
+  arms: List<(Point, Point)?> = List.filled_by(marks.size, i => {
+    if marks[i] < ruled_out { return none }
+    a = try along.find_last_where(there => along[i] - there >= 8.0)
+    b = try along.find_where(there => there - along[i] >= 8.0)
     arriving = (points[marks[i]] - points[marks[a]]) / (along[i] - along[a])
-    leaving = (points[marks[b]] - points[marks[i]]) / (along[b] - along[i])
-    (leaving - arriving).length_squared()
+    (arriving, (points[marks[b]] - points[marks[i]]) / (along[b] - along[i]))
   })
 
+  enough = 2.0 * F64(25).to_radians().sin()
+  sharpness = List.filled_by(marks.size, i => turn_between(arms, i, i))
   var corners = List<Int>()
   for i, own in sharpness {
     is_sharpest = marks.size.all_below(j => {
       (along[j] - along[i]).abs() >= 8.0 or sharpness[j] < own or (sharpness[j] == own and j >= i)
     })
 
-    if is_sharpest and own.sqrt() > 2.0 * F64(25).to_radians().sin() { corners.push(marks[i]) }
+    is_sharp = [i - 1, i, i + 1].any(j => {
+      turn_between(arms, min(i, j), max(i, j)) > enough
+        and (along[j] - along[i]).abs() <= 16.0
+        and (sharpness[j] < own or (sharpness[j] == own and j >= i))
+    })
+
+    if is_sharpest and is_sharp and own > enough / 2.0 { corners.push(marks[i]) }
   }
 
   corners
