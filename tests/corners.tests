@@ -5,7 +5,7 @@ import vectors { vec2 }
 
 import penstroke { Curve, Options, Sample }
 
-import ./helpers { Point, corners_of, curves_of, stroke_along }
+import ./helpers { Point, corners_of, curves_of, flushed_curves, stroke_along }
 
 fn polar(length: F64, angle: F64) -> Point { vec2(angle.cos(), angle.sin()) * length }
 
@@ -45,6 +45,12 @@ test "a brisk loop and a trembling line have no corners" {
   small_loop = stroke_along(22, i => polar(10.0, 0.3 * i))
   line = stroke_along(401, i => vec2(0.05 * (i - 200.0), 0.0) + polar(0.15, 3.0 * (i - 200.0)))
   expect corners_of(each(small_loop, line), Options {}) == []
+}
+
+test "a right angle is kept wherever a flush falls" {
+  samples = stroke_along(101, i => right_angle(0.3 * (i - 50.0)))
+  count = each(1..=101)
+  expect has_end_at_tip(flushed_curves([samples[..count], samples[count..]]), 1.0)
 }
 
 // From 0.02 to 4 pixels a sample.

@@ -62,6 +62,24 @@ pub fn flushed_curves(batches: [[Sample]], options: Options = Options {}) -> Lis
   penstroke.decode(bytes)[0].curves()
 }
 
+// The most degrees by which the ink turns where two curves meet.
+pub fn sharpest_joint(curves: [Curve]) -> F64 {
+  var sharpest = 0.0
+  for i in 1..curves.size {
+    (before, after) = (curves[i - 1], curves[i])
+    back = way_from(before.end, [before.second_control, before.first_control, before.start])
+    onward = way_from(after.start, [after.first_control, after.second_control, after.end])
+    sharpest = max(sharpest, back.cross(onward).abs().atan2(-back.dot(onward)).to_degrees())
+  }
+
+  sharpest
+}
+
+// A control point may be on its curve's end, and then the next one gives the direction.
+fn way_from(end: Point, others: [Point]) -> Point {
+  (others.first_where(other => other != end) else panic("a curve moves")) - end
+}
+
 // De Casteljau's construction, which the package doesn't use.
 pub fn point_on(curve: Curve, t: F64) -> Point {
   a = curve.start.mix(curve.first_control, t)

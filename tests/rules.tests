@@ -6,6 +6,7 @@ import vectors { vec2 }
 import penstroke { Decoder, Encoder, Options, Sample, Stroke, Tolerances, View, decode }
 
 import ./helpers { corners_of, distance_to_line, point_of, replayed, scribble }
+import ./helpers { sharpest_joint, stroke_along }
 
 // The part of a line between two shares of its length. It's empty if low is above high.
 data Interval { low: F64, high: F64 }
@@ -206,6 +207,15 @@ test "the rules hold for a circle that's flushed after every 24th sample" {
   })
 
   expect check_flushed(circle, 24, Options {}).curves().size <= 120
+}
+
+test "a slow arc that's flushed ten times a second stays smooth" {
+  arc = stroke_along(
+    480,
+    i => vec2(200.0, 200.0) + vec2((0.00375 * i).cos(), (0.00375 * i).sin()) * 80.0,
+  )
+  curves = check_flushed(arc, 24, Options {}).curves()
+  expect curves.size <= 40 and sharpest_joint(curves) <= 20.0
 }
 
 test "a corner is kept when a flush comes before it's known" {
