@@ -5,9 +5,9 @@ import vectors { vec2 }
 
 import penstroke { Curve, Options, Sample }
 
-import ./helpers { Point, corners_of, curves_of, flushed_curves, stroke_along }
-
-fn polar(length: F64, angle: F64) -> Point { vec2(angle.cos(), angle.sin()) * length }
+import ./helpers {
+  Point, corners_of, curves_of, flushed_curves, polar, sharpest_joint, stroke_along,
+}
 
 // Each stroke here has its tip at (0, 0).
 fn has_end_at_tip(curves: [Curve], distance: F64) -> Bool {
@@ -50,7 +50,8 @@ test "a brisk loop and a trembling line have no corners" {
 test "a right angle is kept wherever a flush falls" {
   samples = stroke_along(101, i => right_angle(0.3 * (i - 50.0)))
   count = each(1..=101)
-  expect has_end_at_tip(flushed_curves([samples[..count], samples[count..]]), 1.0)
+  curves = flushed_curves([samples[..count], samples[count..]])
+  expect has_end_at_tip(curves, 1.0) and sharpest_joint(curves) > 50.0
 }
 
 // From 0.02 to 4 pixels a sample.
@@ -89,6 +90,20 @@ test "a plain corner is kept at any speed, wherever its tip falls" (seed: Int) {
   (hand, speed) = (each(Hand.all), any_speed(edit rng))
   degrees = hand.plain_degrees + each(0.0, rng.float()) * (180.0 - hand.plain_degrees)
   check_corner(any_turn(edit rng, degrees, speed, hand.tremor), 1.0 + speed / 2.0)
+}
+
+test "a plain corner is kept however it's flushed" (seed: Int) {
+  var rng = random.new(seed)
+  (hand, speed) = (each(Hand.all), any_speed(edit rng))
+  degrees = hand.plain_degrees + each(0.0, rng.float()) * (180.0 - hand.plain_degrees)
+  samples = any_turn(edit rng, degrees, speed, hand.tremor)
+  distance = 1.0 + speed / 2.0 + 2.0 * hand.tremor
+  for _ in 0..5 {
+    count = rng.between(samples.size / 2, samples.size * 5 / 6)
+    expect has_end_at_tip(flushed_curves([samples[..count], samples[count..]]), distance)
+  }
+
+  expect has_end_at_tip(flushed_curves(samples.chunks(rng.between(1, 30)).list()), distance)
 }
 
 test "a gentle turn is no corner at any speed" (seed: Int) {

@@ -26,6 +26,8 @@ pub const stroke_a = line(0.0, 0.0)
 pub const stroke_b: List<Sample> = [Sample { x: 50.0, y: 20.0, pressure: 0.5, time: 1000.0 }]
 pub const stroke_c = line(40.0, 2000.0)
 
+pub fn polar(length: F64, angle: F64) -> Point { vec2(angle.cos(), angle.sin()) * length }
+
 pub fn point_of(sample: Sample) -> Point { vec2(sample.x, sample.y) }
 
 pub fn replayed(

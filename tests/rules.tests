@@ -6,7 +6,7 @@ import vectors { vec2 }
 import penstroke { Decoder, Encoder, Options, Sample, Stroke, Tolerances, View, decode }
 
 import ./helpers { corners_of, distance_to_line, point_of, replayed, scribble }
-import ./helpers { sharpest_joint, stroke_along }
+import ./helpers { polar, sharpest_joint, stroke_along }
 
 // The part of a line between two shares of its length. It's empty if low is above high.
 data Interval { low: F64, high: F64 }
@@ -206,14 +206,11 @@ test "the rules hold for a circle that's flushed after every 24th sample" {
     Sample { x, y, pressure: 0.5, time: 4.0 * F64(i) }
   })
 
-  expect check_flushed(circle, 24, Options {}).curves().size <= 120
+  expect check_flushed(circle, 24, Options {}).curves().size <= 40
 }
 
 test "a slow arc that's flushed ten times a second stays smooth" {
-  arc = stroke_along(
-    480,
-    i => vec2(200.0, 200.0) + vec2((0.00375 * i).cos(), (0.00375 * i).sin()) * 80.0,
-  )
+  arc = stroke_along(480, i => vec2(200.0, 200.0) + polar(80.0, 0.00375 * i))
   curves = check_flushed(arc, 24, Options {}).curves()
   expect curves.size <= 40 and sharpest_joint(curves) <= 20.0
 }

@@ -6,7 +6,9 @@ import vectors { vec2 }
 import penstroke { Curve, Options, Sample }
 
 import ../demo/sketch
-import ./helpers { Point, corners_of, curves_of, flushed_curves, stroke_along }
+import ./helpers {
+  Point, corners_of, curves_of, flushed_curves, polar, sharpest_joint, stroke_along,
+}
 
 const step = 0.25
 
@@ -70,6 +72,22 @@ test "flushing a circle keeps its heading, even when the window has just been em
   } else {
     expect kinks(curves) == []
   }
+}
+
+test "any arc stays smooth, at about a curve a flush, if the pen goes 3 pixels between them" (
+  seed: Int,
+) {
+  var rng = random.new(seed)
+  (period, tremor) = (rng.between(6, 100), each(0.0, 0.05))
+  speed = 3.0 * F64(8).pow(rng.float()) / F64(period)
+  radius = max(10.0, 4.0 * speed) * F64(100).pow(rng.float())
+  (center, first) = (vec2(rng.float(), rng.float()), 2.0 * pi * rng.float())
+  arc = stroke_along(
+    12 * period,
+    i => center + polar(radius, first + i * speed / radius) + polar(tremor, 3.0 * i),
+  )
+  curves = flushed_curves(arc.chunks(period).list())
+  expect curves.size <= 15 and sharpest_joint(curves) <= 20.0
 }
 
 test "a rest that's flushed adds no curve, and frees the next only if it's in a corner" {
