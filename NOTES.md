@@ -27,8 +27,8 @@ None.
 - Pressure in a rest isn't tied to time. Its peaks are kept in order, but an animation may show them at any time in the rest.
 - A slow pen's curves are prompt. One that moves less than about 25 tolerances in a window gets short curves, which keep the tolerance but can meet at any angle.
 - Positions, pressures and times are stored in steps of half their tolerance.
-- A tap that trembles is still a dot, as long as it stays inside the tolerance of its rounded start.
-- A turn within four tolerances of either end of a stroke isn't a corner, and nor is any before the pen has left its start.
+- A tap that trembles is still a dot, as long as it stays within 63/64 of the tolerance of its rounded start.
+- A turn within four tolerances of either end of a stroke isn't a corner, unless a flush made it one, and nor is any before the pen has left its start.
 - A curve keeps the direction of the one before only if that one's last handle, or its line, is at least three steps long. A straight line may join at an angle of 1 in 20.
 - Lifting a pen that's already up does nothing, but `encode` refuses a stroke with no samples.
 - Times may repeat within a stroke, and may go back between strokes.
@@ -37,8 +37,8 @@ None.
 - After damaged bytes, a decoder keeps what it had and refuses everything more.
 - A stroke that's finished by reopening keeps just what its saved bytes had. The samples that had no curve yet are lost, so rules 1, 3 and 4 don't cover those. Just after a flush, there are none.
 - A flush is never refused, and leaves the pen down. It emits and changes nothing if the pen is up, or if no sample has been accepted since the last flush. Nor does it after a stroke's first sample, which `add` emits at once.
-- A flush doesn't change which samples are corners, or whether a stroke is a tap. It ends a curve at each of the last few samples that may yet turn out to be a corner. Those curves are short, so they may meet at an angle.
-- Flushing a pen that has stayed within the tolerance of the ink's end adds only pressure and time, unless a sample may be a corner.
+- A flush doesn't change whether a stroke is a tap, but may change which samples near it are corners. A turn that it cuts short is a corner at four fifths of `corner_degrees`, or at half if the samples are 4 to 8 tolerances apart, even if the stroke then ends.
+- Flushing a pen that has stayed within the tolerance of the ink's end adds only pressure and time, unless the flush finds a corner.
 - `held_samples` is 1 after a flush with the pen down. That sample has been sent, and is kept for the next curve to start from.
 - A flush changes no refusal but one. The limit on a stroke's length is the format's, and counts the curves that have been emitted, so a flushed stroke may reach it at another sample (rule 8).
 - Bytes that stop right after the header open as a drawing with no strokes, and with the header's tolerances. `decode` calls them cut short until a stroke follows.

@@ -31,7 +31,7 @@ fn main() {
 
 `encode(strokes)` and `decode(bytes)` do a whole drawing at once, and `stroke.curves()` gives the Bézier curves themselves. `decoder.strokes` includes a stroke that's still arriving, whose `is_finished` is false.
 
-The demo syncs a sketch over a connection that keeps dropping, and draws what arrived. Its 1,660 samples become 39 curves in 622 bytes.
+The demo syncs a sketch over a connection that keeps dropping, and draws what arrived. Its 1,660 samples become 40 curves in 665 bytes.
 
     stet build demo/main.stet -o tmp/demo && tmp/demo > tmp/sketch.svg
 
@@ -46,6 +46,7 @@ A turn of more than `corner_degrees`, within four tolerances of a point, is a co
 
 - **Speed.** That holds up to 4 pixels a sample. A faster pen's corner may be found only if one sample turns by enough alone.
 - **Tight bends.** One may count as a corner if its radius is under 5 pixels, or under 3.5 times the distance between samples.
+- **Place.** A curve ends within about a pixel of the tip, plus half the distance between samples. With a flush nearby, add twice the tremor. For the shakiest hand, about one flushed corner in 100,000 is further out.
 - **Ends.** Each leg has to run on for 2 pixels past the sample that's beside the tip.
 
 ## Wide ink
@@ -59,13 +60,17 @@ Flush whenever the far end, or your saved copy, has to catch up:
 - **When the pen pauses,** or before the connection goes, as in a tunnel.
 - **As the app goes to sleep,** and then save the bytes. If it never wakes, `open` finishes the stroke with none of its samples lost.
 
-A flush cuts a curve short, and may add a few tiny ones where it's too soon to tell if there's a corner. So it costs bytes:
+A flush cuts a curve short, so it adds about one curve, and costs bytes:
 
 | Handwriting at 240 Hz | Bytes per sample |
 |-|-:|
-| Never flushed | 0.36 |
-| Flushed ten times a second | 0.81 |
-| Flushed after every sample | 4.27 |
+| Never flushed | 0.38 |
+| Flushed ten times a second | 0.57 |
+| Flushed after every sample | 4.37 |
+
+A smooth line stays smooth if the pen moves at least 6 tolerances from one flush to the next, or to the lift. By default that's 3 pixels, or 30 pixels a second with ten flushes. **A slower pen can still get angled joints,** of up to about 35 degrees at 2 pixels a flush, and of any angle below that. So can one that trembles by more than a tenth of the tolerance. Flush such a pen less often.
+
+A plain corner is kept wherever a flush falls. If the pen has barely turned by then, the corner is where the flush's last curve ends.
 
 ## Reopening and erasing
 Edits travel in the same growing bytes, so the far end just goes on decoding.
@@ -128,10 +133,10 @@ bench/main.stet runs a million samples of each kind, and measures the cost of fl
 
 | Input | Bytes | Encode | Decode |
 |-|-:|-:|-:|
-| Handwriting at 240 Hz | 0.36 | 120 ns | 7 ns |
-| Handwriting at 1,000 Hz | 0.12 | 80 ns | 2 ns |
-| A pen that trembles by more than the tolerance | 0.94 | 1,600 ns | 35 ns |
-| Random points | 5.0 | 230 ns | 75 ns |
+| Handwriting at 240 Hz | 0.38 | 120 ns | 7 ns |
+| Handwriting at 1,000 Hz | 0.13 | 80 ns | 2 ns |
+| A pen that trembles by more than the tolerance | 1.07 | 1,600 ns | 35 ns |
+| Random points | 6.1 | 230 ns | 75 ns |
 
 A move of the eraser takes 0.2 to 0.4 ms on a page of 5,000 handwritten strokes (test/eraser_speed.stet). The slowest single curve known takes about as long. It spans the whole range, and hugs an eraser whose radius is billions of tolerances.
 
@@ -143,7 +148,7 @@ Positions, pressures and times are stored in *steps* of half their tolerance, an
 - Each sample has a place on its finished stroke where the position, the pressure and the time are all within their tolerances. Those places never turn back, and run from the stroke's start to its end. Where a pressure or a time changes without the pen moving, that one place has every value on the way.
 - A light touch is never erased. If a sample's pressure is above zero, so is the control point of pressure before it, or the one after.
 - A stroke of one sample is a dot. So is any that stays within 63/64 of the tolerance of its rounded start, however long it lasts and however it shakes.
-- Each corner that's detected, rounded to the nearest step, is a curve's endpoint. Detecting them is only tested, within the limits under Corners.
+- Each corner that's detected, rounded to the nearest step, is a curve's endpoint, however you flush. Detecting them is only tested, and so is how near the tip a flush puts one.
 - `add`, `flush` and `lift` only append to your bytes. Between calls, fewer samples than `window` are held back, and the bytes so far have curves for all the others, with their pressures and times. Opening those bytes keeps them all.
 - `decode` accepts whatever `encode` returns, and gives the same strokes in the same order, within the same tolerances.
 
@@ -191,7 +196,9 @@ The fitter measures each rounded curve that it tries, and takes it only if it pa
 - The eraser finds every visible, finished stroke within its radius, and none that's half a tolerance further. It's compared with a plain version on scribbles, and tried on curves, tolerances, moves and radii of all sizes.
 - The ink stays near the line between each two samples: within two tolerances, or one plus a quarter of their distance if that's more.
 - Decoded curves share a direction where they meet away from a corner, whenever the fitter finds such a curve.
+- Arcs that are flushed every 3 pixels or more take about a curve for each flush, and no joint turns by over 20 degrees.
 - The corner detector agrees with a plain version, and keeps to the limits under Corners on random turns and bends.
 - A replay is within a tenth of a pixel of the curves, at zooms from 10^-6 to 10^11 near zero, and at 10^6 near the edge of the range. So is what's within `ink_reach` of the screen. It stops at the time that it's given. Its numbers are finite, even for damaged bytes.
 - Whatever the zoom and the tolerance, a curve's shape takes fewer than 2,000 points on an ordinary screen, and 20,000 on a `View` of any size.
+- An app can be released, whichever public calls it makes. test/release.sh releases the two examples above, and an app that makes every call.
 - Handwriting sheds most of its samples, and bytes from the first release still mean the same.

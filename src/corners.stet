@@ -17,6 +17,9 @@
 // A corner is a mark that's sharp enough, and the sharpest of those inside its arms. The first one
 // wins a tie. A mark that's too near an end of the stroke to have both arms isn't a corner, and
 // nor is one that the caller rules out.
+//
+// A flush can't wait for arms to grow. So it settles the marks at which the pen has plainly turned,
+// with the arms that they have, and the sample at which the ink ends stands in for the rest.
 
 must not panic
 
@@ -29,6 +32,12 @@ const leash = steps_per_tolerance
 
 // A shorter arm would take noise for a corner, and a longer one the loop of a small letter.
 const arm_length = 4.0 * steps_per_tolerance
+
+// Marks that are further apart have no point between them that's within an arm of both.
+const max_pair_gap = 2.0 * arm_length
+
+// An arm that a flush cuts short may not show all of a turn, so this share of one is enough.
+const hurried_share = 0.8
 
 // Marks are a step apart, so an arm reaches its length in this many. The count only matters past
 // 2^53 steps, where a float can't tell that the path has grown by one.
@@ -44,8 +53,9 @@ type Verdict = ruled_out | open | sharp
 
 type Mark {
   point: Point = vec2(0.0, 0.0),
-  sample: Size = 0,  // Its sample's number in the stroke.
+  sample: Size = 0,  // The number in the stroke of its sample, or of one that stands in for that.
   along: F64 = 0.0,  // The length of the path up to here.
+  arriving: Point? = none,  // Its backward arm's direction, unless it can't be a corner.
   verdict: Verdict = :ruled_out,
   // The square of the difference, which is 2 - 2 cos(turn) for straight arms.
   sharpness: F64 = 0.0,
@@ -64,7 +74,6 @@ pub type Detector {
   measured: Size = 0,
   pub readonly judged: Size = 0,
   arm_start: Size = 0,
-  last_arriving: Point? = none,  // The backward arm of the last mark that was measured.
   pub readonly has_ended: Bool = false,
 
   // The corners that have been reported in this stroke.
@@ -76,7 +85,7 @@ pub type Detector {
     mark = @ring[slot(number)]
     mark.sample < @samples
       and mark.arm_end <= number + max_arm_marks
-      and every earlier in @judged..number { @ring[slot(earlier)].sample < mark.sample }
+      and every earlier in @judged..number { @ring[slot(earlier)].sample <= mark.sample }
   }
 
 // Whether the sample may yet be reported as a corner.
@@ -132,13 +141,22 @@ pub fn Detector.add(edit self, point: Point, is_ruled_out: Bool) {
     @dragged = point
   }
 
-  verdict: Verdict = if along >= arm_length and not is_ruled_out { :open } else { :ruled_out }
-  @ring[slot(@added)] = Mark { point, sample, along, verdict }
+  while @arm_start + 1 < @added and along - @ring[slot(@arm_start + 1)].along >= arm_length {
+    @arm_start += 1
+  }
+
+  var mark = Mark { point, sample, along, arm_start: @arm_start }
+  if along >= arm_length and not is_ruled_out {
+    mark.arriving = direction(@ring[slot(@arm_start)], mark)
+    mark.verdict = :open
+  }
+
+  @ring[slot(@added)] = mark
   @added += 1
   while @is_next_arm_complete(along) {
     decreases @added - @measured
 
-    @measure_next()
+    @measure_next(mark, @min_sharpness)
   }
 }
 
@@ -155,6 +173,64 @@ pub fn Detector.end_stroke(edit self) {
   claim @has_ended and @has_narrowed(old self)
 
   @has_ended = true
+}
+
+// Measures the marks up to the last whose line the pen, which is at this point, has left. Then
+// next_corner reports any corners among them, without waiting for more samples.
+pub fn Detector.hurry(edit self, point: Point) {
+  claim never panics
+  claim terminates
+  claim @has_narrowed(old self) and @measured >= old @measured
+
+  newest = @ring[slot(@added - 1)]
+  pen = Mark { point, along: newest.along + (point - newest.point).length_squared().sqrt() }
+  var end = @added
+  while end > @measured and not @ring[slot(end - 1)].is_left_by(point) { end -= 1 }
+  enough = @min_sharpness * hurried_share * hurried_share
+  while @measured < end { @measure_next(pen, enough) }
+
+  for number in @judged..@measured {
+    gap = @ring[slot(min(number + 1, @added - 1))].along - @ring[slot(number)].along
+    edit mark = @ring[slot(number)]
+    mark.arm_end = min(mark.arm_end, @measured)
+
+    // A brisk pen's next mark is too far off to stand in, so half a turn is taken for a whole one.
+    is_brisk = arm_length <= gap <= max_pair_gap
+    if mark.verdict == :open and (is_brisk or mark.sharpness > enough) { mark.verdict = :sharp }
+  }
+}
+
+// Whether the point is more than the tolerance from the line that leads straight on from this mark.
+fn Mark.is_left_by(self, point: Point) -> Bool {
+  arriving = @arriving else return false
+  way = point - @point
+  ahead = way.dot(arriving)
+  miss = if ahead > 0.0 { way - arriving * (ahead / arriving.length_squared()) } else { way }
+  miss.length_squared() > steps_per_tolerance * steps_per_tolerance
+}
+
+// If any sample so far turns out to be a corner, this one will be reported in its place.
+pub fn Detector.stand_in(edit self, sample: Size) {
+  proved require sample < @samples
+
+  claim never panics
+  claim terminates
+  claim if (old self).is_ready() { @is_ready() }
+  claim every other in 0..@samples {
+    if @is_undecided(other) {
+      other == sample and any was in 0..@samples { (old self).is_undecided(was) }
+    }
+  }
+
+  prove every number in @judged..@added {
+    if @may_be_corner(number) { @is_undecided(@ring[slot(number)].sample) }
+  }
+
+  for number in @judged..@added {
+    invariant every at in 0..ring_size { @ring[at].verdict == (old @ring)[at].verdict }
+
+    @ring[slot(number)].sample = sample
+  }
 }
 
 pub fn Detector.start_stroke(edit self) {
@@ -175,7 +251,7 @@ pub fn Detector.next_corner(edit self) -> Size? {
     @found == old @found + [corner]
       and corner < @samples
       and (old self).is_undecided(corner)
-      and (every sample in 0..=corner { not @is_undecided(sample) })
+      and (every sample in 0..corner { not @is_undecided(sample) })
   } else {
     @found == old @found and @has_reported_all()
   }
@@ -220,8 +296,8 @@ fn Detector.is_waiting(self, number: Size) -> Bool {
   }
 }
 
-// The newest mark is the end of this one's forward arm.
-fn Detector.measure_next(edit self) {
+// Measures the next mark, whose forward arm ends at `after`, against the sharpness that's needed.
+fn Detector.measure_next(edit self, after: Mark, enough: F64) {
   proved require @measured < @added
 
   claim @measured == old @measured + 1
@@ -229,35 +305,27 @@ fn Detector.measure_next(edit self) {
 
   number = @measured
   @measured += 1
-  Mark { point, along, verdict, .. } = @ring[slot(number)]
-  while @arm_start < number and along - @ring[slot(@arm_start + 1)].along >= arm_length {
-    @arm_start += 1
-  }
-
-  last_arriving = @last_arriving.take()
-  if verdict == :ruled_out { return }
-  before = @ring[slot(@arm_start)]
-  after = @ring[slot(@added - 1)]
-  arriving = (point - before.point) / (along - before.along)
-  leaving = (after.point - point) / (after.along - along)
   edit mark = @ring[slot(number)]
+  if mark.verdict == :ruled_out { return }
+  arriving = mark.arriving else return
+  leaving = direction(mark, after)
   mark.sharpness = (leaving - arriving).length_squared()
-  mark.arm_start = @arm_start
   mark.arm_end = @added - 1
-  if mark.sharpness > @min_sharpness {
+  if mark.sharpness > enough {
     mark.verdict = :sharp
-  } else if mark.sharpness <= @min_sharpness / 4.0 {
+  } else if mark.sharpness <= enough / 4.0 {
     mark.verdict = :ruled_out
   }
 
-  @last_arriving = arriving
-  if last_arriving is some(way) { @measure_pair(number, (leaving - way).length_squared()) }
+  if @ring[slot(number - 1)].arriving is some(way) {
+    @weigh_pair(number, (leaving - way).length_squared() > enough)
+  }
 }
 
-// Takes the sharpness of a mark and the one before it together, which settles the earlier one.
-inline fn Detector.measure_pair(edit self, number: Size, sharpness: F64) {
+// Takes whether a mark and the one before it are sharp together, which settles the earlier one.
+inline fn Detector.weigh_pair(edit self, number: Size, is_sharp: Bool) {
   (first, second) = (slot(number - 1), slot(number))
-  if sharpness > @min_sharpness and @ring[second].along - @ring[first].along <= 2.0 * arm_length {
+  if is_sharp and @ring[second].along - @ring[first].along <= max_pair_gap {
     sharper = if @ring[second].sharpness > @ring[first].sharpness { second } else { first }
     if @ring[sharper].verdict == :open { @ring[sharper].verdict = :sharp }
   }
@@ -274,5 +342,7 @@ fn Detector.is_sharpest(self, number: Int) -> Bool {
 
   true
 }
+
+fn direction(from: Mark, to: Mark) -> Point { (to.point - from.point) / (to.along - from.along) }
 
 fn slot(number: Int) -> Int { number & (ring_size - 1) }

@@ -241,8 +241,9 @@ pub fn Encoder.flush(edit self, edit output: List<u8>) {
     identical(self, old self) and output == old output
   }
 
-  // It's still the same stroke, with the same samples and corners.
-  claim identical(@stroke(), (old self).stroke()) and identical(@detector, old @detector)
+  // It's still the same stroke, with the same samples, and no corner is taken back.
+  claim identical(@stroke(), (old self).stroke())
+    and (old @detector.found).is_prefix_of(@detector.found)
   claim @held_samples() == min(old @held_samples(), 1)
   claim identical(@drawn, old @drawn) and @erased() == (old self).erased()
 
@@ -251,16 +252,12 @@ pub fn Encoder.flush(edit self, edit output: List<u8>) {
 
   if @tracer.unsent() == 0 { return }
 
-  // Bytes can't be taken back, so a curve has to end at each sample that may yet be a corner.
-  while @detector.first_undecided_after(@tracer.first_number) is some(sample) {
-    invariant keeps_corners(@detector, @tracer) and @tracer.has_traced_more(old @tracer)
-    invariant @tracer.readings.size > 0
-    decreases @tracer.readings.size
-
-    @tracer.write_toward(sample)
-  }
-
+  @detector.hurry(@tracer.readings[@tracer.readings.size - 1].point)
+  write_up_to_corners(edit @detector, edit @tracer)
   @tracer.write_all(is_lifted: false)
+
+  // Bytes can't be taken back, so a corner that shows up later has to be where the last curve ends.
+  @detector.stand_in(@tracer.heading_number)
   @tracer.emit(edit output)
 }
 

@@ -11,6 +11,10 @@ import ./units { Point, allowed_error }
 
 const max_rounds = 6
 
+// Over fewer steps than this, the first guess is taken if it fits. The solver would mostly be
+// making up for the rounding of the ends, with a hook that the next curve can't follow.
+const short_path = 64.0
+
 // Between two samples, a curve may bulge by the tolerance, or by this share of their distance.
 const max_bulge = 0.25
 
@@ -154,12 +158,15 @@ fn Fitter.try_line(edit self, span: Span) -> Shape? {
 fn Fitter.try_cubic(edit self, span: Span) -> Shape? {
   claim if result is some(shape) { span.is_covered(shape, @trial_ticks) }
 
-  var cubic = first_guess(span, @solver.load(span.points, span.origin))
+  @solver.load(span.points, span.origin)
+  path_length = span.rough_length()
+  var cubic = first_guess(span, path_length)
   var last_error = F64.infinity()
   for round in 0..max_rounds {
     system = @solver.measure(cubic)
     error = system.worst_error
-    if round > 0 and error <= allowed_error and rounded(cubic, span) is some(shape) {
+    may_take = round > 0 or path_length < short_path
+    if may_take and error <= allowed_error and rounded(cubic, span) is some(shape) {
       if accepts(span, shape, edit @trial_ticks, i => @solver.parameter(i)) { return shape }
     }
 
@@ -213,6 +220,17 @@ inline fn accepts(
   }
 
   true
+}
+
+// It's measured in four straight parts, so that a tremor doesn't add to it.
+fn Span.rough_length(self) -> F64 {
+  last = @points.size - 1
+  var length = 0.0
+  for part in 0..4 {
+    length += (@points[last * (part + 1) / 4] - @points[last * part / 4]).length_squared().sqrt()
+  }
+
+  length
 }
 
 fn first_guess(span: Span, path_length: F64) -> Cubic {

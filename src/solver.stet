@@ -43,8 +43,8 @@ pub type Solver {
 
 pub fn Solver.new() -> Solver { Solver {} }
 
-// Spaces the samples' parameters by distance, and returns the length of their path.
-pub fn Solver.load(edit self, points: [Point], origin: Point) -> F64 {
+// Spaces the samples' parameters by distance.
+pub fn Solver.load(edit self, points: [Point], origin: Point) {
   require 1 <= points.size <= max_samples
 
   @count = points.size
@@ -64,8 +64,6 @@ pub fn Solver.load(edit self, points: [Point], origin: Point) -> F64 {
   for row in 0..=last_row {
     for k in 0..lanes { @t[row][k] *= scale }
   }
-
-  length
 }
 
 pub fn Solver.parameter(self, sample: Int) -> F64 {

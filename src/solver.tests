@@ -4,8 +4,8 @@ const wave = Cubic { first: vec2(30.0, 60.0), second: vec2(80.0, -20.0), end: ve
 // Starts from a straight line, and returns the cubic after six rounds, with its worst error.
 fn solve_wave(count: Size, directions: Directions) -> (Cubic, F64) {
   var solver = Solver.new()
-  _ = solver.load(List.filled(max_samples, vec2(9.0, 9.0)), origin)  // This has to be forgotten.
-  _ = solver.load(List.filled_by(count, i => wave.at(F64(i) / F64(count - 1))), origin)
+  solver.load(List.filled(max_samples, vec2(9.0, 9.0)), origin)  // This has to be forgotten.
+  solver.load(List.filled_by(count, i => wave.at(F64(i) / F64(count - 1))), origin)
 
   var cubic = Cubic { first: wave.end / 3.0, second: wave.end / 1.5, end: wave.end }
   for _ in 0..6 { cubic = solver.measure(cubic).improve(cubic, directions) }

@@ -32,7 +32,7 @@ pub type Tracer {
   // The direction that the next curve should keep, or zero, and the number of the sample at which
   // the ink took it. The sender's heading won't do, since a flush in a rest makes that zero.
   heading: Offset = Offset {},
-  heading_number: Size = 0,
+  pub readonly heading_number: Size = 0,
 
   // Whether the pen has yet to leave the stroke's start.
   pub readonly is_tap: Bool = false,
@@ -51,6 +51,8 @@ pub type Tracer {
       and @inker.place + (@readings.size - 1) * max_curve_ticks <= max_stroke_ticks
       and @reached == @inker.sender.ink().path.end
       and is_resting_at(@reached, @readings[0].point)
+      and @heading_number <= @first_number
+      and @inker.trace.ends.has(@heading_number)
   }
 
   claim if @readings.size > 0 {
@@ -127,6 +129,7 @@ pub inline fn Tracer.hold(edit self, reading: Reading) {
     @first_number = 0
     @reached = Position.nearest(reading.point)
     @heading = Offset {}
+    @heading_number = 0
     @is_tap = true
   }
 

@@ -19,21 +19,28 @@ fn check_corner(samples: List<Sample>, distance: F64) {
   expect corners_of(samples, Options {}).any(corner => corner.length() <= distance)
 }
 
+fn check_with_any_flush(samples: List<Sample>, distance: F64) {
+  check_corner(samples, distance)
+  for count in 1..=samples.size {
+    expect has_end_at_tip(flushed_curves([samples[..count], samples[count..]]), distance)
+  }
+}
+
 fn right_angle(along: F64) -> Point { vec2(min(along, 0.0), max(along, 0.0)) }
 
 test "a brisk right angle is kept when its tip falls between two samples" {
-  check_corner(stroke_along(20, i => right_angle(3.0 * i - 28.5)), 1.5)
+  check_with_any_flush(stroke_along(20, i => right_angle(3.0 * i - 28.5)), 1.5)
 }
 
 test "a slow right angle is kept when the pen trembles" {
-  check_corner(
+  check_with_any_flush(
     stroke_along(401, i => right_angle(0.05 * (i - 200.0)) + polar(0.15, 3.0 * (i - 200.0))),
     1.0,
   )
 }
 
 test "a clean turn of 53 degrees is kept" {
-  check_corner(
+  check_with_any_flush(
     stroke_along(102, i => {
       if i < 51.0 { vec2((i - 51.0) / 5.0, 0.0) } else { vec2(0.12, 0.16) * (i - 51.0) }
     }),

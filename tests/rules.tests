@@ -82,11 +82,22 @@ fn invents_nothing(ink: [Sample], samples: [Sample], slack: F64, value: fn(Sampl
   true
 }
 
-fn keeps_corners(stroke: Stroke, samples: [Sample], options: Options) -> Bool {
+// A flush may change which sample near it counts as a corner, as far as the arms of a corner's
+// neighbor reach. corners.tests checks that plain ones are kept there.
+fn keeps_corners(
+  stroke: Stroke,
+  samples: [Sample],
+  options: Options,
+  flushes: [helpers.Point],
+) -> Bool {
   curves = stroke.curves()
   endpoints = [curves[0].start] + curves.map(curve => curve.end)
   var passed = 0
   for corner in corners_of(samples, options) {
+    if flushes.any(flush => (flush - corner).length() <= 16.0 * options.tolerances.position) {
+      continue
+    }
+
     passed += endpoints[passed..].find(corner) else return false
   }
 
@@ -100,7 +111,12 @@ fn ink_of(stroke: Stroke, options: Options) -> List<Sample> {
   replayed(stroke, view).map(spot => Sample { ..spot, x: spot.x / zoom, y: spot.y / zoom })
 }
 
-fn check_stroke(stroke: Stroke, samples: [Sample], options: Options) {
+fn check_stroke(
+  stroke: Stroke,
+  samples: [Sample],
+  options: Options,
+  flushes: [helpers.Point] = [],
+) {
   Tolerances { position, pressure, time } = options.tolerances
   ink = ink_of(stroke, options)
   expect passes_all(ink, samples, position, pressure, sample => sample.pressure)
@@ -108,7 +124,7 @@ fn check_stroke(stroke: Stroke, samples: [Sample], options: Options) {
   expect stays_close(ink, samples, position)
   expect invents_nothing(ink, samples, pressure, sample => sample.pressure)
   expect invents_nothing(ink, samples, time, sample => sample.time)
-  expect keeps_corners(stroke, samples, options)
+  expect keeps_corners(stroke, samples, options, flushes)
   expect (ink.size - 1).all_below(i => ink[i].time <= ink[i + 1].time)
 }
 
@@ -116,13 +132,15 @@ fn check_stroke(stroke: Stroke, samples: [Sample], options: Options) {
 // the samples so far, at the far end and in a drawing that's reopened there.
 fn check_flushed(samples: [Sample], period: Int, options: Options) -> Stroke {
   var encoder = Encoder.new(options), far_end = Decoder.new(), bytes = List<u8>(), count = 0
+  var flushes = List<helpers.Point>()
   for batch in samples.chunks(period) {
     for sample in batch { encoder.add(sample, edit bytes) }
     count += batch.size
+    flushes.push(point_of(samples[count - 1]))
     encoder.flush(edit bytes)
     far_end.push(bytes[far_end.received..])
     expect far_end.strokes.size == 1 and not far_end.strokes[0].is_finished
-    check_stroke(far_end.strokes[0], samples[..count], options)
+    check_stroke(far_end.strokes[0], samples[..count], options, flushes)
 
     encoder.flush(edit bytes)
     expect bytes.size == far_end.received
@@ -136,7 +154,7 @@ fn check_flushed(samples: [Sample], period: Int, options: Options) -> Stroke {
   encoder.lift(edit bytes)
   strokes = decode(bytes)
   expect strokes.size == 1
-  check_stroke(strokes[0], samples, options)
+  check_stroke(strokes[0], samples, options, flushes)
   strokes[0]
 }
 
@@ -222,8 +240,11 @@ test "a corner is kept when a flush comes before it's known" {
     Sample { x, y, pressure: 0.5, time: 4.0 * F64(i) }
   })
 
-  curves = check_flushed(samples, each(28..50), Options {}).curves()
-  expect curves.any(curve => curve.end == vec2(30.0 * speed, 0.0))
+  // If the flush comes while the pen is still within the tolerance of the tip, that's the corner.
+  period = each(28..50)
+  past_tip = samples[period - 1].y
+  corner = vec2(30.0 * speed, if past_tip <= 0.5 { past_tip } else { 0.0 })
+  expect check_flushed(samples, period, Options {}).curves().any(curve => curve.end == corner)
 }
 
 test "the rules hold when the pen rests in a corner for longer than the window" {
