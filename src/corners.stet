@@ -226,11 +226,7 @@ pub fn Detector.stand_in(edit self, sample: Size) {
     if @may_be_corner(number) { @is_undecided(@ring[slot(number)].sample) }
   }
 
-  for number in @judged..@added {
-    invariant every at in 0..ring_size { @ring[at].verdict == (old @ring)[at].verdict }
-
-    @ring[slot(number)].sample = sample
-  }
+  for number in @judged..@added { @ring[slot(number)].sample = sample }
 }
 
 pub fn Detector.start_stroke(edit self) {

@@ -145,7 +145,6 @@ pub fn Tracer.write_toward(edit self, sample: Size) {
   claim never panics
   claim terminates
   claim @first_number > old @first_number
-  claim @readings.size < old @readings.size
   claim @has_traced_more(old self) and @first_number <= sample and @has_end_at(@first_number)
   claim @first_number + @readings.size == old @first_number + old @readings.size
 
