@@ -37,7 +37,7 @@ None.
 - After damaged bytes, a decoder keeps what it had and refuses everything more.
 - A stroke that's finished by reopening keeps just what its saved bytes had. The samples that had no curve yet are lost, so rules 1, 3 and 4 don't cover those. Just after a flush, there are none.
 - A flush is never refused, and leaves the pen down. It emits and changes nothing if the pen is up, or if no sample has been accepted since the last flush. Nor does it after a stroke's first sample, which `add` emits at once.
-- A flush doesn't change whether a stroke is a tap, but may change which samples near it are corners. A turn that it cuts short is a corner at four fifths of `corner_degrees`, or at half if the samples are 4 to 8 tolerances apart, even if the stroke then ends.
+- A flush doesn't change whether a stroke is a tap, but may change which samples near it are corners. A turn that it cuts short is a corner at four fifths of `corner_degrees`, or at half or a little less if the samples are 4 to 8 tolerances apart, even if the stroke then ends.
 - Flushing a pen that has stayed within the tolerance of the ink's end adds only pressure and time, unless the flush finds a corner.
 - `held_samples` is 1 after a flush with the pen down. That sample has been sent, and is kept for the next curve to start from.
 - A flush changes no refusal but one. The limit on a stroke's length is the format's, and counts the curves that have been emitted, so a flushed stroke may reach it at another sample (rule 8).

@@ -47,7 +47,7 @@ A turn of more than `corner_degrees`, within four tolerances of a point, is a co
 - **Speed.** That holds up to 4 pixels a sample. A faster pen's corner may be found only if one sample turns by enough alone.
 - **Tight bends.** One may count as a corner if its radius is under 5 pixels, or under 3.5 times the distance between samples.
 - **Place.** A curve ends within about a pixel of the tip, plus half the distance between samples. With a flush nearby, add twice the tremor. For the shakiest hand, about one flushed corner in 100,000 is further out.
-- **Ends.** Each leg has to run on for 2 pixels past the sample that's beside the tip.
+- **Ends.** Each leg has to run on for a little over 2 pixels past the sample that's beside the tip.
 
 ## Wide ink
 A replay follows the curves closely on the screen, and as far beyond it as the screen's longer side. Further out it takes short cuts, so that a deep zoom stays cheap. Ink that reaches further than that from its middle could then be misplaced, or vanish. If yours does, say how many pixels it reaches, as in `view.replay(stroke, visit, ink_reach: 2600.0)`. Within that distance of the screen, the replay is then as exact as on a view that's so much larger, and may take as many points. A number that isn't above zero changes nothing.

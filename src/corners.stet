@@ -67,6 +67,7 @@ type Mark {
 // arms, and then judged once the marks inside its arms have been measured.
 pub type Detector {
   min_sharpness: F64,
+  hurried_sharpness: F64,
   ring: [Mark; ring_size] = [Mark {}; ring_size],
   pub readonly samples: Size = 0,
   dragged: Point = vec2(0.0, 0.0),
@@ -115,8 +116,13 @@ pub spec fn Detector.is_ready(self) -> Bool { @has_reported_all() and @has_short
 pub fn Detector.new(min_degrees: F64) -> Detector {
   claim never panics
 
-  Detector { min_sharpness: 2.0 - 2.0 * min_degrees.to_radians().cos() }
+  Detector {
+    min_sharpness: sharpness_of(min_degrees),
+    hurried_sharpness: sharpness_of(hurried_share * min_degrees),
+  }
 }
+
+fn sharpness_of(degrees: F64) -> F64 { 2.0 - 2.0 * degrees.to_radians().cos() }
 
 // Call next_corner until it returns none before adding another sample.
 pub fn Detector.add(edit self, point: Point, is_ruled_out: Bool) {
@@ -186,7 +192,7 @@ pub fn Detector.hurry(edit self, point: Point) {
   pen = Mark { point, along: newest.along + (point - newest.point).length_squared().sqrt() }
   var end = @added
   while end > @measured and not @ring[slot(end - 1)].is_left_by(point) { end -= 1 }
-  enough = @min_sharpness * hurried_share * hurried_share
+  enough = @hurried_sharpness
   while @measured < end { @measure_next(pen, enough) }
 
   for number in @judged..@measured {

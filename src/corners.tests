@@ -86,6 +86,19 @@ test "a gentle turn is a corner only if the angle is set lower" {
   expect corners_of(bend(45.0, 20), min_degrees: 40.0) == [20]
 }
 
+test "a turn that a flush cuts short needs four fifths of the angle" {
+  (min_degrees, share) = (each(50.0, 120.0, 180.0), each(0.78, 0.82))
+  points = bend(share * min_degrees, 10)[..12]
+  var detector = Detector.new(min_degrees)
+  for point in points {
+    detector.add(point, is_ruled_out: false)
+    expect detector.next_corner() is none
+  }
+
+  detector.hurry(points[11])
+  expect detector.next_corner() == if share > 0.8 { 10 } else { none }
+}
+
 test "a pen that rests in a corner makes it only once" {
   points = bend(90.0, 20)
   rest = List.filled_by(1000, i => vec2(0.3 * F64(i).sin(), 0.3 * F64(i).cos()))
