@@ -200,5 +200,5 @@ The fitter measures each rounded curve that it tries, and takes it only if it pa
 - The corner detector agrees with a plain version, and keeps to the limits under Corners on random turns and bends.
 - A replay is within a tenth of a pixel of the curves, at zooms from 10^-6 to 10^11 near zero, and at 10^6 near the edge of the range. So is what's within `ink_reach` of the screen. It stops at the time that it's given. Its numbers are finite, even for damaged bytes.
 - Whatever the zoom and the tolerance, a curve's shape takes fewer than 2,000 points on an ordinary screen, and 20,000 on a `View` of any size.
-- An app can be released, whichever public calls it makes. test/release.sh releases the two examples above, and an app that makes every call.
+- An app can be released, whichever public calls it makes. test/release.sh releases the two examples above, and an app that makes every call. The exception is an app that says `must not panic`, since that check doesn't accept the package's proofs. It can say `must only panic explicitly` instead.
 - Handwriting sheds most of its samples, and bytes from the first release still mean the same.
