@@ -1,15 +1,15 @@
 // Checks the ink that was saved of a stroke that was neither flushed nor lifted.
-import penstroke { Decoder, Encoder, Sample, View, decode }
+import penstroke { Encoder, Sample, View, decode }
 
-import ./helpers { replayed }
+import ./helpers { add_all, replayed, unfinished_stroke }
 
 // Where the replay ends while the stroke is unfinished, and where it does once it's reopened.
 fn tips_of(samples: [Sample]) -> List<Sample> {
-  var encoder = Encoder.new(), far_end = Decoder.new(), bytes = List<u8>()
-  for sample in samples { encoder.add(sample, edit bytes) }
-  far_end.push(bytes)
+  var encoder = Encoder.new(), bytes = List<u8>()
+  add_all(edit encoder, samples, edit bytes)
+  unfinished = unfinished_stroke(bytes)
   _ = Encoder.open(bytes, edit bytes)
-  [far_end.strokes[0], decode(bytes)[0]].map(stroke => {
+  [unfinished, decode(bytes)[0]].map(stroke => {
     replayed(stroke, View { width: 800.0, height: 600.0 }).last() else panic("the stroke has begun")
   })
 }

@@ -3,7 +3,7 @@ import vectors { vec2 }
 
 import penstroke { Decoder, Encoder, Options, Sample, Tolerances, View, decode, encode }
 
-import ./helpers { from_hex, page, replayed, stroke_a, stroke_b, stroke_c }
+import ./helpers { add_and_lift, from_hex, page, replayed, stroke_a, stroke_b, stroke_c }
 
 const view = View { width: 200.0, height: 200.0 }
 
@@ -12,13 +12,6 @@ const coarse = Options { tolerances: Tolerances { position: 5.0 } }
 // Worked by hand: 24 zeros, a one, and 130 or 129 in 31 bits. Then a one, and 1 in seven bits.
 const erase_1 = "0000000501000003"
 const restore_1 = "0000000301000003"
-
-fn draw(edit encoder: Encoder, strokes: [List<Sample>], edit bytes: List<u8>) {
-  for samples in strokes {
-    for sample in samples { encoder.add(sample, edit bytes) }
-    encoder.lift(edit bytes)
-  }
-}
 
 test "an erased stroke keeps its place and its curves, and has no replay" {
   strokes = decode(page() + from_hex(erase_1))
@@ -53,7 +46,7 @@ test "an edit of a stroke that hasn't begun is invalid" {
 
 test "an edit emits its bytes at once, unless it would change nothing" {
   var encoder = Encoder.new(), bytes = List<u8>()
-  draw(edit encoder, [stroke_a, stroke_b, stroke_c], edit bytes)
+  for samples in [stroke_a, stroke_b, stroke_c] { add_and_lift(edit encoder, samples, edit bytes) }
   encoder.restore(1, edit bytes)
   expect bytes == page()
 
@@ -93,7 +86,10 @@ test "a reopened drawing keeps its own tolerances" {
   var encoder = Encoder.open(page()[..size], edit bytes, coarse)
   expect bytes == [] and encoder.stroke_count() == count
 
-  draw(edit encoder, [stroke_a, stroke_b, stroke_c][count..], edit bytes)
+  for samples in [stroke_a, stroke_b, stroke_c][count..] {
+    add_and_lift(edit encoder, samples, edit bytes)
+  }
+
   expect bytes == page()[size..]
 }
 
@@ -102,7 +98,7 @@ test "opening no bytes gives a new encoder" {
   var encoder = Encoder.open([], edit bytes, coarse)
   expect bytes == [] and encoder.stroke_count() == 0
 
-  draw(edit encoder, [stroke_a], edit bytes)
+  add_and_lift(edit encoder, stroke_a, edit bytes)
   expect bytes == encode([stroke_a], coarse)
 }
 
@@ -111,7 +107,7 @@ test "a reopened drawing takes the corner angle and the window from the options"
   bend = stroke_a.map(sample => Sample { ..sample, y: 0.4 * max(sample.x - 47.0, 0.0) })
   var bytes = page()
   var encoder = Encoder.open(bytes, edit bytes, options)
-  draw(edit encoder, [bend], edit bytes)
+  add_and_lift(edit encoder, bend, edit bytes)
   expect decode(bytes)[3] == decode(encode([bend], options))[0]
   expect decode(bytes)[3] != decode(encode([bend]))[0]
 }
@@ -119,7 +115,7 @@ test "a reopened drawing takes the corner angle and the window from the options"
 test "opening finishes a stroke that stopped with the pen down" {
   var bytes = page()[..28] + from_hex("010194020024f8012824f80168044208")
   var encoder = Encoder.open(bytes, edit bytes)
-  draw(edit encoder, [stroke_b], edit bytes)
+  add_and_lift(edit encoder, stroke_b, edit bytes)
 
   strokes = decode(bytes)
   expect strokes.size == 2 and strokes.all(stroke => stroke.is_finished)

@@ -1,23 +1,12 @@
 // Checks flushing from outside.
 import vectors { vec2 }
 
-import penstroke { Decoder, Encoder, Options, Sample, Stroke, View, decode }
+import penstroke { Encoder, Options, Sample, Stroke, View, decode }
 
+import ./helpers { add_all, add_and_flush, add_and_lift, unfinished_stroke }
 import ./helpers { page, point_of, replayed, stroke_a, stroke_b, stroke_c }
 
 const view = View { width: 200.0, height: 200.0 }
-
-fn add_and_flush(edit encoder: Encoder, samples: [Sample], edit bytes: List<u8>) {
-  for sample in samples { encoder.add(sample, edit bytes) }
-  encoder.flush(edit bytes)
-}
-
-fn unfinished_stroke(bytes: [u8]) -> Stroke {
-  var decoder = Decoder.new()
-  decoder.push(bytes)
-  expect decoder.strokes.size == 1 and not decoder.strokes[0].is_finished
-  decoder.strokes[0]
-}
 
 // Whether its replay runs from (0, 0) to within the default tolerances of the sample.
 fn runs_to(stroke: Stroke, sample: Sample) -> Bool {
@@ -45,8 +34,7 @@ test "a stroke goes on after a flush, and keeps the curves that had arrived" {
   var encoder = Encoder.new(), bytes = List<u8>()
   add_and_flush(edit encoder, stroke_a[..51], edit bytes)
   arrived = unfinished_stroke(bytes).curves()
-  for sample in stroke_a[51..] { encoder.add(sample, edit bytes) }
-  encoder.lift(edit bytes)
+  add_and_lift(edit encoder, stroke_a[51..], edit bytes)
 
   strokes = decode(bytes)
   curves = strokes[0].curves()
@@ -71,8 +59,7 @@ test "opening just after a flush loses none of the stroke" {
   var encoder = Encoder.new(), bytes = List<u8>()
   add_and_flush(edit encoder, stroke_a[..51], edit bytes)
   encoder = Encoder.open(bytes, edit bytes)
-  encoder.add(stroke_b[0], edit bytes)
-  encoder.lift(edit bytes)
+  add_and_lift(edit encoder, stroke_b, edit bytes)
 
   strokes = decode(bytes)
   expect strokes.size == 2 and strokes.all(stroke => stroke.is_finished)
@@ -93,11 +80,12 @@ test "a flush sends the pressure and time of a pen that hasn't moved since the l
   expect strokes.size == 1 and strokes[0].is_finished and runs_to(strokes[0], last)
 }
 
-test "a flush sends the pressures and times of samples whose curves have gone already" {
-  var encoder = Encoder.new(Options { window: 2 }), bytes = List<u8>()
+test "a flush has nothing to add when a full window has just been sent" {
+  var encoder = Encoder.new(Options { window: 2 }), bytes = List<u8>(), more = List<u8>()
   last = Sample { x: 10.0, y: 0.0, pressure: 0.9, time: 100.0 }
-  add_and_flush(edit encoder, [stroke_a[0], last], edit bytes)
-  expect runs_to(unfinished_stroke(bytes), last)
+  add_all(edit encoder, [stroke_a[0], last], edit bytes)
+  encoder.flush(edit more)
+  expect more == [] and runs_to(unfinished_stroke(bytes), last)
 }
 
 test "a flush does nothing while the pen is up, or has only just come down" {
@@ -106,8 +94,7 @@ test "a flush does nothing while the pen is up, or has only just come down" {
   for samples in [stroke_a, stroke_b, stroke_c] {
     encoder.add(samples[0], edit bytes)
     if each(false, true) { encoder.flush(edit flushed) }
-    for sample in samples[1..] { encoder.add(sample, edit bytes) }
-    encoder.lift(edit bytes)
+    add_and_lift(edit encoder, samples[1..], edit bytes)
     encoder.flush(edit flushed)
   }
 

@@ -2,7 +2,7 @@ import codec
 import random
 import vectors { Vec2, vec2 }
 
-import penstroke { Curve, Encoder, Options, Sample, Stroke, View }
+import penstroke { Curve, Decoder, Encoder, Options, Sample, Stroke, View }
 
 import ../src/corners { Detector }
 
@@ -48,6 +48,28 @@ pub fn stroke_along(count: Size, path: fn(F64) -> Point) -> List<Sample> {
   })
 }
 
+pub fn add_all(edit encoder: Encoder, samples: [Sample], edit bytes: List<u8>) {
+  for sample in samples { encoder.add(sample, edit bytes) }
+}
+
+pub fn add_and_flush(edit encoder: Encoder, samples: [Sample], edit bytes: List<u8>) {
+  add_all(edit encoder, samples, edit bytes)
+  encoder.flush(edit bytes)
+}
+
+pub fn add_and_lift(edit encoder: Encoder, samples: [Sample], edit bytes: List<u8>) {
+  add_all(edit encoder, samples, edit bytes)
+  encoder.lift(edit bytes)
+}
+
+// The one stroke that a far end has once these bytes have arrived, with the pen still down.
+pub fn unfinished_stroke(bytes: [u8]) -> Stroke {
+  var decoder = Decoder.new()
+  decoder.push(bytes)
+  expect decoder.strokes.size == 1 and not decoder.strokes[0].is_finished
+  decoder.strokes[0]
+}
+
 pub fn curves_of(samples: List<Sample>, options: Options = Options {}) -> List<Curve> {
   penstroke.decode(penstroke.encode([samples], options))[0].curves()
 }
@@ -55,11 +77,7 @@ pub fn curves_of(samples: List<Sample>, options: Options = Options {}) -> List<C
 // The curves of one stroke that's flushed after each batch of its samples.
 pub fn flushed_curves(batches: [[Sample]], options: Options = Options {}) -> List<Curve> {
   var encoder = Encoder.new(options), bytes = List<u8>()
-  for batch in batches {
-    for sample in batch { encoder.add(sample, edit bytes) }
-    encoder.flush(edit bytes)
-  }
-
+  for batch in batches { add_and_flush(edit encoder, batch, edit bytes) }
   encoder.lift(edit bytes)
   penstroke.decode(bytes)[0].curves()
 }

@@ -2,9 +2,11 @@ import math { tau }
 import random
 import vectors { vec2 }
 
-import penstroke { Decoder, Encoder, Sample, Stroke, View }
+import penstroke { Encoder, Sample, Stroke, View }
 
-import ./helpers { Point, distance_to_line, point_of, point_on, replayed }
+import ./helpers {
+  Point, add_all, distance_to_line, point_of, point_on, replayed, unfinished_stroke,
+}
 
 const screen = View { width: 800.0, height: 600.0 }
 
@@ -109,16 +111,13 @@ test "a light touch leaves ink, even if it starts and ends with no pressure" {
 }
 
 test "a steady pen's pressure and time arrive before it's lifted" {
-  var encoder = Encoder.new(), receiver = Decoder.new(), bytes = List<u8>()
-  for i in 0..5000 {
-    encoder.add(
-      Sample { x: 0.1 * F64(i), y: 0.0, pressure: F64(i) / 5000.0, time: 4.0 * F64(i) },
-      edit bytes,
-    )
-  }
+  samples = List.filled_by(5000, i => {
+    Sample { x: 0.1 * F64(i), y: 0.0, pressure: F64(i) / 5000.0, time: 4.0 * F64(i) }
+  })
 
-  receiver.push(bytes)
-  tip = replayed(receiver.strokes[0], screen).last() else panic("the stroke has begun")
+  var encoder = Encoder.new(), bytes = List<u8>()
+  add_all(edit encoder, samples, edit bytes)
+  tip = replayed(unfinished_stroke(bytes), screen).last() else panic("the stroke has begun")
   expect tip.x > 450.0
   expect tip.pressure > 0.9 and tip.time > 18_000.0
 }

@@ -6,7 +6,7 @@ import vectors { vec2 }
 import penstroke { Decoder, Encoder, Options, Sample, Stroke, Tolerances, View, decode }
 
 import ./helpers { corners_of, distance_to_line, point_of, replayed, scribble }
-import ./helpers { polar, sharpest_joint, stroke_along }
+import ./helpers { add_and_flush, polar, sharpest_joint, stroke_along }
 
 // The part of a line between two shares of its length. It's empty if low is above high.
 data Interval { low: F64, high: F64 }
@@ -134,10 +134,9 @@ fn check_flushed(samples: [Sample], period: Int, options: Options) -> Stroke {
   var encoder = Encoder.new(options), far_end = Decoder.new(), bytes = List<u8>(), count = 0
   var flushes = List<helpers.Point>()
   for batch in samples.chunks(period) {
-    for sample in batch { encoder.add(sample, edit bytes) }
+    add_and_flush(edit encoder, batch, edit bytes)
     count += batch.size
     flushes.push(point_of(samples[count - 1]))
-    encoder.flush(edit bytes)
     far_end.push(bytes[far_end.received..])
     expect far_end.strokes.size == 1 and not far_end.strokes[0].is_finished
     check_stroke(far_end.strokes[0], samples[..count], options, flushes)

@@ -3,7 +3,7 @@ import random
 
 import penstroke { Damaged, Decoder, Encoder, Options, Tolerances, View, decode, encode }
 
-import ./helpers { page, replayed, scribble }
+import ./helpers { add_and_lift, page, replayed, scribble }
 
 const view = View { width: 800.0, height: 600.0 }
 
@@ -117,13 +117,9 @@ test "reopening between strokes gives the same bytes as never closing" (seed: In
   var steady = Encoder.new(options), expected = List<u8>(), bytes = List<u8>()
   for count in 1..=6 {
     var reopened = Encoder.open(bytes, edit bytes, options)
-    for sample in scribble(edit rng, rng.between(1, [3, 20, 150][rng.below(3)])) {
-      steady.add(sample, edit expected)
-      reopened.add(sample, edit bytes)
-    }
-
-    steady.lift(edit expected)
-    reopened.lift(edit bytes)
+    samples = scribble(edit rng, rng.between(1, [3, 20, 150][rng.below(3)]))
+    add_and_lift(edit steady, samples, edit expected)
+    add_and_lift(edit reopened, samples, edit bytes)
 
     (erased, restored) = (rng.below(count), rng.below(count))
     steady.erase(erased, edit expected)
