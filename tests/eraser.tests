@@ -6,7 +6,7 @@ import penstroke {
   Decoder, Encoder, Options, Point, Sample, Stroke, Tolerances, decode, encode, touched_strokes,
 }
 
-import ./helpers { page, point_of, point_on, scribble }
+import ./helpers { distance_to_line, page, point_of, point_on, scribble }
 
 test "a move finds the strokes that it crosses" {
   strokes = decode(page())
@@ -85,12 +85,6 @@ test "a radius may be as large as floats allow" {
     == []
 }
 
-fn distance_to(point: Point, from: Point, to: Point) -> F64 {
-  if (point - from).dot(to - from) <= 0.0 { return (point - from).length() }
-  if (point - to).dot(to - from) >= 0.0 { return (point - to).length() }
-  (point - from).cross(to - from).abs() / (to - from).length()
-}
-
 // Whether the line through a and b passes between c and d.
 fn separates(a: Point, b: Point, c: Point, d: Point) -> Bool {
   (b - a).cross(c - a) * (b - a).cross(d - a) < 0.0
@@ -110,8 +104,8 @@ fn distance_between(stroke: Stroke, from: Point, to: Point) -> (F64, F64) {
     for i in 0..lines {
       (a, b) = (point_on(curve, F64(i) / F64(lines)), point_on(curve, F64(i + 1) / F64(lines)))
       if separates(a, b, from, to) and separates(from, to, a, b) { nearest = 0.0 }
-      nearest = min(nearest, min(distance_to(a, from, to), distance_to(b, from, to)))
-      nearest = min(nearest, min(distance_to(from, a, b), distance_to(to, a, b)))
+      nearest = min(nearest, min(distance_to_line(a, from, to), distance_to_line(b, from, to)))
+      nearest = min(nearest, min(distance_to_line(from, a, b), distance_to_line(to, a, b)))
     }
   }
 

@@ -2,7 +2,7 @@ import codec
 import random
 import vectors { Vec2, vec2 }
 
-import penstroke { Curve, Decoder, Encoder, Options, Sample, Stroke, View }
+import penstroke { Curve, Decoder, Encoder, Options, Sample, Stroke, Tolerances, View }
 
 import ../src/corners { Detector }
 
@@ -82,17 +82,20 @@ pub fn flushed_curves(batches: [[Sample]], options: Options = Options {}) -> Lis
   penstroke.decode(bytes)[0].curves()
 }
 
-// The most degrees by which the ink turns where two curves meet.
-pub fn sharpest_joint(curves: [Curve]) -> F64 {
-  var sharpest = 0.0
-  for i in 1..curves.size {
-    (before, after) = (curves[i - 1], curves[i])
-    back = way_from(before.end, [before.second_control, before.first_control, before.start])
-    onward = way_from(after.start, [after.first_control, after.second_control, after.end])
-    sharpest = max(sharpest, back.cross(onward).abs().atan2(-back.dot(onward)).to_degrees())
-  }
+// Where two curves meet, with the directions in which the ink arrives and leaves.
+data Joint { point: Point, arriving: Point, leaving: Point, has_both_handles: Bool }
 
-  sharpest
+fn joints(curves: [Curve]) -> List<Joint> {
+  List.filled_by(curves.size - 1, i => {
+    (before, after) = (curves[i], curves[i + 1])
+    point = after.start
+    Joint {
+      point,
+      arriving: -way_from(point, [before.second_control, before.first_control, before.start]),
+      leaving: way_from(point, [after.first_control, after.second_control, after.end]),
+      has_both_handles: before.second_control != point and after.first_control != point,
+    }
+  })
 }
 
 // A control point may be on its curve's end, and then the next one gives the direction.
@@ -100,7 +103,32 @@ fn way_from(end: Point, others: [Point]) -> Point {
   (others.first_where(other => other != end) else panic("a curve moves")) - end
 }
 
-// De Casteljau's construction, which the package doesn't use.
+// Whether one handle carries on from the other. A cubic's control point may be half a step to one
+// side, and a line may turn by 1 in 20.
+fn Joint.is_smooth(self) -> Bool {
+  step = Tolerances {}.position / 2.0
+  (along, across) = (@arriving.dot(@leaving), @arriving.cross(@leaving).abs())
+  @has_both_handles
+    and along > 0.0
+    and (across <= @arriving.length() * step / 2.0 or across <= 0.0501 * along)
+}
+
+fn Joint.degrees(self) -> F64 {
+  @arriving.cross(@leaving).abs().atan2(@arriving.dot(@leaving)).to_degrees()
+}
+
+// The points at which the direction changes, for the default tolerance.
+pub fn kinks(curves: [Curve]) -> List<Point> {
+  joints(curves).filter(joint => not joint.is_smooth()).map(joint => joint.point)
+}
+
+// The most degrees by which the ink turns where two curves meet.
+pub fn sharpest_joint(curves: [Curve]) -> F64 {
+  joints(curves).map(joint => joint.degrees()).max() else 0.0
+}
+
+// De Casteljau's construction. A replay finds its points in another way, but the eraser uses this
+// one too, so src/eraser.tests checks it with a `point_on` of its own.
 pub fn point_on(curve: Curve, t: F64) -> Point {
   a = curve.start.mix(curve.first_control, t)
   b = curve.first_control.mix(curve.second_control, t)
@@ -108,8 +136,8 @@ pub fn point_on(curve: Curve, t: F64) -> Point {
   a.mix(b, t).mix(b.mix(c, t), t)
 }
 
-pub fn distance_to_line(point: Point, from: Sample, to: Sample) -> F64 {
-  (way, line) = (point - point_of(from), point_of(to) - point_of(from))
+pub fn distance_to_line(point: Point, from: Point, to: Point) -> F64 {
+  (way, line) = (point - from, to - from)
   if line.length_squared() == 0.0 { return way.length() }
   (way - line * (way.dot(line) / line.length_squared()).clamp(0.0, 1.0)).length()
 }
@@ -156,4 +184,17 @@ pub fn scribble(edit rng: random.Rng, count: Size) -> List<Sample> {
       time,
     }
   })
+}
+
+pub fn any_options(edit rng: random.Rng) -> Options {
+  tolerances = [
+    Tolerances {},
+    Tolerances { position: 0.1 },
+    Tolerances { position: 3.0 },
+    Tolerances { position: 0.03, pressure: 0.001, time: 1.0 },
+    Tolerances { position: 7.0, pressure: 0.4, time: 500.0 },
+  ][rng.below(5)]
+
+  window = [2, 5, 7, 24, 128, 256][rng.below(6)]
+  Options { tolerances, window, corner_degrees: F64(rng.between(10, 180)) }
 }

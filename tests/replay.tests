@@ -25,6 +25,15 @@ fn circle(center: F64 = 0.0) -> Stroke {
   }))
 }
 
+// The distance to the nearest of the lines that join a replay's points.
+fn distance_to_replay(pixel: Point, points: [Sample]) -> F64 {
+  distances = List.filled_by(points.size - 1, i => {
+    distance_to_line(pixel, point_of(points[i]), point_of(points[i + 1]))
+  })
+
+  distances.min() else panic("a replay has at least one line")
+}
+
 test "a dot is a line of no length, wherever the view is" {
   dot = round_trip([Sample { x: 3.0, y: 4.0, pressure: 0.6, time: 80.0 }])
   spot = Sample { x: 20.0, y: 50.0, pressure: 0.6, time: 80.0 }
@@ -39,9 +48,7 @@ test "at any zoom, a few lines follow the curve to a tenth of a pixel" {
       corner = point_on(curve, F64(i) / 17.0) - vec2(400.0, 300.0) / zoom
       points = replayed(stroke, View { ..screen, zoom, left: corner.x, top: corner.y })
       expect points.size < 400
-      expect (points.size - 1).any_below(at => {
-        distance_to_line(vec2(400.0, 300.0), points[at], points[at + 1]) <= 0.1
-      })
+      expect distance_to_replay(vec2(400.0, 300.0), points) <= 0.1
     }
   }
 }
@@ -53,9 +60,7 @@ test "lines follow the curve as closely on a huge view, and far from zero" {
     corner = point_on(stroke.curves()[0], F64(i) / 17.0)
     points =
       replayed(stroke, View { width: size, height: size, zoom, left: corner.x, top: corner.y })
-    expect (points.size - 1).any_below(at => {
-      distance_to_line(vec2(0.0, 0.0), points[at], points[at + 1]) <= 0.1
-    })
+    expect distance_to_replay(vec2(0.0, 0.0), points) <= 0.1
   }
 }
 
@@ -157,10 +162,8 @@ fn check_wide_ink(stroke: Stroke, view: View, ink_reach: F64) {
     for y in [0.0, view.height] {
       pixel = vec2(x, y)
       exact = distance_to_curves(vec2(view.left, view.top) + pixel / view.zoom, stroke) * view.zoom
-      lines =
-        List.filled_by(points.size - 1, i => distance_to_line(pixel, points[i], points[i + 1]))
       expect exact <= ink_reach
-      expect lines.min() is some(nearest) and nearest.is_near(exact, 0.1)
+      expect distance_to_replay(pixel, points).is_near(exact, 0.1)
     }
   }
 }

@@ -6,7 +6,7 @@ import vectors { vec2 }
 import penstroke { Decoder, Encoder, Options, Sample, Stroke, Tolerances, View, decode }
 
 import ./helpers { corners_of, distance_to_line, point_of, replayed, scribble }
-import ./helpers { add_and_flush, polar, sharpest_joint, stroke_along }
+import ./helpers { add_and_flush, any_options, polar, sharpest_joint, stroke_along }
 
 // The part of a line between two shares of its length. It's empty if low is above high.
 data Interval { low: F64, high: F64 }
@@ -59,7 +59,7 @@ fn stays_close(ink: [Sample], samples: [Sample], tolerance: F64) -> Bool {
       to = samples.get(line) else return false
       from = samples[max(line - 1, 0)]
       limit = tolerance + max(tolerance, (point_of(to) - point_of(from)).length() / 4.0)
-      if distance_to_line(point_of(spot), from, to) <= limit { break }
+      if distance_to_line(point_of(spot), point_of(from), point_of(to)) <= limit { break }
       line += 1
     }
   }
@@ -167,17 +167,6 @@ fn check_rules(drawing: [List<Sample>], options: Options = Options {}) {
       _ = check_flushed(samples, samples.size.ceil_div(flushes), options)
     }
   }
-}
-
-fn any_options(edit rng: random.Rng) -> Options {
-  tolerances = [
-    Tolerances {},
-    Tolerances { position: 0.03, pressure: 0.001, time: 1.0 },
-    Tolerances { position: 7.0, pressure: 0.4, time: 500.0 },
-  ][rng.below(3)]
-
-  window = [2, 5, 24, 128, 256][rng.below(5)]
-  Options { tolerances, window, corner_degrees: F64(rng.between(10, 180)) }
 }
 
 test "the rules hold for scribbles" (seed: Int) {

@@ -1,19 +1,11 @@
 // Draws, erases, restores and reopens in any order, and compares the far end with a plain list.
 import random
 
-import penstroke { Damaged, Decoder, Encoder, Options, Tolerances, View, decode, encode }
+import penstroke { Damaged, Decoder, Encoder, Options, View, decode, encode }
 
-import ./helpers { add_and_lift, page, replayed, scribble }
+import ./helpers { add_and_lift, any_options, page, replayed, scribble }
 
 const view = View { width: 800.0, height: 600.0 }
-
-fn any_options(edit rng: random.Rng) -> Options {
-  Options {
-    tolerances: Tolerances { position: [0.1, 0.5, 3.0][rng.below(3)] },
-    corner_degrees: F64(rng.between(10, 180)),
-    window: [2, 7, 128][rng.below(3)],
-  }
-}
 
 // A stroke as its author remembers it. It isn't whole if the app stopped before the pen was lifted.
 data Mark { shape: Int, is_whole: Bool = false, is_erased: Bool = false }

@@ -3,30 +3,11 @@ import math { pi }
 import random
 import vectors { vec2 }
 
-import penstroke { Curve, Options, Sample }
+import penstroke { Options, Sample }
 
 import ../demo/sketch
 import ./helpers {
-  Point, corners_of, curves_of, flushed_curves, polar, sharpest_joint, stroke_along,
-}
-
-const step = 0.25
-
-// A cubic's control point may be half a step to one side, and a line may turn by 1 in 20.
-fn is_smooth(before: Curve, after: Curve) -> Bool {
-  (arriving, leaving) = (before.end - before.second_control, after.first_control - after.start)
-  (along, across) = (arriving.dot(leaving), arriving.cross(leaving).abs())
-  along > 0.0 and (across <= arriving.length() * step / 2.0 or across <= 0.0501 * along)
-}
-
-// The joints at which the direction changes.
-fn kinks(curves: [Curve]) -> List<Point> {
-  var found = List<Point>()
-  for i in 1..curves.size {
-    if not is_smooth(curves[i - 1], curves[i]) { found.push(curves[i].start) }
-  }
-
-  found
+  corners_of, curves_of, flushed_curves, kinks, polar, sharpest_joint, stroke_along,
 }
 
 test "a circle and a wave have no kinks, whether the window or the tolerance ends their curves" {
