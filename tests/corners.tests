@@ -6,7 +6,7 @@ import vectors { vec2 }
 import penstroke { Curve, Options, Sample }
 
 import ./helpers {
-  Point, corners_of, curves_of, flushed_curves, polar, sharpest_joint, stroke_along,
+  corners_of, curves_of, flushed_curves, polar, right_angle, sharpest_joint, stroke_along,
 }
 
 // Each stroke here has its tip at (0, 0).
@@ -25,8 +25,6 @@ fn check_with_any_flush(samples: List<Sample>, distance: F64) {
     expect has_end_at_tip(flushed_curves([samples[..count], samples[count..]]), distance)
   }
 }
-
-fn right_angle(along: F64) -> Point { vec2(min(along, 0.0), max(along, 0.0)) }
 
 test "a brisk right angle is kept when its tip falls between two samples" {
   check_with_any_flush(stroke_along(20, i => right_angle(3.0 * i - 28.5)), 1.5)

@@ -1,7 +1,9 @@
 // Checks the ink that was saved of a stroke that was neither flushed nor lifted.
+import vectors { vec2 }
+
 import penstroke { Encoder, Sample, View, decode }
 
-import ./helpers { add_all, replayed, unfinished_stroke }
+import ./helpers { add_all, replayed, right_angle, stroke_along, unfinished_stroke }
 
 // Where the replay ends while the stroke is unfinished, and where it does once it's reopened.
 fn tips_of(samples: [Sample]) -> List<Sample> {
@@ -26,11 +28,8 @@ test "a line that began lightly has its pressure and time when the window has fi
 }
 
 test "a line that began lightly has its pressure and time when it has turned a corner" {
-  samples = List.filled_by(71, i => {
-    x = F64(min(i, 50))
-    Sample { x, y: F64(i) - x, pressure: 0.01 * x, time: 4.0 * F64(i) }
-  })
-
+  path = stroke_along(71, i => vec2(50.0, 0.0) + right_angle(i - 50.0))
+  samples = path.map(sample => Sample { ..sample, pressure: 0.01 * sample.x })
   for tip in tips_of(samples) {
     expect tip.x == 50.0 and tip.y == 0.0
     expect tip.pressure.is_near(0.5, 0.03) and tip.time.is_near(200.0, 16.0)

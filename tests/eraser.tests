@@ -6,7 +6,7 @@ import penstroke {
   Decoder, Encoder, Options, Point, Sample, Stroke, Tolerances, decode, encode, touched_strokes,
 }
 
-import ./helpers { distance_to_line, page, point_of, point_on, scribble }
+import ./helpers { distance_to_line, page, point_of, point_on, polar, scribble, stroke_along }
 
 test "a move finds the strokes that it crosses" {
   strokes = decode(page())
@@ -36,13 +36,9 @@ test "an erased stroke isn't found, and nor is an unfinished one" {
 }
 
 test "the inside of a circle isn't part of it" {
-  circle = List.filled_by(480, i => {
-    angle = tau * F64(i) / 479.0
-    (x, y) = (200.0 + 80.0 * angle.cos(), 200.0 + 80.0 * angle.sin())
-    Sample { x, y, pressure: 0.5, time: 4.0 * F64(i) }
-  })
-
-  (strokes, center) = (decode(encode([circle])), vec2(200.0, 200.0))
+  center = vec2(200.0, 200.0)
+  circle = stroke_along(480, i => center + polar(80.0, tau * i / 479.0))
+  strokes = decode(encode([circle]))
   expect touched_strokes(strokes, center, center, 78.0) == []
   expect touched_strokes(strokes, center, center, 81.0) == [0]
 }

@@ -3,8 +3,10 @@ import vectors { vec2 }
 
 import penstroke { Encoder, Options, Sample, Stroke, View, decode }
 
-import ./helpers { add_all, add_and_flush, add_and_lift, unfinished_stroke }
-import ./helpers { page, point_of, replayed, stroke_a, stroke_b, stroke_c }
+import ./helpers {
+  add_all, add_and_flush, add_and_lift, page, point_of, replayed, stroke_a, stroke_b, stroke_c,
+  unfinished_stroke,
+}
 
 const view = View { width: 200.0, height: 200.0 }
 

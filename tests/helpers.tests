@@ -1,12 +1,10 @@
 import codec
 import random
-import vectors { Vec2, vec2 }
+import vectors { vec2 }
 
-import penstroke { Curve, Decoder, Encoder, Options, Sample, Stroke, Tolerances, View }
+import penstroke { Curve, Decoder, Encoder, Options, Point, Sample, Stroke, Tolerances, View }
 
 import ../src/corners { Detector }
-
-pub type Point = Vec2<F64>
 
 pub fn from_hex(hex: Str) -> List<u8> { codec.from_hex(hex) else panic("it's hex") }
 
@@ -27,6 +25,9 @@ pub const stroke_b: List<Sample> = [Sample { x: 50.0, y: 20.0, pressure: 0.5, ti
 pub const stroke_c = line(40.0, 2000.0)
 
 pub fn polar(length: F64, angle: F64) -> Point { vec2(angle.cos(), angle.sin()) * length }
+
+// It arrives at (0, 0) along the x axis, and leaves along the y axis.
+pub fn right_angle(along: F64) -> Point { vec2(min(along, 0.0), max(along, 0.0)) }
 
 pub fn point_of(sample: Sample) -> Point { vec2(sample.x, sample.y) }
 
@@ -174,7 +175,7 @@ pub fn scribble(edit rng: random.Rng, count: Size) -> List<Sample> {
     if rng.chance(0.04) { speed = [0.0, 0.02, 0.3, 1.0, 4.0, 30.0][rng.below(6)] }
     if rng.chance(0.05) { turn = 0.1 * rng.normal() }
     angle += if rng.chance(0.02) { F64(45 * rng.below(8)).to_radians() } else { turn }
-    point += vec2(angle.cos(), angle.sin()) * if rng.chance(0.005) { 300.0 } else { speed }
+    point += polar(if rng.chance(0.005) { 300.0 } else { speed }, angle)
     pressure = if rng.chance(0.02) { rng.float() } else { (pressure + 0.01 * rng.normal()).abs() }
     time += if rng.chance(0.01) { 900.0 } else { 4.17 * F64(rng.below(3)) }
     Sample {

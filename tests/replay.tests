@@ -2,10 +2,10 @@ import math { tau }
 import random
 import vectors { vec2 }
 
-import penstroke { Encoder, Sample, Stroke, View }
+import penstroke { Encoder, Point, Sample, Stroke, View }
 
 import ./helpers {
-  Point, add_all, distance_to_line, point_of, point_on, replayed, unfinished_stroke,
+  add_all, distance_to_line, point_of, point_on, polar, replayed, stroke_along, unfinished_stroke,
 }
 
 const screen = View { width: 800.0, height: 600.0 }
@@ -14,15 +14,8 @@ fn round_trip(samples: List<Sample>) -> Stroke { penstroke.decode(penstroke.enco
 
 // It takes 100 ms for each radian.
 fn circle(center: F64 = 0.0) -> Stroke {
-  round_trip(List.filled_by(126, i => {
-    angle = F64(i) / 20.0
-    Sample {
-      x: center + 50.0 * angle.cos(),
-      y: 50.0 * angle.sin(),
-      pressure: 0.6,
-      time: 100.0 * angle,
-    }
-  }))
+  path = stroke_along(126, i => vec2(center, 0.0) + polar(50.0, i / 20.0))
+  round_trip(path.map(sample => Sample { ..sample, pressure: 0.6, time: 1.25 * sample.time }))
 }
 
 // The distance to the nearest of the lines that join a replay's points.
@@ -77,8 +70,7 @@ test "a replay stops where the pen was at that time" {
   expect last.time.is_near(until, 1e-9)
 
   // The pen moves 8 pixels in the 16 ms that the time may be out by.
-  pen = vec2((until / 100.0).cos(), (until / 100.0).sin()) * 50.0
-  expect (point_of(last) - pen).length() <= 8.5
+  expect (point_of(last) - polar(50.0, until / 100.0)).length() <= 8.5
 }
 
 test "a replay waits where the pen did" {
@@ -181,7 +173,7 @@ test "ink of any width has its edge in the right place, on any side of the scree
 
   // The screen's diagonal is 1,000 pixels, so all of it is within reach of this point of the curve.
   corner = point_on(curves[rng.below(curves.size)], rng.float())
-    + vec2(angle.cos(), angle.sin()) * ((ink_reach - 1000.0) / zoom)
+    + polar((ink_reach - 1000.0) / zoom, angle)
   check_wide_ink(stroke, View { ..screen, zoom, left: corner.x, top: corner.y }, ink_reach)
 }
 

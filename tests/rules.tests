@@ -3,16 +3,18 @@ import math { tau }
 import random
 import vectors { vec2 }
 
-import penstroke { Decoder, Encoder, Options, Sample, Stroke, Tolerances, View, decode }
+import penstroke { Decoder, Encoder, Options, Point, Sample, Stroke, Tolerances, View, decode }
 
-import ./helpers { corners_of, distance_to_line, point_of, replayed, scribble }
-import ./helpers { add_and_flush, any_options, polar, sharpest_joint, stroke_along }
+import ./helpers {
+  add_and_flush, any_options, corners_of, curves_of, distance_to_line, point_of, polar, replayed,
+  right_angle, scribble, sharpest_joint, stroke_along,
+}
 
 // The part of a line between two shares of its length. It's empty if low is above high.
 data Interval { low: F64, high: F64 }
 
 // Returns the part of a line that's within the radius of (0, 0).
-fn part_within(radius: F64, from: helpers.Point, to: helpers.Point) -> Interval {
+fn part_within(radius: F64, from: Point, to: Point) -> Interval {
   nothing = Interval { low: 2.0, high: -1.0 }
   line = to - from
   length = line.length()
@@ -84,12 +86,7 @@ fn invents_nothing(ink: [Sample], samples: [Sample], slack: F64, value: fn(Sampl
 
 // A flush may change which sample near it counts as a corner, as far as the arms of a corner's
 // neighbor reach. corners.tests checks that plain ones are kept there.
-fn keeps_corners(
-  stroke: Stroke,
-  samples: [Sample],
-  options: Options,
-  flushes: [helpers.Point],
-) -> Bool {
+fn keeps_corners(stroke: Stroke, samples: [Sample], options: Options, flushes: [Point]) -> Bool {
   curves = stroke.curves()
   endpoints = [curves[0].start] + curves.map(curve => curve.end)
   var passed = 0
@@ -111,12 +108,7 @@ fn ink_of(stroke: Stroke, options: Options) -> List<Sample> {
   replayed(stroke, view).map(spot => Sample { ..spot, x: spot.x / zoom, y: spot.y / zoom })
 }
 
-fn check_stroke(
-  stroke: Stroke,
-  samples: [Sample],
-  options: Options,
-  flushes: [helpers.Point] = [],
-) {
+fn check_stroke(stroke: Stroke, samples: [Sample], options: Options, flushes: [Point] = []) {
   Tolerances { position, pressure, time } = options.tolerances
   ink = ink_of(stroke, options)
   expect passes_all(ink, samples, position, pressure, sample => sample.pressure)
@@ -132,7 +124,7 @@ fn check_stroke(
 // the samples so far, at the far end and in a drawing that's reopened there.
 fn check_flushed(samples: [Sample], period: Int, options: Options) -> Stroke {
   var encoder = Encoder.new(options), far_end = Decoder.new(), bytes = List<u8>(), count = 0
-  var flushes = List<helpers.Point>()
+  var flushes = List<Point>()
   for batch in samples.chunks(period) {
     add_and_flush(edit encoder, batch, edit bytes)
     count += batch.size
@@ -206,12 +198,7 @@ test "wherever the bytes stop, the ink has the pressures and times of its sample
 }
 
 test "the rules hold for a circle that's flushed after every 24th sample" {
-  circle = List.filled_by(480, i => {
-    angle = tau * F64(i) / 480.0
-    (x, y) = (200.0 + 80.0 * angle.cos(), 200.0 + 80.0 * angle.sin())
-    Sample { x, y, pressure: 0.5, time: 4.0 * F64(i) }
-  })
-
+  circle = stroke_along(480, i => vec2(200.0, 200.0) + polar(80.0, tau * i / 480.0))
   expect check_flushed(circle, 24, Options {}).curves().size <= 40
 }
 
@@ -223,10 +210,7 @@ test "a slow arc that's flushed ten times a second stays smooth" {
 
 test "a corner is kept when a flush comes before it's known" {
   speed = each(0.25, 1.0, 5.0)
-  samples = List.filled_by(60, i => {
-    (x, y) = (F64(min(i, 30)) * speed, F64(max(i - 30, 0)) * speed)
-    Sample { x, y, pressure: 0.5, time: 4.0 * F64(i) }
-  })
+  samples = stroke_along(60, i => (vec2(30.0, 0.0) + right_angle(i - 30.0)) * speed)
 
   // If the flush comes while the pen is still within the tolerance of the tip, that's the corner.
   period = each(28..50)
@@ -237,14 +221,15 @@ test "a corner is kept when a flush comes before it's known" {
 
 test "the rules hold when the pen rests in a corner for longer than the window" {
   (rest, speed) = (each(0, 120, 127, 128, 600), each(0.1, 2.0))
-  samples = List.filled_by(200 + rest, i => {
-    (x, y) = (F64(min(i, 100)) * speed, F64(max(i - 100 - rest, 0)) * speed)
-    Sample { x, y, pressure: 0.5 + 0.4 * (F64(i) / 30.0).sin(), time: 4.0 * F64(i) }
+  path = stroke_along(200 + rest, i => {
+    along = min(i - 100.0, 0.0) + max(i - 100.0 - F64(rest), 0.0)
+    (vec2(100.0, 0.0) + right_angle(along)) * speed
   })
 
+  samples =
+    path.map(sample => Sample { ..sample, pressure: 0.5 + 0.4 * (sample.time / 120.0).sin() })
   check_rules([samples])
-  curves = penstroke.decode(penstroke.encode([samples]))[0].curves()
-  expect curves.any(curve => (curve.end - vec2(100.0 * speed, 0.0)).length() <= 0.5)
+  expect curves_of(samples).any(curve => (curve.end - vec2(100.0 * speed, 0.0)).length() <= 0.5)
 }
 
 test "a pen that trembles on its start makes a dot, and the rules hold if it then leaves" (
@@ -285,9 +270,8 @@ test "the rules hold at the limits of every range" {
     time: sample.time - late,
   })
 
-  huge_arc = List.filled_by(40, i => {
-    Sample { ..low, x: far * (F64(i) / 400.0).cos(), y: far * (F64(i) / 400.0).sin() }
-  })
+  huge_arc = stroke_along(40, i => polar(far, i / 400.0))
+    .map(sample => { Sample { ..low, x: sample.x, y: sample.y } })
 
   check_rules([[low, high], [high], [low], in_the_corner, huge_arc])
   expect penstroke.encode([

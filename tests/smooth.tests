@@ -12,7 +12,7 @@ import ./helpers {
 
 test "a circle and a wave have no kinks, whether the window or the tolerance ends their curves" {
   (window, speed) = (each(24, 128, 256), each(0.5, 1.0, 3.0, 10.0))
-  circle = stroke_along(600, i => vec2((i * speed / 60.0).cos(), (i * speed / 60.0).sin()) * 60.0)
+  circle = stroke_along(600, i => polar(60.0, i * speed / 60.0))
   wave = stroke_along(600, i => vec2(i * speed, 30.0 * (i * speed / 25.0).sin()))
   for samples in [circle, wave] {
     curves = curves_of(samples, Options { window })
@@ -44,7 +44,7 @@ test "handwriting has kinks only at its corners" {
 
 test "flushing a circle keeps its heading, even when the window has just been emptied" {
   (window, speed, period) = (each(2, 24, 128), each(3.0, 10.0), each(1, 7, 23, 24))
-  circle = stroke_along(100, i => vec2((i * speed / 60.0).cos(), (i * speed / 60.0).sin()) * 60.0)
+  circle = stroke_along(100, i => polar(60.0, i * speed / 60.0))
   curves = flushed_curves(circle.chunks(period).list(), Options { window })
 
   // Flushed or not, the fitter can't always keep the heading when each sample ends a curve.
