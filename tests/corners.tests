@@ -5,9 +5,8 @@ import vectors { vec2 }
 
 import penstroke { Curve, Options, Sample }
 
-import ./helpers {
-  corners_of, curves_of, flushed_curves, polar, right_angle, sharpest_joint, stroke_along,
-}
+import ./helpers { corners_of, curves_of, flushed_curves, sharpest_joint }
+import ./inputs { polar, right_angle, stroke_along }
 
 // Each stroke here has its tip at (0, 0).
 fn has_end_at_tip(curves: [Curve], distance: F64) -> Bool {

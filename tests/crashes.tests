@@ -3,7 +3,8 @@ import vectors { vec2 }
 
 import penstroke { Encoder, Sample, View, decode }
 
-import ./helpers { add_all, replayed, right_angle, stroke_along, unfinished_stroke }
+import ./helpers { add_all, replayed, unfinished_stroke }
+import ./inputs { right_angle, stroke_along }
 
 // Where the replay ends while the stroke is unfinished, and where it does once it's reopened.
 fn tips_of(samples: [Sample]) -> List<Sample> {

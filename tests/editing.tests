@@ -3,7 +3,8 @@ import vectors { vec2 }
 
 import penstroke { Decoder, Encoder, Options, Sample, Tolerances, View, decode, encode }
 
-import ./helpers { add_and_lift, from_hex, page, replayed, stroke_a, stroke_b, stroke_c }
+import ./helpers { add_and_lift, replayed }
+import ./inputs { from_hex, page, stroke_a, stroke_b, stroke_c }
 
 const view = View { width: 200.0, height: 200.0 }
 

@@ -6,7 +6,8 @@ import penstroke {
   Decoder, Encoder, Options, Point, Sample, Stroke, Tolerances, decode, encode, touched_strokes,
 }
 
-import ./helpers { distance_to_line, page, point_of, point_on, polar, scribble, stroke_along }
+import ./helpers { distance_to_line, point_of, point_on }
+import ./inputs { page, polar, scribble, stroke_along }
 
 test "a move finds the strokes that it crosses" {
   strokes = decode(page())

@@ -3,10 +3,8 @@ import vectors { vec2 }
 
 import penstroke { Encoder, Options, Sample, Stroke, View, decode }
 
-import ./helpers {
-  add_all, add_and_flush, add_and_lift, page, point_of, replayed, stroke_a, stroke_b, stroke_c,
-  unfinished_stroke,
-}
+import ./helpers { add_all, add_and_flush, add_and_lift, point_of, replayed, unfinished_stroke }
+import ./inputs { page, stroke_a, stroke_b, stroke_c }
 
 const view = View { width: 200.0, height: 200.0 }
 

@@ -4,9 +4,8 @@ import vectors { vec2 }
 
 import penstroke { Encoder, Point, Sample, Stroke, View }
 
-import ./helpers {
-  add_all, distance_to_line, point_of, point_on, polar, replayed, stroke_along, unfinished_stroke,
-}
+import ./helpers { add_all, distance_to_line, point_of, point_on, replayed, unfinished_stroke }
+import ./inputs { polar, stroke_along }
 
 const screen = View { width: 800.0, height: 600.0 }
 

@@ -3,7 +3,8 @@ import random
 
 import penstroke { Damaged, Decoder, Encoder, Options, View, decode, encode }
 
-import ./helpers { add_and_lift, any_options, page, replayed, scribble }
+import ./helpers { add_and_lift, replayed }
+import ./inputs { any_options, page, scribble }
 
 const view = View { width: 800.0, height: 600.0 }
 

@@ -6,9 +6,8 @@ import vectors { vec2 }
 import penstroke { Options, Sample }
 
 import ../demo/sketch
-import ./helpers {
-  corners_of, curves_of, flushed_curves, kinks, polar, sharpest_joint, stroke_along,
-}
+import ./helpers { corners_of, curves_of, flushed_curves, kinks, sharpest_joint }
+import ./inputs { polar, stroke_along }
 
 test "a circle and a wave have no kinks, whether the window or the tolerance ends their curves" {
   (window, speed) = (each(24, 128, 256), each(0.5, 1.0, 3.0, 10.0))
