@@ -80,7 +80,7 @@ fn invents_nothing(ink: [Sample], samples: [Sample], slack: F64, value: fn(Sampl
 }
 
 // A flush may change which sample near it counts as a corner, as far as the arms of a corner's
-// neighbor reach. corners.tests checks that plain ones are kept there.
+// neighbor reach. flushing.tests checks that plain ones are kept there.
 fn keeps_corners(stroke: Stroke, samples: [Sample], options: Options, flushes: [Point]) -> Bool {
   curves = stroke.curves()
   endpoints = [curves[0].start] + curves.map(curve => curve.end)

@@ -1,12 +1,34 @@
-// Checks flushing from outside.
+// Checks what a flush sends, and that it keeps lines smooth and corners sharp.
+import math { pi, tau }
+import random
 import vectors { vec2 }
 
-import penstroke { Encoder, Options, Sample, Stroke, View, decode }
+import penstroke { Curve, Decoder, Encoder, Options, Sample, Stroke, View, decode }
 
-import ./helpers { add_all, add_and_flush, add_and_lift, point_of, replayed, unfinished_stroke }
-import ./inputs { page, stroke_a, stroke_b, stroke_c }
+import ./checks { check_flushed }
+import ./helpers {
+  add_all, add_and_flush, add_and_lift, curves_of, has_end_at_tip, kinks, point_of, replayed,
+  sharpest_joint, unfinished_stroke,
+}
+import ./inputs {
+  Hand, any_options, any_speed, any_turn, brisk_right_angle, page, polar, right_angle, scribble,
+  stroke_a, stroke_along, stroke_b, stroke_c, trembling_right_angle, turn_of_53_degrees,
+}
 
 const view = View { width: 200.0, height: 200.0 }
+
+// The curves of one stroke that's flushed after each batch of its samples.
+fn flushed_curves(batches: [[Sample]], options: Options = Options {}) -> List<Curve> {
+  var encoder = Encoder.new(options), bytes = List<u8>()
+  for batch in batches { add_and_flush(edit encoder, batch, edit bytes) }
+  encoder.lift(edit bytes)
+  decode(bytes)[0].curves()
+}
+
+// The same, with a flush after this many of the samples, and another after the last.
+fn curves_with_flush(samples: [Sample], count: Int) -> List<Curve> {
+  flushed_curves([samples[..count], samples[count..]])
+}
 
 // Whether its replay runs from (0, 0) to within the default tolerances of the sample.
 fn runs_to(stroke: Stroke, sample: Sample) -> Bool {
@@ -17,6 +39,8 @@ fn runs_to(stroke: Stroke, sample: Sample) -> Bool {
     and (end.pressure - sample.pressure).abs() <= 0.03
     and (end.time - sample.time).abs() <= 16.0
 }
+
+// ## What a flush sends
 
 test "a flush sends a line with its pressure and time, and a second one sends nothing" {
   var encoder = Encoder.new(), bytes = List<u8>(), more = List<u8>()
@@ -99,4 +123,140 @@ test "a flush does nothing while the pen is up, or has only just come down" {
   }
 
   expect flushed == [] and bytes == page()
+}
+
+test "the rules hold for a scribble that's flushed every few samples" (seed: Int) {
+  set_time_limit(120s)
+  var rng = random.new(seed)
+  samples = scribble(edit rng, 50)
+  period = rng.between(1, 5)
+  _ = check_flushed(samples, period, any_options(edit rng))
+}
+
+test "the rules hold for a circle that's flushed after every 24th sample" {
+  circle = stroke_along(480, i => vec2(200.0, 200.0) + polar(80.0, tau * i / 480.0))
+  expect check_flushed(circle, 24, Options {}).curves().size <= 40
+}
+
+test "flushed strokes stay apart and in order, through edits and sittings" (seed: Int) {
+  var rng = random.new(seed)
+  options = any_options(edit rng)
+  var steady = Encoder.new(options), expected = List<u8>(), bytes = List<u8>()
+  var far_end = Decoder.new(), erased = List<Bool>()
+  for count in 1..=5 {
+    var reopened = Encoder.open(bytes, edit bytes, options)
+    erased.push(false)
+    for sample in scribble(edit rng, rng.between(1, 40)) {
+      steady.add(sample, edit expected)
+      reopened.add(sample, edit bytes)
+      if rng.chance(0.3) {
+        // A second flush mustn't change the bytes that come later, either.
+        steady.flush(edit expected)
+        for _ in 0..2 { reopened.flush(edit bytes) }
+      }
+    }
+
+    steady.lift(edit expected)
+    reopened.lift(edit bytes)
+    number = rng.below(count)
+    erased[number] = true
+    steady.erase(number, edit expected)
+    reopened.erase(number, edit bytes)
+    reopened.flush(edit bytes)
+    expect bytes == expected
+
+    for chunk in bytes[far_end.received..].chunks(rng.between(1, 9)) { far_end.push(chunk) }
+    expect far_end.strokes.map(stroke => stroke.is_erased) == erased
+  }
+}
+
+// ## Smooth lines
+
+test "a slow arc that's flushed ten times a second stays smooth" {
+  arc = stroke_along(480, i => vec2(200.0, 200.0) + polar(80.0, 0.00375 * i))
+  curves = check_flushed(arc, 24, Options {}).curves()
+  expect curves.size <= 40 and sharpest_joint(curves) <= 20.0
+}
+
+test "flushing a circle keeps its heading, even when the window has just been emptied" {
+  (window, speed, period) = (each(2, 24, 128), each(3.0, 10.0), each(1, 7, 23, 24))
+  circle = stroke_along(100, i => polar(60.0, i * speed / 60.0))
+  curves = flushed_curves(circle.chunks(period).list(), Options { window })
+
+  // Flushed or not, the fitter can't always keep the heading when each sample ends a curve.
+  if window == 2 or period == 1 {
+    expect curves == curves_of(circle, Options { window: 2 })
+  } else {
+    expect kinks(curves) == []
+  }
+}
+
+test "any arc stays smooth, at about a curve a flush, if the pen goes 3 pixels between them" (
+  seed: Int,
+) {
+  var rng = random.new(seed)
+  (period, tremor) = (rng.between(6, 100), each(0.0, 0.05))
+  speed = 3.0 * F64(8).pow(rng.float()) / F64(period)
+  radius = max(10.0, 4.0 * speed) * F64(100).pow(rng.float())
+  (center, first) = (vec2(rng.float(), rng.float()), 2.0 * pi * rng.float())
+  arc = stroke_along(
+    12 * period,
+    i => center + polar(radius, first + i * speed / radius) + polar(tremor, 3.0 * i),
+  )
+  curves = flushed_curves(arc.chunks(period).list())
+  expect curves.size <= 15 and sharpest_joint(curves) <= 20.0
+}
+
+test "a rest that's flushed adds no curve, and frees the next only if it's in a corner" {
+  // The pen trembles at (10, 0), and then turns by 12 degrees.
+  samples = [(0.0, 0.0), (10.0, 0.0), (10.0, 0.15), (9.85, 0.0), (20.0, 2.0)].map(((x, y)) => {
+    Sample { x, y, pressure: 0.5, time: 0.0 }
+  })
+
+  batches = [samples[..2], samples[2..3], samples[3..4], samples[4..]]
+  curves = flushed_curves(batches)
+  expect curves.size == 2 and kinks(curves) == []
+  expect kinks(flushed_curves(batches, Options { corner_degrees: 10.0 })) == [vec2(10.0, 0.0)]
+}
+
+// ## Corners
+
+test "a corner is kept when a flush comes before it's known" {
+  speed = each(0.25, 1.0, 5.0)
+  samples = stroke_along(60, i => (vec2(30.0, 0.0) + right_angle(i - 30.0)) * speed)
+
+  // If the flush comes while the pen is still within the tolerance of the tip, that's the corner.
+  period = each(28..50)
+  past_tip = samples[period - 1].y
+  corner = vec2(30.0 * speed, if past_tip <= 0.5 { past_tip } else { 0.0 })
+  expect check_flushed(samples, period, Options {}).curves().any(curve => curve.end == corner)
+}
+
+test "a right angle is kept wherever a flush falls" {
+  samples = stroke_along(101, i => right_angle(0.3 * (i - 50.0)))
+  count = each(1..=101)
+  curves = curves_with_flush(samples, count)
+  expect has_end_at_tip(curves, 1.0) and sharpest_joint(curves) > 50.0
+}
+
+test "a corner that's hard to find is kept wherever a flush falls" {
+  (samples, distance) =
+    each((brisk_right_angle(), 1.5), (trembling_right_angle(), 1.0), (turn_of_53_degrees(), 1.0))
+  for count in 1..=samples.size {
+    expect has_end_at_tip(curves_with_flush(samples, count), distance)
+  }
+}
+
+test "a plain corner is kept however it's flushed" (seed: Int) {
+  var rng = random.new(seed)
+  (hand, speed) = (each(Hand.all), any_speed(edit rng))
+  degrees = hand.plain_degrees + each(0.0, rng.float()) * (180.0 - hand.plain_degrees)
+  samples = any_turn(edit rng, degrees, speed, hand.tremor)
+  distance = 1.0 + speed / 2.0 + 2.0 * hand.tremor
+  for _ in 0..5 {
+    count = rng.between(samples.size / 2, samples.size * 5 / 6)
+    expect has_end_at_tip(curves_with_flush(samples, count), distance)
+  }
+
+  expect has_end_at_tip(flushed_curves(samples.chunks(rng.between(1, 30)).list()), distance)
 }

@@ -44,14 +44,6 @@ pub fn curves_of(samples: List<Sample>, options: Options = Options {}) -> List<C
   penstroke.decode(penstroke.encode([samples], options))[0].curves()
 }
 
-// The curves of one stroke that's flushed after each batch of its samples.
-pub fn flushed_curves(batches: [[Sample]], options: Options = Options {}) -> List<Curve> {
-  var encoder = Encoder.new(options), bytes = List<u8>()
-  for batch in batches { add_and_flush(edit encoder, batch, edit bytes) }
-  encoder.lift(edit bytes)
-  penstroke.decode(bytes)[0].curves()
-}
-
 // Where two curves meet, with the directions in which the ink arrives and leaves.
 data Joint { point: Point, arriving: Point, leaving: Point, has_both_handles: Bool }
 
@@ -133,4 +125,9 @@ pub fn corners_of(samples: [Sample], options: Options) -> List<Point> {
   }
 
   corners
+}
+
+// Whether a curve ends near (0, 0), where each corner in inputs.tests has its tip.
+pub fn has_end_at_tip(curves: [Curve], distance: F64) -> Bool {
+  curves.any(curve => curve.end.length() <= distance)
 }

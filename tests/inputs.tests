@@ -1,5 +1,6 @@
 // What the tests draw, and the options that they draw it with.
 import codec
+import math { tau }
 import random
 import vectors { vec2 }
 
@@ -68,4 +69,50 @@ pub fn any_options(edit rng: random.Rng) -> Options {
 
   window = [2, 5, 7, 24, 128, 256][rng.below(6)]
   Options { tolerances, window, corner_degrees: F64(rng.between(10, 180)) }
+}
+
+// ## Corners
+// Each has its tip at (0, 0).
+
+pub fn brisk_right_angle() -> List<Sample> { stroke_along(20, i => right_angle(3.0 * i - 28.5)) }
+
+pub fn trembling_right_angle() -> List<Sample> {
+  stroke_along(401, i => right_angle(0.05 * (i - 200.0)) + polar(0.15, 3.0 * (i - 200.0)))
+}
+
+pub fn turn_of_53_degrees() -> List<Sample> {
+  stroke_along(102, i => {
+    if i < 51.0 { vec2((i - 51.0) / 5.0, 0.0) } else { vec2(0.12, 0.16) * (i - 51.0) }
+  })
+}
+
+// From 0.02 to 4 pixels a sample.
+pub fn any_speed(edit rng: random.Rng) -> F64 {
+  if rng.chance(0.5) { 0.02 * F64(50).pow(rng.float()) } else { 1.0 + 3.0 * rng.float() }
+}
+
+// Two straight legs that point any way, with the tip anywhere between two samples. The tremor goes
+// round at any rate, or jumps about.
+pub fn any_turn(edit rng: random.Rng, degrees: F64, speed: F64, tremor: F64) -> List<Sample> {
+  (heading, phase, rate) = (tau * rng.float(), rng.float(), tau * rng.float())
+  turn = degrees.to_radians() * if rng.chance(0.5) { 1.0 } else { -1.0 }
+  is_steady = rng.chance(0.5)
+  leg = 3 + (6.0 / speed).to_int_clamped(0, 1000)
+  stroke_along(2 * leg, i => {
+    along = (i - F64(leg) + phase) * speed
+    shake = if is_steady {
+      polar(tremor, rate * i)
+    } else {
+      polar(tremor * rng.float().sqrt(), tau * rng.float())
+    }
+
+    polar(along, if along < 0.0 { heading } else { heading + turn }) + shake
+  })
+}
+
+// How far a hand trembles, the turn that's always a corner for it, and the one that never is.
+pub table Hand | tremor: F64 | plain_degrees: F64 | gentle_degrees: F64 {
+  steady       | 0.0         | 52.0               | 48.0
+  unsteady     | 0.15        | 70.0               | 30.0
+  shaky        | 0.25        | 90.0               | 15.0
 }

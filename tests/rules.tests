@@ -1,12 +1,11 @@
 // Tries the checks in checks.tests on scribbles, and on strokes that are at some extreme.
-import math { tau }
 import random
 import vectors { vec2 }
 
 import penstroke { Decoder, Options, Sample, Stroke, Tolerances }
 
 import ./checks { check_flushed, check_rules, ink_of, passes_all, stays_close }
-import ./helpers { curves_of, point_of, sharpest_joint }
+import ./helpers { curves_of, point_of }
 import ./inputs { any_options, polar, right_angle, scribble, stroke_along }
 
 test "the rules hold for scribbles" (seed: Int) {
@@ -14,14 +13,6 @@ test "the rules hold for scribbles" (seed: Int) {
   var rng = random.new(seed)
   drawing = List.filled_by(3, _ => scribble(edit rng, rng.between(1, [3, 40, 400][rng.below(3)])))
   check_rules(drawing, any_options(edit rng))
-}
-
-test "the rules hold for a scribble that's flushed every few samples" (seed: Int) {
-  set_time_limit(120s)
-  var rng = random.new(seed)
-  samples = scribble(edit rng, 50)
-  period = rng.between(1, 5)
-  _ = check_flushed(samples, period, any_options(edit rng))
 }
 
 test "wherever the bytes stop, the ink has the pressures and times of its samples" (seed: Int) {
@@ -43,28 +34,6 @@ test "wherever the bytes stop, the ink has the pressures and times of its sample
         and stays_close(ink, samples[..last + 1], position)
     })
   }
-}
-
-test "the rules hold for a circle that's flushed after every 24th sample" {
-  circle = stroke_along(480, i => vec2(200.0, 200.0) + polar(80.0, tau * i / 480.0))
-  expect check_flushed(circle, 24, Options {}).curves().size <= 40
-}
-
-test "a slow arc that's flushed ten times a second stays smooth" {
-  arc = stroke_along(480, i => vec2(200.0, 200.0) + polar(80.0, 0.00375 * i))
-  curves = check_flushed(arc, 24, Options {}).curves()
-  expect curves.size <= 40 and sharpest_joint(curves) <= 20.0
-}
-
-test "a corner is kept when a flush comes before it's known" {
-  speed = each(0.25, 1.0, 5.0)
-  samples = stroke_along(60, i => (vec2(30.0, 0.0) + right_angle(i - 30.0)) * speed)
-
-  // If the flush comes while the pen is still within the tolerance of the tip, that's the corner.
-  period = each(28..50)
-  past_tip = samples[period - 1].y
-  corner = vec2(30.0 * speed, if past_tip <= 0.5 { past_tip } else { 0.0 })
-  expect check_flushed(samples, period, Options {}).curves().any(curve => curve.end == corner)
 }
 
 test "the rules hold when the pen rests in a corner for longer than the window" {

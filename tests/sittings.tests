@@ -124,38 +124,6 @@ test "reopening between strokes gives the same bytes as never closing" (seed: In
   }
 }
 
-test "flushed strokes stay apart and in order, through edits and sittings" (seed: Int) {
-  var rng = random.new(seed)
-  options = any_options(edit rng)
-  var steady = Encoder.new(options), expected = List<u8>(), bytes = List<u8>()
-  var far_end = Decoder.new(), erased = List<Bool>()
-  for count in 1..=5 {
-    var reopened = Encoder.open(bytes, edit bytes, options)
-    erased.push(false)
-    for sample in scribble(edit rng, rng.between(1, 40)) {
-      steady.add(sample, edit expected)
-      reopened.add(sample, edit bytes)
-      if rng.chance(0.3) {
-        // A second flush mustn't change the bytes that come later, either.
-        steady.flush(edit expected)
-        for _ in 0..2 { reopened.flush(edit bytes) }
-      }
-    }
-
-    steady.lift(edit expected)
-    reopened.lift(edit bytes)
-    number = rng.below(count)
-    erased[number] = true
-    steady.erase(number, edit expected)
-    reopened.erase(number, edit bytes)
-    reopened.flush(edit bytes)
-    expect bytes == expected
-
-    for chunk in bytes[far_end.received..].chunks(rng.between(1, 9)) { far_end.push(chunk) }
-    expect far_end.strokes.map(stroke => stroke.is_erased) == erased
-  }
-}
-
 test "a drawing with a flipped bit is refused as a decoder refuses it, or can be carried on" {
   var saved = page()
   var author = Encoder.open(saved, edit saved)
