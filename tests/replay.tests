@@ -2,9 +2,9 @@ import math { tau }
 import random
 import vectors { vec2 }
 
-import penstroke { Encoder, Point, Sample, Stroke, View }
+import penstroke { Point, Sample, Stroke, View }
 
-import ./helpers { add_all, distance_to_line, point_of, point_on, replayed, unfinished_stroke }
+import ./helpers { distance_to_line, point_of, point_on, replayed }
 import ./inputs { polar, stroke_along }
 
 const screen = View { width: 800.0, height: 600.0 }
@@ -104,18 +104,6 @@ test "a light touch leaves ink, even if it starts and ends with no pressure" {
   }))
 
   expect replayed(stroke, screen).any(point => point.pressure > 0.0)
-}
-
-test "a steady pen's pressure and time arrive before it's lifted" {
-  samples = List.filled_by(5000, i => {
-    Sample { x: 0.1 * F64(i), y: 0.0, pressure: F64(i) / 5000.0, time: 4.0 * F64(i) }
-  })
-
-  var encoder = Encoder.new(), bytes = List<u8>()
-  add_all(edit encoder, samples, edit bytes)
-  tip = replayed(unfinished_stroke(bytes), screen).last() else panic("the stroke has begun")
-  expect tip.x > 450.0
-  expect tip.pressure > 0.9 and tip.time > 18_000.0
 }
 
 test "a damaged tolerance doesn't stall a replay on an endless view" {

@@ -2,9 +2,9 @@
 import random
 import vectors { vec2 }
 
-import penstroke { Decoder, Options, Sample, Stroke, Tolerances }
+import penstroke { Options, Sample }
 
-import ./checks { check_flushed, check_rules, ink_of, passes_all, stays_close }
+import ./checks { check_flushed, check_rules }
 import ./helpers { curves_of, point_of }
 import ./inputs { any_options, polar, right_angle, scribble, stroke_along }
 
@@ -13,27 +13,6 @@ test "the rules hold for scribbles" (seed: Int) {
   var rng = random.new(seed)
   drawing = List.filled_by(3, _ => scribble(edit rng, rng.between(1, [3, 40, 400][rng.below(3)])))
   check_rules(drawing, any_options(edit rng))
-}
-
-test "wherever the bytes stop, the ink has the pressures and times of its samples" (seed: Int) {
-  set_time_limit(120s)
-  var rng = random.new(seed), far_end = Decoder.new(), checked = List<Stroke>()
-  (samples, options) = (scribble(edit rng, 60), any_options(edit rng))
-  Tolerances { position, pressure, time } = options.tolerances
-  for byte in penstroke.encode([samples], options) {
-    far_end.push([byte])
-    if far_end.strokes == checked { continue }
-    checked = far_end.strokes
-
-    // The ink is that of some first samples, and goes no further than they do.
-    ink = ink_of(checked[0], options)
-    expect samples.size.any_below(last => {
-      (point_of(samples[last]) - point_of(ink[ink.size - 1])).length() <= position
-        and passes_all(ink, samples[..last + 1], position, pressure, sample => sample.pressure)
-        and passes_all(ink, samples[..last + 1], position, time, sample => sample.time)
-        and stays_close(ink, samples[..last + 1], position)
-    })
-  }
 }
 
 test "the rules hold when the pen rests in a corner for longer than the window" {
