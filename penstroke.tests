@@ -39,6 +39,16 @@ test "a tap is a dot, even if it shakes to and fro" {
   expect decode(encode([tap], Options { corner_degrees: 30.0 }))[0].is_dot()
 }
 
+test "a tap may move by 63/64 of the tolerance, and no more" {
+  start = Sample { x: 0.0, y: 0.0, pressure: 0.5, time: 0.0 }
+  strokes = decode(encode([0.4921875, 0.495].map(x => [start, Sample { ..start, x, time: 4.0 }])))
+  expect strokes[0].is_dot() and strokes[0].curves().map(curve => curve.end) == [vec2(0.0, 0.0)]
+
+  // Only a straight line has a control point that's off the grid, at a third of its length.
+  [line] = strokes[1].curves() else panic("there should be one curve")
+  expect line.end == vec2(0.5, 0.0) and line.first_control == line.end / 3.0
+}
+
 test "a box comes back as its four sides" {
   corners = [vec2(0.0, 0.0), vec2(80.0, 0.0), vec2(80.0, 40.0), vec2(0.0, 40.0), vec2(0.0, 0.0)]
   per_side = each(1, 7, 80)

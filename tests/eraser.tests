@@ -6,7 +6,7 @@ import penstroke {
   Decoder, Encoder, Options, Point, Sample, Stroke, Tolerances, decode, encode, touched_strokes,
 }
 
-import ./helpers { distance_to_line, point_of, point_on }
+import ./helpers { add_and_flush, distance_to_line, point_of, point_on, unfinished_stroke }
 import ./inputs { page, polar, scribble, stroke_along }
 
 test "a move finds the strokes that it crosses" {
@@ -34,6 +34,16 @@ test "an erased stroke isn't found, and nor is an unfinished one" {
   encoder.lift(edit bytes)
   encoder.restore(1, edit bytes)
   expect touched_strokes(decode(bytes), from, to, 1.0) == [0, 1, 2, 3]
+}
+
+test "a stroke that was flushed isn't found until opening finishes it" {
+  (from, to) = (vec2(25.0, -10.0), vec2(25.0, 10.0))
+  var encoder = Encoder.new(), bytes = List<u8>()
+  add_and_flush(edit encoder, stroke_along(2, i => vec2(50.0 * i, 0.0)), edit bytes)
+  expect touched_strokes([unfinished_stroke(bytes)], from, to, 0.0) == []
+
+  _ = Encoder.open(bytes, edit bytes)
+  expect touched_strokes(decode(bytes), from, to, 0.0) == [0]
 }
 
 test "the inside of a circle isn't part of it" {

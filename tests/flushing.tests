@@ -260,3 +260,14 @@ test "a plain corner is kept however it's flushed" (seed: Int) {
 
   expect has_end_at_tip(flushed_curves(samples.chunks(rng.between(1, 30)).list()), distance)
 }
+
+test "a flush makes a corner of a brisk turn of 30 degrees, which is otherwise none" {
+  samples =
+    stroke_along(21, i => (if i < 10.0 { vec2(3.0, 0.0) } else { vec2(2.6, 1.5) }) * (i - 10.0))
+  expect not has_end_at_tip(curves_of(samples), 0.0)
+
+  var encoder = Encoder.new(), bytes = List<u8>()
+  add_and_flush(edit encoder, samples[..12], edit bytes)
+  add_and_lift(edit encoder, samples[12..], edit bytes)
+  expect has_end_at_tip(decode(bytes)[0].curves(), 0.0)
+}

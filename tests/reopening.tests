@@ -114,6 +114,19 @@ test "reopening between strokes gives the same bytes as never closing" (seed: In
   }
 }
 
+// This is why README.md asks for a checksum, and for the uncut copy to be kept.
+test "damage can pass for a cut" {
+  var bytes = page()
+  bytes[33] ^= 4
+  expect Encoder.open(bytes, edit bytes) fails :truncated(33)
+
+  bytes.truncate(33)
+  _ = Encoder.open(bytes, edit bytes)
+  strokes = decode(bytes)
+  expect strokes.size == 1 and strokes[0].is_finished and strokes[0].is_dot()
+  expect strokes[0].curves()[0].end == vec2(0.0, 0.0)
+}
+
 test "a drawing with a flipped bit is refused as a decoder refuses it, or can be carried on" {
   var saved = page()
   var author = Encoder.open(saved, edit saved)

@@ -32,6 +32,13 @@ test "a dot is a line of no length, wherever the view is" {
   expect replayed(dot, View { ..screen, zoom: 10.0, left: 1.0, top: -1.0 }) == [spot, spot]
 }
 
+test "strokes replay in the order drawn, even with an earlier time and a negative pressure" {
+  first = Sample { x: 10.0, y: 10.0, pressure: 0.6, time: 1600.0 }
+  second = Sample { x: 20.0, y: 10.0, pressure: -0.3, time: -800.0 }
+  strokes = penstroke.decode(penstroke.encode([[first], [second]]))
+  expect strokes.map(stroke => replayed(stroke, screen)) == [[first, first], [second, second]]
+}
+
 test "at any zoom, a few lines follow the curve to a tenth of a pixel" {
   stroke = circle()
   zoom = each(1e-6, 0.1, 1.0, 5.0, 100.0, 1e4, 1e7, 1e11)
@@ -170,4 +177,11 @@ test "a reach that isn't above zero changes nothing" {
   view.replay(circle(), point => points.push(point))
   expect replayed(circle(), view, ink_reach: each(0.0, -500.0, -F64.infinity(), F64.nan()))
     == points
+}
+
+test "an infinite reach gives the points of an infinite view" {
+  stroke = round_trip(stroke_along(126, i => polar(50.0, i / 20.0)))
+  view = View { ..screen, zoom: 4000.0, top: 50.25 }
+  endless = View { ..view, width: F64.infinity(), height: F64.infinity() }
+  expect replayed(stroke, view, ink_reach: F64.infinity()) == replayed(stroke, endless)
 }
