@@ -16,7 +16,7 @@
 //
 // A corner is a mark that's sharp enough, and the sharpest of those inside its arms. The first one
 // wins a tie. A mark that's too near an end of the stroke to have both arms isn't a corner, and
-// nor is one that the caller rules out.
+// nor is one that the caller forbids.
 //
 // A flush can't wait for arms to grow. So it settles the marks at which the pen has plainly turned,
 // with the arms that they have, and the sample at which the ink ends stands in for the rest.
@@ -48,16 +48,19 @@ const ring_size = 32
 
 pub const max_stroke_samples = 1 << 56
 
-// Whether a mark is sharp enough. Once it's measured, it can only be open until the next one is.
-type Verdict = ruled_out | open | sharp
+// What's known of a mark. Only one that's open or sharp may yet be a corner.
+type Verdict =
+  | ineligible  // It has no backward arm, or the caller forbids it, so it's never measured.
+  | open        // It's yet to be measured, or has half of a turn and waits for the next mark to be.
+  | blunt
+  | sharp
 
 type Mark {
   point: Point = vec2(0.0, 0.0),
   sample: Size = 0,  // The number in the stroke of its sample, or of one that stands in for that.
   along: F64 = 0.0,  // The length of the path up to here.
-  arriving: Point? = none,  // Its backward arm's direction, unless it can't be a corner.
-  verdict: Verdict = :ruled_out,
-  // The square of the difference, which is 2 - 2 cos(turn) for straight arms.
+  verdict: Verdict = :ineligible,
+  arriving: Point = vec2(0.0, 0.0),  // Its backward arm's direction.
   sharpness: F64 = 0.0,
   arm_start: Size = 0,  // The numbers of the marks at the ends of its arms.
   arm_end: Size = 0,
@@ -98,7 +101,7 @@ pub spec fn Detector.is_undecided(self, sample: Int) -> Bool {
   }
 }
 
-// Whether every sample that was ruled out before still is.
+// Whether every sample that was decided before still is.
 pub spec fn Detector.has_narrowed(self, before: Detector) -> Bool {
   every sample: Size {
     if @is_undecided(sample) { before.is_undecided(sample) }
@@ -122,17 +125,26 @@ pub fn Detector.new(min_degrees: F64) -> Detector {
   }
 }
 
+// A sharpness is kept as the square of the difference, which saves taking a root. This is the
+// sharpness of a turn between two straight arms.
 fn sharpness_of(degrees: F64) -> F64 { 2.0 - 2.0 * degrees.to_radians().cos() }
 
+fn sharpness_between(arriving: Point, leaving: Point) -> F64 {
+  (leaving - arriving).length_squared()
+}
+
+// Half of the difference is a quarter of its square.
+fn half_turn(sharpness: F64) -> F64 { sharpness / 4.0 }
+
 // Call next_corner until it returns none before adding another sample.
-pub fn Detector.add(edit self, point: Point, is_ruled_out: Bool) {
+pub fn Detector.add(edit self, point: Point, is_forbidden: Bool) {
   proved require @is_ready(), @samples < max_stroke_samples
 
   claim never panics
   claim terminates
   claim @samples == old @samples + 1 and @has_narrowed(old self)
   claim @has_short_arms()
-  claim if is_ruled_out { not @is_undecided(old @samples) }
+  claim if is_forbidden { not @is_undecided(old @samples) }
 
   sample = @samples
   @samples += 1
@@ -152,7 +164,7 @@ pub fn Detector.add(edit self, point: Point, is_ruled_out: Bool) {
   }
 
   var mark = Mark { point, sample, along, arm_start: @arm_start }
-  if along >= arm_length and not is_ruled_out {
+  if along >= arm_length and not is_forbidden {
     mark.arriving = direction(@ring[slot(@arm_start)], mark)
     mark.verdict = :open
   }
@@ -208,10 +220,10 @@ pub fn Detector.hurry(edit self, point: Point) {
 
 // Whether the point is more than the tolerance from the line that leads straight on from this mark.
 fn Mark.is_left_by(self, point: Point) -> Bool {
-  arriving = @arriving else return false
+  if @verdict == :ineligible { return false }
   way = point - @point
-  ahead = way.dot(arriving)
-  miss = if ahead > 0.0 { way - arriving * (ahead / arriving.length_squared()) } else { way }
+  ahead = way.dot(@arriving)
+  miss = if ahead > 0.0 { way - @arriving * (ahead / @arriving.length_squared()) } else { way }
   miss.length_squared() > steps_per_tolerance * steps_per_tolerance
 }
 
@@ -286,13 +298,15 @@ pub fn Detector.first_undecided_after(self, sample: Size) -> Size? {
   none
 }
 
-fn Detector.may_be_corner(self, number: Int) -> Bool { @ring[slot(number)].verdict != :ruled_out }
+fn Detector.may_be_corner(self, number: Int) -> Bool {
+  @ring[slot(number)].verdict is :open | :sharp
+}
 
 // Whether a measured mark can't be judged until more have been measured.
 fn Detector.is_waiting(self, number: Size) -> Bool {
   mark = @ring[slot(number)]
   match mark.verdict {
-    :ruled_out => false
+    :ineligible | :blunt => false
     :open => number + 1 == @measured
     :sharp => mark.arm_end > @measured
   }
@@ -308,19 +322,18 @@ fn Detector.measure_next(edit self, after: Mark, enough: F64) {
   number = @measured
   @measured += 1
   edit mark = @ring[slot(number)]
-  if mark.verdict == :ruled_out { return }
-  arriving = mark.arriving else return
+  if mark.verdict != :open { return }
   leaving = direction(mark, after)
-  mark.sharpness = (leaving - arriving).length_squared()
+  mark.sharpness = sharpness_between(mark.arriving, leaving)
   mark.arm_end = @added - 1
   if mark.sharpness > enough {
     mark.verdict = :sharp
-  } else if mark.sharpness <= enough / 4.0 {
-    mark.verdict = :ruled_out
+  } else if mark.sharpness <= half_turn(enough) {
+    mark.verdict = :blunt
   }
 
-  if @ring[slot(number - 1)].arriving is some(way) {
-    @weigh_pair(number, (leaving - way).length_squared() > enough)
+  if @ring[slot(number - 1)].verdict != :ineligible {
+    @weigh_pair(number, sharpness_between(@ring[slot(number - 1)].arriving, leaving) > enough)
   }
 }
 
@@ -332,7 +345,7 @@ inline fn Detector.weigh_pair(edit self, number: Size, is_sharp: Bool) {
     if @ring[sharper].verdict == :open { @ring[sharper].verdict = :sharp }
   }
 
-  if @ring[first].verdict == :open { @ring[first].verdict = :ruled_out }
+  if @ring[first].verdict == :open { @ring[first].verdict = :blunt }
 }
 
 fn Detector.is_sharpest(self, number: Int) -> Bool {

@@ -1,17 +1,17 @@
 import math { tau }
 import random
 
-fn corners_of(points: [Point], min_degrees: F64 = 50.0, ruled_out: Size = 0) -> List<Int> {
+fn corners_of(points: [Point], min_degrees: F64 = 50.0, forbidden: Size = 0) -> List<Int> {
   var detector = Detector.new(min_degrees), corners = List<Int>(), undecided = 0
   for number in 0..=points.size {
     if points.get(number) is some(point) {
-      detector.add(point, is_ruled_out: number < ruled_out)
+      detector.add(point, is_forbidden: number < forbidden)
     } else {
       detector.end_stroke()
     }
 
     while detector.next_corner() is some(corner) {
-      expect corner >= undecided  // A sample that was ruled out stays so.
+      expect corner >= undecided  // A sample that was decided stays so.
       corners.push(corner)
     }
 
@@ -30,7 +30,7 @@ fn turn_between(arms: [(Point, Point)?], first: Int, last: Int) -> F64 {
 }
 
 // Follows the description at the top of corners.stet, with the whole stroke at hand.
-fn plain_corners(points: [Point], ruled_out: Size) -> List<Int> {
+fn plain_corners(points: [Point], forbidden: Size) -> List<Int> {
   var marks: List<Int> = [0], along: List<F64> = [0.0], dragged = points[0]
   for number, point in points {
     distance = (point - dragged).length()
@@ -41,7 +41,7 @@ fn plain_corners(points: [Point], ruled_out: Size) -> List<Int> {
   }
 
   arms: List<(Point, Point)?> = List.filled_by(marks.size, i => {
-    if marks[i] < ruled_out { return none }
+    if marks[i] < forbidden { return none }
     a = try along.find_last_where(there => along[i] - there >= 8.0)
     b = try along.find_where(there => there - along[i] >= 8.0)
     arriving = (points[marks[i]] - points[marks[a]]) / (along[i] - along[a])
@@ -91,7 +91,7 @@ test "a turn that a flush cuts short needs four fifths of the angle" {
   points = bend(share * min_degrees, 10)[..12]
   var detector = Detector.new(min_degrees)
   for point in points {
-    detector.add(point, is_ruled_out: false)
+    detector.add(point, is_forbidden: false)
     expect detector.next_corner() is none
   }
 
@@ -124,6 +124,6 @@ test "it finds the same corners as a plain version" (seed: Int) {
     point
   })
 
-  ruled_out = each(0, 150)
-  expect corners_of(points, ruled_out: ruled_out) == plain_corners(points, ruled_out)
+  forbidden = each(0, 150)
+  expect corners_of(points, forbidden: forbidden) == plain_corners(points, forbidden)
 }

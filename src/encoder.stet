@@ -225,7 +225,7 @@ pub fn Encoder.add(edit self, sample: Sample, edit output: List<u8>) fails BadSa
 
   if @tracer.readings.is_empty() { @detector.start_stroke() }
   @tracer.hold(reading)
-  @detector.add(reading.point, is_ruled_out: @tracer.is_tap)
+  @detector.add(reading.point, is_forbidden: @tracer.is_tap)
   write_up_to_corners(edit @detector, edit @tracer)
   if @tracer.readings.size >= @options.window { make_room(@detector, edit @tracer) }
   @tracer.emit(edit output)

@@ -113,8 +113,8 @@ pub fn corners_of(samples: [Sample], options: Options) -> List<Point> {
   var detector = Detector.new(options.corner_degrees), corners = List<Point>()
   for number in 0..=samples.size {
     if number < samples.size {
-      is_ruled_out = number < (departure else samples.size)
-      detector.add(point_of(samples[number]) / step, is_ruled_out)
+      is_forbidden = number < (departure else samples.size)
+      detector.add(point_of(samples[number]) / step, is_forbidden)
     } else {
       detector.end_stroke()
     }
