@@ -18,8 +18,14 @@
 // wins a tie. A mark that's too near an end of the stroke to have both arms isn't a corner, and
 // nor is one that the caller forbids.
 //
-// A flush can't wait for arms to grow. So it settles the marks at which the pen has plainly turned,
-// with the arms that they have, and the sample at which the ink ends stands in for the rest.
+// A flush can't wait for arms to grow, so it hurries. It measures the marks up to the last at which
+// the pen has plainly turned, with forward arms that end at the pen, and takes a smaller turn to be
+// enough. The last mark that's measured may have half of a turn, and no neighbor yet to pair with.
+// It's then sharp if it has that smaller turn itself, or if the pen is brisk, which means that the
+// next mark is one to two arms further on.
+//
+// The sample at which a flush ends the ink then stands in for each mark that's still undecided. A
+// brisk pen is too far past its mark for that to do, which is why half of a turn is enough for it.
 
 must not panic
 
@@ -55,10 +61,19 @@ type Verdict =
   | blunt
   | sharp
 
+// A point of the path, and the length of the path up to there.
+type Spot { point: Point = vec2(0.0, 0.0), along: F64 = 0.0 }
+
+// Where the path is once it has gone straight on to this point.
+fn Spot.moved_to(self, point: Point) -> Spot {
+  Spot { point, along: @along + (point - @point).length_squared().sqrt() }
+}
+
+fn direction(from: Spot, to: Spot) -> Point { (to.point - from.point) / (to.along - from.along) }
+
 type Mark {
-  point: Point = vec2(0.0, 0.0),
+  spot: Spot = Spot {},
   sample: Size = 0,  // The number in the stroke of its sample, or of one that stands in for that.
-  along: F64 = 0.0,  // The length of the path up to here.
   verdict: Verdict = :ineligible,
   arriving: Point = vec2(0.0, 0.0),  // Its backward arm's direction.
   sharpness: F64 = 0.0,
@@ -148,33 +163,32 @@ pub fn Detector.add(edit self, point: Point, is_forbidden: Bool) {
 
   sample = @samples
   @samples += 1
-  var along = 0.0
+  var spot = Spot { point }
   if @added > 0 {
     pull = point - @dragged
     if pull.length_squared() < (leash + mark_spacing) * (leash + mark_spacing) { return }
     @dragged = point - pull / pull.length_squared().sqrt() * leash
-    last = @ring[slot(@added - 1)]
-    along = last.along + (point - last.point).length_squared().sqrt()
+    spot = @spot(@added - 1).moved_to(point)
   } else {
     @dragged = point
   }
 
-  while @arm_start + 1 < @added and along - @ring[slot(@arm_start + 1)].along >= arm_length {
+  while @arm_start + 1 < @added and spot.along - @spot(@arm_start + 1).along >= arm_length {
     @arm_start += 1
   }
 
-  var mark = Mark { point, sample, along, arm_start: @arm_start }
-  if along >= arm_length and not is_forbidden {
-    mark.arriving = direction(@ring[slot(@arm_start)], mark)
+  var mark = Mark { spot, sample, arm_start: @arm_start }
+  if spot.along >= arm_length and not is_forbidden {
+    mark.arriving = direction(@spot(@arm_start), spot)
     mark.verdict = :open
   }
 
   @ring[slot(@added)] = mark
   @added += 1
-  while @is_next_arm_complete(along) {
+  while @is_next_arm_complete(spot.along) {
     decreases @added - @measured
 
-    @measure_next(mark, @min_sharpness)
+    @measure_next(spot, @min_sharpness)
   }
 }
 
@@ -183,7 +197,7 @@ fn Detector.is_next_arm_complete(self, along: F64) -> Bool {
   claim if result { @measured < @added }
 
   marks = @added - 1 - @measured
-  marks > 0 and (along - @ring[slot(@measured)].along >= arm_length or marks >= max_arm_marks)
+  marks > 0 and (along - @spot(@measured).along >= arm_length or marks >= max_arm_marks)
 }
 
 // Says that the stroke has no more samples, so that its last corners can be judged.
@@ -191,60 +205,6 @@ pub fn Detector.end_stroke(edit self) {
   claim @has_ended and @has_narrowed(old self)
 
   @has_ended = true
-}
-
-// Measures the marks up to the last whose line the pen, which is at this point, has left. Then
-// next_corner reports any corners among them, without waiting for more samples.
-pub fn Detector.hurry(edit self, point: Point) {
-  claim never panics
-  claim terminates
-  claim @has_narrowed(old self) and @measured >= old @measured
-
-  newest = @ring[slot(@added - 1)]
-  pen = Mark { point, along: newest.along + (point - newest.point).length_squared().sqrt() }
-  var end = @added
-  while end > @measured and not @ring[slot(end - 1)].is_left_by(point) { end -= 1 }
-  enough = @hurried_sharpness
-  while @measured < end { @measure_next(pen, enough) }
-
-  for number in @judged..@measured {
-    gap = @ring[slot(min(number + 1, @added - 1))].along - @ring[slot(number)].along
-    edit mark = @ring[slot(number)]
-    mark.arm_end = min(mark.arm_end, @measured)
-
-    // A brisk pen's next mark is too far off to stand in, so half a turn is taken for a whole one.
-    is_brisk = arm_length <= gap <= max_pair_gap
-    if mark.verdict == :open and (is_brisk or mark.sharpness > enough) { mark.verdict = :sharp }
-  }
-}
-
-// Whether the point is more than the tolerance from the line that leads straight on from this mark.
-fn Mark.is_left_by(self, point: Point) -> Bool {
-  if @verdict == :ineligible { return false }
-  way = point - @point
-  ahead = way.dot(@arriving)
-  miss = if ahead > 0.0 { way - @arriving * (ahead / @arriving.length_squared()) } else { way }
-  miss.length_squared() > steps_per_tolerance * steps_per_tolerance
-}
-
-// If any sample so far turns out to be a corner, this one will be reported in its place.
-pub fn Detector.stand_in(edit self, sample: Size) {
-  proved require sample < @samples
-
-  claim never panics
-  claim terminates
-  claim if (old self).is_ready() { @is_ready() }
-  claim every other in 0..@samples {
-    if @is_undecided(other) {
-      other == sample and any was in 0..@samples { (old self).is_undecided(was) }
-    }
-  }
-
-  prove every number in @judged..@added {
-    if @may_be_corner(number) { @is_undecided(@ring[slot(number)].sample) }
-  }
-
-  for number in @judged..@added { @ring[slot(number)].sample = sample }
 }
 
 pub fn Detector.start_stroke(edit self) {
@@ -298,6 +258,8 @@ pub fn Detector.first_undecided_after(self, sample: Size) -> Size? {
   none
 }
 
+fn Detector.spot(self, number: Int) -> Spot { @ring[slot(number)].spot }
+
 fn Detector.may_be_corner(self, number: Int) -> Bool {
   @ring[slot(number)].verdict is :open | :sharp
 }
@@ -313,7 +275,7 @@ fn Detector.is_waiting(self, number: Size) -> Bool {
 }
 
 // Measures the next mark, whose forward arm ends at `after`, against the sharpness that's needed.
-fn Detector.measure_next(edit self, after: Mark, enough: F64) {
+fn Detector.measure_next(edit self, after: Spot, enough: F64) {
   proved require @measured < @added
 
   claim @measured == old @measured + 1
@@ -323,7 +285,7 @@ fn Detector.measure_next(edit self, after: Mark, enough: F64) {
   @measured += 1
   edit mark = @ring[slot(number)]
   if mark.verdict != :open { return }
-  leaving = direction(mark, after)
+  leaving = direction(mark.spot, after)
   mark.sharpness = sharpness_between(mark.arriving, leaving)
   mark.arm_end = @added - 1
   if mark.sharpness > enough {
@@ -340,7 +302,7 @@ fn Detector.measure_next(edit self, after: Mark, enough: F64) {
 // Takes whether a mark and the one before it are sharp together, which settles the earlier one.
 inline fn Detector.weigh_pair(edit self, number: Size, is_sharp: Bool) {
   (first, second) = (slot(number - 1), slot(number))
-  if is_sharp and @ring[second].along - @ring[first].along <= max_pair_gap {
+  if is_sharp and @spot(number).along - @spot(number - 1).along <= max_pair_gap {
     sharper = if @ring[second].sharpness > @ring[first].sharpness { second } else { first }
     if @ring[sharper].verdict == :open { @ring[sharper].verdict = :sharp }
   }
@@ -358,6 +320,73 @@ fn Detector.is_sharpest(self, number: Int) -> Bool {
   true
 }
 
-fn direction(from: Mark, to: Mark) -> Point { (to.point - from.point) / (to.along - from.along) }
-
 fn slot(number: Int) -> Int { number & (ring_size - 1) }
+
+// ## Flushing
+
+// Measures the marks up to the last whose line the pen, which is at this point, has left. Then
+// next_corner reports any corners among them, without waiting for more samples.
+pub fn Detector.hurry(edit self, point: Point) {
+  claim never panics
+  claim terminates
+  claim @has_narrowed(old self) and @measured >= old @measured
+
+  var end = @added
+  while end > @measured and not @ring[slot(end - 1)].is_left_by(point) { end -= 1 }
+
+  pen = @spot(@added - 1).moved_to(point)
+  while @measured < end { @measure_next(pen, @hurried_sharpness) }
+
+  @stop_waiting_for_rivals()
+  if @judged < @measured and @is_sharp_without_pair(@measured - 1) {
+    @ring[slot(@measured - 1)].verdict = :sharp
+  }
+}
+
+// Whether the point is more than the tolerance from the line that leads straight on from this mark.
+fn Mark.is_left_by(self, point: Point) -> Bool {
+  if @verdict == :ineligible { return false }
+  way = point - @spot.point
+  ahead = way.dot(@arriving)
+  miss = if ahead > 0.0 { way - @arriving * (ahead / @arriving.length_squared()) } else { way }
+  miss.length_squared() > steps_per_tolerance * steps_per_tolerance
+}
+
+// Cuts each forward arm short of the marks that aren't measured, so that they can't delay a corner.
+fn Detector.stop_waiting_for_rivals(edit self) {
+  for number in @judged..@measured {
+    edit mark = @ring[slot(number)]
+    mark.arm_end = min(mark.arm_end, @measured)
+  }
+}
+
+// Whether a flush makes do with a mark that has half of a turn, and is waiting for the next.
+fn Detector.is_sharp_without_pair(self, number: Size) -> Bool {
+  mark = @ring[slot(number)]
+  mark.verdict == :open and (mark.sharpness > @hurried_sharpness or @is_brisk_after(number))
+}
+
+fn Detector.is_brisk_after(self, number: Size) -> Bool {
+  number + 1 < @added
+    and arm_length <= @spot(number + 1).along - @spot(number).along <= max_pair_gap
+}
+
+// If any sample so far turns out to be a corner, this one will be reported in its place.
+pub fn Detector.stand_in(edit self, sample: Size) {
+  proved require sample < @samples
+
+  claim never panics
+  claim terminates
+  claim if (old self).is_ready() { @is_ready() }
+  claim every other in 0..@samples {
+    if @is_undecided(other) {
+      other == sample and any was in 0..@samples { (old self).is_undecided(was) }
+    }
+  }
+
+  prove every number in @judged..@added {
+    if @may_be_corner(number) { @is_undecided(@ring[slot(number)].sample) }
+  }
+
+  for number in @judged..@added { @ring[slot(number)].sample = sample }
+}
