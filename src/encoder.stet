@@ -3,7 +3,7 @@
 import ./corners { Detector, max_stroke_samples }
 import ./decoder { Damaged, Decoder, has_all_of }
 import ./format { Edit }
-import ./ink { Ink, Trace, is_resting_on_first }
+import ./ink { Ink, Trace }
 import ./sender { Sender }
 import ./solver { max_samples }
 import ./tracer { Tracer, sure_stroke_samples }
@@ -84,8 +84,7 @@ pub type Encoder {
 pub spec fn is_true_to(ink: Ink, trace: Trace) -> Bool {
   opaque
 
-  is_tap = trace.readings.size == 1 or is_resting_on_first(trace.readings)
-  ink.follows(trace) and (ink.path.segments == [] or not is_tap)
+  ink.follows(trace) and ink.is_dot_if_tap(trace.readings)
 }
 
 // Whether a curve ends at each corner so far, and at each sample that has left the window and may
@@ -113,9 +112,6 @@ internal spec fn Encoder.is_sound(self) -> Bool { is_undamaged(@saved()) }
 
 // The first samples of the stroke, which the packets so far cover.
 internal spec fn Encoder.inked(self) -> Trace { @tracer.inker.trace }
-
-// The packets so far have the positions, pressures and times of all but this many samples.
-internal spec fn Encoder.unsent(self) -> Int { @tracer.unsent() }
 
 pub fn Encoder.new(options: Options = Options {}) -> Encoder {
   claim never panics
@@ -206,7 +202,7 @@ pub fn Encoder.add(edit self, sample: Sample, edit output: List<u8>) fails BadSa
 
   claim if fails { identical(self, old self) and output == old output }
   claim if succeeds { identical(@stroke(), (old self).stroke() + [steps]) }
-  claim @unsent() <= (old self).unsent() + 1
+  claim @held_samples() <= old @held_samples() + 1
   claim identical(@drawn, old @drawn)
   claim @erased()
     == if succeeds and (old self).stroke().is_empty() {
@@ -236,21 +232,20 @@ pub fn Encoder.add(edit self, sample: Sample, edit output: List<u8>) fails BadSa
 pub fn Encoder.flush(edit self, edit output: List<u8>) {
   claim never panics
   claim terminates
-  claim @unsent() == 0
-  claim if (old self).stroke().is_empty() or (old self).unsent() == 0 {
-    identical(self, old self) and output == old output
-  }
+
+  // The window keeps only its first sample, which has been sent.
+  claim @held_samples() == min(old @held_samples(), 1)
+  claim if old @held_samples() <= 1 { identical(self, old self) and output == old output }
 
   // It's still the same stroke, with the same samples, and no corner is taken back.
   claim identical(@stroke(), (old self).stroke())
     and (old @detector.found).is_prefix_of(@detector.found)
-  claim @held_samples() == min(old @held_samples(), 1)
   claim identical(@drawn, old @drawn) and @erased() == (old self).erased()
 
   claim output.starts_with(old output)
   claim @emitted() == (old self).emitted() + output[(old output).size..]
 
-  if @tracer.unsent() == 0 { return }
+  if @held_samples() <= 1 { return }
 
   @detector.hurry(@tracer.readings[@tracer.readings.size - 1].point)
   write_up_to_corners(edit @detector, edit @tracer)
@@ -364,11 +359,11 @@ inline fn write_up_to_corners(edit detector: Detector, edit tracer: Tracer) {
   claim never panics
   claim terminates
   claim keeps_corners(detector, tracer) and detector.has_reported_all()
-  claim tracer.has_traced_more(old tracer) and 0 < tracer.readings.size <= old tracer.readings.size
+  claim tracer.has_traced_more(old tracer) and tracer.readings.size > 0
 
   while detector.next_corner() is some(corner) {
     invariant keeps_corners(detector, tracer) and tracer.has_traced_more(old tracer)
-    invariant 0 < tracer.readings.size <= old tracer.readings.size
+    invariant tracer.readings.size > 0
     decreases max_stroke_samples - detector.judged
 
     // If it has left the window, make_room or a flush ended a curve there while it was undecided.

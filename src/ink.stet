@@ -188,6 +188,12 @@ pub spec fn Path.ticks_before(self, count: Int) -> Int {
 
 const tap_radius = steps_per_tolerance * 63.0 / 64.0
 
+// Whether the ink is a dot, if these samples are a tap.
+pub spec fn Ink.is_dot_if_tap(self, readings: [Reading]) -> Bool {
+  is_tap = readings.size == 1 or is_resting_on_first(readings)
+  @path.segments == [] or not is_tap
+}
+
 // Whether the samples all stay near the first, once that's rounded. They do if there's only one.
 pub spec fn is_resting_on_first(readings: [Reading]) -> Bool {
   readings.first() is some(first)

@@ -119,7 +119,7 @@ pub fn Inker.add_curve(edit self, shape: Shape, readings: [Reading], ticks: [Int
 
   claim never panics
   claim @sender.is_in_same_stroke(old @sender) and @sender.is_pen_down() != is_last
-  claim @place == old @place + shape.ticks() and @sender.heading == shape.heading()
+  claim @place == old @place + shape.ticks()
   claim if shape.ticks() == 0 {
     @sender.ink().path.segments == (old @sender).ink().path.segments
   }

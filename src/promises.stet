@@ -32,14 +32,9 @@ pub fn reopened(earlier: Encoder, saved: [u8], options: Options) -> Encoder fail
       and every i, trace in earlier.drawn { is_true_to(result.inherited[first + i], trace) }
   }
 
-  // The stroke that it finishes is true to each sample that had a curve.
+  // The stroke that it finishes has all that the far end would, which is everything after a flush.
   claim if earlier.is_sound() and saved == earlier.emitted() and earlier.held_samples() > 0 {
-    succeeds and result.inherited.last() is some(ink) and ink.follows(earlier.inked())
-  }
-
-  // Just after a flush, the stroke that it finishes has all of its samples.
-  claim if earlier.is_sound() and saved == earlier.emitted() and is_flushed(earlier) {
-    succeeds and result.inherited.last() is some(ink) and has_whole_stroke(ink, earlier)
+    succeeds and result.inherited.last() is some(ink) and lacks_only_the_window(ink, earlier)
   }
 
   var output = List<u8>()
@@ -74,63 +69,28 @@ pub proof fn every_stroke_arrives(encoder: Encoder, decoder: Decoder) {
   has_all_of(decoder, encoder.sent())
 }
 
-// The curves that have arrived of an unfinished stroke pass all of its samples but the window's,
-// with their pressures and times.
+// The one promise about a stroke whose pen is still down: the far end lacks only the samples in the
+// window, after its first. By their own claims, a flush leaves only that first one, and each `add`
+// holds at most one more. So a flush sends everything, and then only later samples can be missing.
 pub proof fn only_the_window_is_held_back(encoder: Encoder, decoder: Decoder) {
   require encoder.is_sound(), decoder.is_faithful()
   require decoder.pushed == encoder.emitted(), encoder.held_samples() > 0
 
-  spec inked = encoder.inked()
-
-  claim encoder.stroke().size - inked.readings.size < encoder.options.window
-  claim identical(inked.readings, encoder.stroke()[..inked.readings.size])
+  claim encoder.held_samples() < encoder.options.window
   claim decoder.strokes.last() is some(stroke)
     and not stroke.is_finished
-    and Ink { ..stroke.ink(), is_finished: true }.follows(inked)
+    and lacks_only_the_window(Ink { ..stroke.ink(), is_finished: true }, encoder)
 
   has_all_of(decoder, encoder.sent())
 }
 
-// ## Flushing
-// A flush leaves no sample unsent, and each `add` leaves at most one more, by their own claims.
-
-spec fn is_flushed(encoder: Encoder) -> Bool {
-  encoder.held_samples() > 0 and encoder.unsent() == 0
-}
-
-// Whether the ink is true to every sample since the pen went down, just as if it had been lifted.
-spec fn has_whole_stroke(ink: Ink, encoder: Encoder) -> Bool {
-  identical(encoder.inked().readings, encoder.stroke()) and is_true_to(ink, encoder.inked())
-}
-
-// Once a flush's bytes have arrived, the stroke lacks nothing but being finished.
-pub proof fn a_flush_sends_everything(encoder: Encoder, decoder: Decoder) {
-  require encoder.is_sound(), decoder.is_faithful()
-  require decoder.pushed == encoder.emitted(), is_flushed(encoder)
-
-  claim decoder.strokes.last() is some(stroke)
-    and not stroke.is_finished
-    and has_whole_stroke(Ink { ..stroke.ink(), is_finished: true }, encoder)
-
-  has_all_of(decoder, encoder.sent())
-}
-
-// As the stroke goes on, the far end lacks only samples that came after the last flush.
-pub proof fn flushed_samples_stay(encoder: Encoder, decoder: Decoder) {
-  require encoder.is_sound(), decoder.is_faithful()
-  require decoder.pushed == encoder.emitted(), encoder.held_samples() > 0
-
-  spec places = encoder.inked().places
-
-  claim decoder.strokes.last() is some(stroke) and every i, reading in encoder.stroke() {
-    if i < encoder.stroke().size - encoder.unsent() {
-      stroke.ink().path.passes(places[i], reading.point)
-        and stroke.ink().pressure.passes(places[i], reading.pressure)
-        and stroke.ink().time.passes(places[i], reading.time)
-    }
-  }
-
-  has_all_of(decoder, encoder.sent())
+// Whether the ink follows the stroke that's being drawn, with its pressures and times, up to and
+// including the window's first sample, and is a dot if the stroke is a tap so far.
+spec fn lacks_only_the_window(ink: Ink, encoder: Encoder) -> Bool {
+  (samples, inked) = (encoder.stroke(), encoder.inked())
+  identical(inked.readings, samples[..samples.size - encoder.held_samples() + 1])
+    and ink.follows(inked)
+    and ink.is_dot_if_tap(samples)
 }
 
 // ## Whole drawings

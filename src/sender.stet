@@ -12,7 +12,7 @@ pub type Sender {
   pub readonly tolerances: Tolerances,
 
   // That of the last piece, or zero at the start of a stroke.
-  pub readonly heading: Offset = Offset {},
+  heading: Offset = Offset {},
 
   // For each stroke that has been begun, whether it's erased.
   pub readonly erased: List<Bool> = [],

@@ -23,7 +23,8 @@ pub type Tracer {
   pub readonly inker: Inker,
 
   // The window, which is empty while the pen is up. Its first sample is the one at which the last
-  // curve ended, and the two fields after the lists describe that sample.
+  // curve ended, so it's the only one that has been sent. The two fields after the lists describe
+  // it.
   pub readonly readings: List<Reading> = [],
   points: List<Point> = [],  // Those of the readings, side by side for the fitter.
   pub readonly first_number: Size = 0,
@@ -77,7 +78,7 @@ pub spec fn Tracer.has_end_at(self, sample: Int) -> Bool { @inker.trace.ends.has
 pub spec fn Tracer.has_traced_more(self, before: Tracer) -> Bool {
   @inker.sender.is_in_same_stroke(before.inker.sender)
     and @is_tap == before.is_tap
-    and @unsent() <= before.unsent()
+    and @readings.size <= before.readings.size
     and before.inker.trace.ends.is_prefix_of(@inker.trace.ends)
     and identical(
       if @readings.is_empty() { @inker.trace.readings } else { @stroke() },
@@ -103,9 +104,6 @@ pub fn Tracer.is_full(self) -> Bool {
       or @first_number + @readings.size >= max_stroke_samples)
 }
 
-// How many of the newest samples haven't been sent.
-pub fn Tracer.unsent(self) -> Int { max(@readings.size - 1, 0) }
-
 // Adds a sample to the window, and starts a stroke if the pen was up.
 pub inline fn Tracer.hold(edit self, reading: Reading) {
   proved require reading.is_in_range(), @readings.size < max_samples, not @is_full()
@@ -113,7 +111,7 @@ pub inline fn Tracer.hold(edit self, reading: Reading) {
 
   claim never panics
   claim identical(@stroke(), (old self).stroke() + [reading])
-  claim @readings.size == old @readings.size + 1 and @unsent() <= old @unsent() + 1
+  claim @readings.size == old @readings.size + 1
   claim if (old @readings).is_empty() {
     @first_number == 0
       and @has_end_at(0)
@@ -163,7 +161,6 @@ pub fn Tracer.write_all(edit self, is_lifted: Bool) {
   claim never panics
   claim terminates
   claim @has_traced_more(old self) and @readings.size == Int(not is_lifted)
-  claim @unsent() == 0
   claim if is_resting_on_first((old self).stroke()) { @inker.sender.ink().path.segments == [] }
 
   while not @is_resting() {
@@ -175,7 +172,7 @@ pub fn Tracer.write_all(edit self, is_lifted: Bool) {
     if @readings.is_empty() { return }
   }
 
-  if is_lifted or @unsent() > 0 { @write_rest(is_lifted) }
+  if is_lifted or @readings.size > 1 { @write_rest(is_lifted) }
 }
 
 // Writes the whole window as a curve that never moves, which ends the stroke if the pen has been
@@ -188,7 +185,6 @@ pub fn Tracer.write_rest(edit self, is_lifted: Bool) {
   claim terminates
   claim @has_traced_more(old self) and @readings.size == Int(not is_lifted)
   claim @first_number == old @first_number + old @readings.size - 1
-  claim @unsent() == 0
   claim @inker.sender.ink().path.segments == (old @inker.sender).ink().path.segments
 
   count = @readings.size - 1
