@@ -208,6 +208,8 @@ fn thin(
   }
 }
 
+// This and `emit` only pass a call on. The inker's claims tie the sender's last stroke to its own
+// tracks, so no other module may change the sender, even for an edit that touches no ink.
 pub fn Inker.send_edit(edit self, change: Edit) {
   proved require not @sender.is_pen_down(), change.stroke < @sender.erased.size
 

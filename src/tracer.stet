@@ -35,7 +35,7 @@ pub type Tracer {
   heading: Offset = Offset {},
   pub readonly heading_number: Size = 0,
 
-  // Whether the pen has yet to leave the stroke's start.
+  // Whether the pen has yet to leave the tap radius of the stroke's start.
   pub readonly is_tap: Bool = false,
 }
   claim @points.size == @readings.size <= max_samples and is_in_time_order(@readings)
@@ -131,7 +131,7 @@ pub inline fn Tracer.hold(edit self, reading: Reading) {
     @is_tap = true
   }
 
-  @is_tap = @is_tap and is_covered_by(@reached, reading.point)
+  @is_tap = @is_tap and is_in_tap_radius(@reached, reading.point)
   @points.push(reading.point)
   @readings.push(reading)
 }
@@ -190,13 +190,12 @@ pub fn Tracer.write_rest(edit self, is_lifted: Bool) {
   count = @readings.size - 1
   proof rest_can_be_inked(@reached, @readings, resting_ticks[..count])
   @inker.add_curve(Shape {}, @readings[1..], resting_ticks[..count], is_last: is_lifted)
-
-  done = if is_lifted { @readings.size } else { count }
-  @points.remove_range(0, done)
-  @readings.remove_range(0, done)
-  @first_number += count
+  move_window(edit @readings, edit @points, edit @first_number, count, is_last: is_lifted)
 }
 
+// An edit has nothing to do with the window. But it goes in the same bytes as the curves, so it
+// needs the same sender, which the encoder can only read because the tracer's claims depend on it.
+// So this and `emit` just pass the encoder's calls on, by way of the inker.
 pub fn Tracer.send_edit(edit self, change: Edit) {
   proved require @readings.is_empty(), change.stroke < @inker.sender.erased.size
 
@@ -211,14 +210,17 @@ pub fn Tracer.emit(edit self, edit output: List<u8>) {
   @inker.emit(edit output)
 }
 
-// Whether the point that the stroke has reached covers the whole window, as it does for a tap.
+// Whether the whole window rests at the point that the ink has reached, as it does for a tap.
 fn Tracer.is_resting(self) -> Bool {
   claim result == every reading in @readings { is_resting_at(@reached, reading.point) }
 
-  @readings.all(reading => is_covered_by(@reached, reading.point))
+  @readings.all(reading => is_in_tap_radius(@reached, reading.point))
 }
 
-fn is_covered_by(position: Position, point: Point) -> Bool {
+// Whether the pen is resting at this position. That decides what a tap is: a stroke whose samples
+// all rest at its rounded start. allowed_error is 63/64 of the tolerance, so it equals the
+// tap_radius of ink.stet. That's written apart, and the claim holds the two together.
+fn is_in_tap_radius(position: Position, point: Point) -> Bool {
   claim result == is_resting_at(position, point)
 
   (point - position.point()).length_squared() <= allowed_error * allowed_error
@@ -252,10 +254,23 @@ fn Tracer.write_curve(edit self, limit: Int, is_lifted: Bool) {
   @inker.add_curve(shape, @readings[1..end + 1], @fitter.ticks, is_last)
 
   @reached = Position.nearest(@points[end])
-  done = if is_last { @readings.size } else { end }
-  @points.remove_range(0, done)
-  @readings.remove_range(0, done)
-  @first_number += end
+  move_window(edit @readings, edit @points, edit @first_number, end, is_last)
   @heading = shape.heading()
   @heading_number = @first_number
+}
+
+// Drops the samples of a piece that ends at this index of the window. The sample there stays for
+// the next piece to start from, unless there won't be one. This takes only the window's fields,
+// since the tracer's claims don't hold between sending a piece and dropping its samples.
+inline fn move_window(
+  edit readings: List<Reading>,
+  edit points: List<Point>,
+  edit first_number: Size,
+  end: Int,
+  is_last: Bool,
+) {
+  count = if is_last { readings.size } else { end }
+  points.remove_range(0, count)
+  readings.remove_range(0, count)
+  first_number += end
 }
