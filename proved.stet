@@ -13,13 +13,14 @@ pub proof fn round_trip(drawing: [List<Sample>], options: Options) {
 }
 
 // Any stroke can be replayed on any view. The claims aren't on `replay` itself, since they would
-// then be asked of every app's closure too.
-pub fn replayed(stroke: Stroke, view: View, until: F64) -> List<Sample> {
+// then be asked of every app's closure too. They only cover the arguments that are passed here, so
+// this has to take each one that `replay` does.
+pub fn replayed(stroke: Stroke, view: View, until: F64, ink_reach: F64) -> List<Sample> {
   claim never panics
   claim terminates
   claim if stroke.is_erased { result.is_empty() }
 
   var points = List<Sample>()
-  view.replay(stroke, point => points.push(point), until)
+  view.replay(stroke, point => points.push(point), until, ink_reach)
   points
 }
