@@ -51,45 +51,66 @@ pub fn View.replay(
 ) {
   if stroke.is_erased { return }
 
-  var pressure = Cursor.new(stroke.pressure, step(stroke.tolerances.pressure))
-  var time = Cursor.new(stroke.time, step(stroke.tolerances.time))
-  var from = Stop { t: 0.0, pressure: pressure.last_value(), time: time.last_value() }
-  if from.time > until { return }
+  var route = Route.new(stroke), tracks = Tracks.new(stroke)
+  if tracks.stop.time > until { return }
 
-  dot = [Segment { start: stroke.last_position, shape: Shape {} }]
-  segments = if stroke.is_dot() { dot[..] } else { stroke.segments[..] }
-  var route = Route { ahead: segments }
-  while not route.ahead.is_empty() {
+  frame = Frame.new(self, ink_reach)
+  loop {
     decreases route.ahead.size
 
-    (start, segment, end) = route.advance()
-    curve = @project(segment, stroke.tolerances, ink_reach)
-    if start == 0 { visit(curve.sample(from)) }
-    from = Stop { ..from, t: 0.0 }
-    loop {
-      decreases pressure.ahead.size + time.ahead.size
+    curve = frame.project(route.segment, stroke.tolerances)
+    if route.start == 0 { visit(curve.sample(tracks.stop)) }
+    is_whole = frame.follow(curve, route, edit tracks, until, visit)
+    if not is_whole or route.ahead.is_empty() { return }
+    route.advance()
+  }
+}
 
-      place = min(end, min(pressure.next_place(), time.next_place()))
-      t = F64(place - start) / F64(max(end - start, 1))
-      to = Stop { t, pressure: pressure.advance(place), time: time.advance(place) }
-      if to.time > until {
-        return @flatten(
-          curve,
-          from,
-          from.mix(to, (until - from.time) / (to.time - from.time)),
-          visit,
-        )
-      }
+// A view, with room around it for the ink. Both numbers are in pixels.
+type Frame {
+  view: View,
+  margin: F64,  // How far off the screen a curve is still followed closely.
+  size: F64,    // The screen's longer side, with the ink's reach added at each end.
+}
 
-      @flatten(curve, from, to, visit)
-      from = to
-      if place == end and min(pressure.next_place(), time.next_place()) > end { break }
+// A reach that isn't above zero, or is NaN, counts as none.
+fn Frame.new(view: View, ink_reach: F64) -> Frame {
+  side = max(view.width, view.height)
+  if ink_reach > 0.0 {
+    Frame { view, margin: max(side, ink_reach), size: side + 2.0 * ink_reach }
+  } else {
+    Frame { view, margin: max(side, 0.0), size: side }
+  }
+}
+
+// Visits the points of the route's current curve after its start, from one stop to the next.
+// Returns false if the time `until` cuts it short.
+fn Frame.follow(
+  self,
+  curve: Projected,
+  route: Route,
+  edit tracks: Tracks,
+  until: F64,
+  visit: fn(Sample),
+) -> Bool {
+  var from = Stop { ..tracks.stop, t: 0.0 }
+  loop {
+    decreases tracks.pressure.ahead.size + tracks.time.ahead.size
+
+    tracks.advance(route.start, route.end)
+    if tracks.stop.time > until {
+      @flatten(curve, from, from.cut_at(until, tracks.stop), visit)
+      return false
     }
+
+    @flatten(curve, from, tracks.stop, visit)
+    if tracks.have_passed(route.end) { return true }
+    from = tracks.stop
   }
 }
 
 // Visits points along a curve, after one stop and up to the next.
-fn View.flatten(self, curve: Projected, from: Stop, to: Stop, visit: fn(Sample)) {
+fn Frame.flatten(self, curve: Projected, from: Stop, to: Stop, visit: fn(Sample)) {
   var done = 0, span = whole_way
   while done < whole_way {
     decreases (whole_way - done, span)
@@ -100,7 +121,7 @@ fn View.flatten(self, curve: Projected, from: Stop, to: Stop, visit: fn(Sample))
     sag = curve.sag(first.t, last.t)
     var lines = (sag / curve.flatness).sqrt().ceil().to_int_clamped(1, max_lines + 1)
     if lines > max_lines {
-      if span > min_span and @is_near(curve.at(first.t), curve.at(last.t), curve.margin + sag) {
+      if span > min_span and @is_near(curve.at(first.t), curve.at(last.t), sag) {
         span /= 2
         continue
       }
@@ -121,10 +142,14 @@ fn View.flatten(self, curve: Projected, from: Stop, to: Stop, visit: fn(Sample))
 
 fn share_of_way(units: Int) -> F64 { F64(units) / F64(whole_way) }
 
-// Whether the line between two points might come within this many pixels of the screen.
-fn View.is_near(self, a: Point, b: Point, margin: F64) -> Bool {
-  (low, high) = (a.min(b), a.max(b))
-  high.x >= -margin and high.y >= -margin and low.x <= @width + margin and low.y <= @height + margin
+// Whether a curve that sags by this much from the line between two points might be in the margin,
+// or on the screen.
+fn Frame.is_near(self, a: Point, b: Point, sag: F64) -> Bool {
+  (low, high, near) = (a.min(b), a.max(b), @margin + sag)
+  high.x >= -near
+    and high.y >= -near
+    and low.x <= @view.width + near
+    and low.y <= @view.height + near
 }
 
 // A point of a curve at which it ends or a track has a knot. Everything varies evenly between two.
@@ -136,6 +161,11 @@ fn Stop.mix(self, other: Stop, share: F64) -> Stop {
   if share == 1.0 { other } else { self + (other - self) * share }
 }
 
+// Where the pen was at this time, on its way from here to the next stop.
+fn Stop.cut_at(self, time: F64, next: Stop) -> Stop {
+  @mix(next, (time - @time) / (next.time - @time))
+}
+
 // A curve in steps, with what's needed to put it on the screen. Its flatness is in pixels.
 type Projected {
   start: Point,
@@ -144,28 +174,25 @@ type Projected {
   corner: Point,
   zoom: F64,
   flatness: F64,
-  margin: F64,  // How many pixels off the screen it's still followed closely, for wide ink.
   pressure_per_line: F64,
 }
 
-fn View.project(self, segment: Segment, tolerances: Tolerances, ink_reach: F64) -> Projected {
-  size = max(@width, @height)
-  border = if ink_reach > 0.0 { ink_reach } else { 0.0 }  // NaN counts as none too.
+fn Frame.project(self, segment: Segment, tolerances: Tolerances) -> Projected {
+  View { zoom, left, top, .. } = @view
   scale = step(tolerances.position)
   cubic = segment.shape.cubic()
-  sag = cubic.sag() * scale * @zoom
+  sag = cubic.sag() * scale * zoom
 
   // Floats can't tell apart points that are closer than this, so more lines would show no more.
-  reach = max(segment.start.x.abs(), segment.start.y.abs()) + segment.shape.ticks()
-  blur = F64(reach) * F64.epsilon() * scale * @zoom
+  steps_from_zero = max(segment.start.x.abs(), segment.start.y.abs()) + segment.shape.ticks()
+  blur = F64(steps_from_zero) * F64.epsilon() * scale * zoom
   Projected {
     start: segment.start.point(),
     cubic,
     scale,
-    corner: vec2(@left, @top),
-    zoom: @zoom,
-    flatness: max(max(flatness, blur), min(size + 2.0 * border, sag) * flatness_share),
-    margin: max(size, border),
+    corner: vec2(left, top),
+    zoom,
+    flatness: max(max(flatness, blur), min(@size, sag) * flatness_share),
     pressure_per_line: tolerances.pressure,
   }
 }
@@ -182,22 +209,57 @@ fn Projected.sample(self, stop: Stop) -> Sample {
   Sample { x: point.x, y: point.y, pressure: stop.pressure, time: stop.time }
 }
 
-// Reads a stroke's curves from start to end. `replay` can't add up their ticks itself, since each
-// app's release proves its guards again, and fails on one that needs a fact about a sum.
-type Route { place: Size = 0, ahead: [Segment] }
-  claim @place + @ahead.sum(segment => segment.shape.ticks()) <= max_stroke_ticks
+// Reads a stroke's curves from start to end. It has the current one, between the places at which
+// that starts and ends. `replay` can't add up their ticks itself, since each app's release proves
+// its guards again, and fails on one that needs a fact about a sum.
+type Route { segment: Segment, start: Size, end: Size, ahead: [Segment] }
+  claim @end + @ahead.sum(segment => segment.shape.ticks()) <= max_stroke_ticks
 
-// Returns the next curve, between the places at which it starts and ends.
-fn Route.advance(edit self) -> (Size, Segment, Size) {
+// A dot is read as one curve that never moves.
+fn Route.new(stroke: Stroke) -> Route {
+  segment = stroke.segments.first() else {
+    dot = Segment { start: stroke.last_position, shape: Shape {} }
+    return Route { segment: dot, start: 0, end: 0, ahead: stroke.segments }
+  }
+
+  Route { segment, start: 0, end: segment.shape.ticks(), ahead: stroke.segments[1..] }
+}
+
+fn Route.advance(edit self) {
   require not @ahead.is_empty()
 
   claim @ahead.size < old @ahead.size
 
-  (start, segment) = (@place, @ahead[0])
-  @place += segment.shape.ticks()
+  @segment = @ahead[0]
+  @start = @end
+  @end += @segment.shape.ticks()
   @ahead = @ahead[1..]
-  (start, segment, @place)
 }
+
+// Reads the tracks of pressure and time together. It has the last stop that it made, and its place.
+type Tracks { pressure: Cursor, time: Cursor, stop: Stop, place: Size = 0 }
+
+fn Tracks.new(stroke: Stroke) -> Tracks {
+  pressure = Cursor.new(stroke.pressure, step(stroke.tolerances.pressure))
+  time = Cursor.new(stroke.time, step(stroke.tolerances.time))
+  Tracks {
+    pressure,
+    time,
+    stop: Stop { t: 0.0, pressure: pressure.last_value(), time: time.last_value() },
+  }
+}
+
+// Goes on to the next knot of either track, or to the end of the curve between these two places.
+inline fn Tracks.advance(edit self, start: Size, end: Size) {
+  @place = min(end, @next_knot())
+  t = F64(@place - start) / F64(max(end - start, 1))
+  @stop = Stop { t, pressure: @pressure.advance(@place), time: @time.advance(@place) }
+}
+
+// Several knots may share a place, so reaching one isn't enough.
+inline fn Tracks.have_passed(self, place: Size) -> Bool { @place == place and @next_knot() > place }
+
+inline fn Tracks.next_knot(self) -> Int { min(@pressure.next_place(), @time.next_place()) }
 
 // Reads a track from start to end.
 type Cursor { last: Knot, ahead: [Knot], scale: F64 }
