@@ -17,7 +17,6 @@ None.
 11. A saved drawing opens and means the same in every later version, and any decoder that knows of erasing reads what a later version writes.
 
 ## Other rules that a user would notice
-- A connection may delay the bytes and cut them anywhere. Resending, ordering and checksums are the transport's job.
 - Lifting a pen that's already up does nothing, but `encode` refuses a stroke with no samples.
 - Times may repeat within a stroke, and may go back between strokes.
 - The limit on a stroke's length counts the curves that have been emitted, so a flushed stroke may reach it at another sample.
@@ -25,7 +24,6 @@ None.
 - A slow pen's curves are prompt. One that moves less than about 25 tolerances in a window gets short curves, which keep the tolerance but can meet at any angle.
 - A curve keeps the direction of the one before only if that one's last handle, or its line, is at least three steps long. A straight line may join at an angle of 1 in 20.
 - No turn is a corner until the pen has left its start.
-- A flush may change which samples near it are corners. A turn that it cuts short is a corner at four fifths of `corner_degrees`, or at half or a little less if the samples are 4 to 8 tolerances apart, even if the stroke then ends.
 - `add` emits a stroke's first sample at once, so a flush just after it emits and changes nothing. Until its first curve arrives, the stroke is a dot there.
 - Flushing a pen that has stayed within the tolerance of the ink's end adds only pressure and time, unless the flush finds a corner.
 - `held_samples` is 1 after a flush with the pen down. That sample has been sent, and is kept for the next curve to start from.

@@ -7,12 +7,13 @@ package=$PWD
 work=$(mktemp -d)
 trap 'rm -rf "$work"' EXIT
 
-# Prints the example in README.md that has this number.
-example() {
-  awk -v wanted="$1" '/^```/ { inside = /stet/ && ++count == wanted; next } inside' README.md
+# Prints the block in README.md that has this language, and this number among those that do.
+block() {
+  awk -v fence="\`\`\`$1" -v wanted="$2" \
+    '/^```/ { inside = $0 == fence && ++count == wanted; next } inside' README.md
 }
 
-# Releases the program on standard input, under this name.
+# Releases the program on standard input, under this name, and keeps what it prints.
 release() (
   program=$(cat)
   stet new "$work/$1" tool empty
@@ -20,9 +21,12 @@ release() (
   stet add "$package" ink/penstroke
   printf '%s\n' "$program" > src/main.stet
   stet release
-  out/main > /dev/null
+  out/main > printed
 )
 
-example 1 | release first_example
-example 2 | release second_example
+for number in 1 2; do
+  block stet $number | release example_$number
+  block text $number | diff - "$work/example_$number/printed"
+done
+
 sed 's|^import penstroke|import ink/penstroke|' test/apps/every_call.stet | release every_call
